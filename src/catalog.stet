@@ -1,0 +1,48 @@
+// Common glasses, and classic lenses to start from.
+import ./lens { Lens }
+import ./surface { Glass, Surface, air }
+
+// The indexes are at 656, 588 and 486 nm, which are the C, d and F lines.
+pub const bk7 = Glass { red: 1.5143, green: 1.5168, blue: 1.5224 }
+const sk2 = Glass { red: 1.6041, green: 1.6074, blue: 1.6149 }
+const sk16 = Glass { red: 1.6173, green: 1.6204, blue: 1.6276 }
+const f5 = Glass { red: 1.5987, green: 1.6034, blue: 1.6146 }
+const f2 = Glass { red: 1.6150, green: 1.6200, blue: 1.6321 }
+const sf5 = Glass { red: 1.6666, green: 1.6727, blue: 1.6875 }
+const sf6 = Glass { red: 1.7961, green: 1.8052, blue: 1.8277 }
+
+pub table Material | title: Str | glass: Glass {
+  empty_space      | "air"      | air
+  crown_bk7        | "BK7"      | bk7
+  crown_sk2        | "SK2"      | sk2
+  crown_sk16       | "SK16"     | sk16
+  flint_f5         | "F5"       | f5
+  flint_f2         | "F2"       | f2
+  flint_sf5        | "SF5"      | sf5
+  flint_sf6        | "SF6"      | sf6
+}
+
+// Returns none for a glass that the user made up.
+pub fn material_of(glass: Glass) -> Material? {
+  for material in Material.all {
+    if material.glass == glass { return material }
+  }
+
+  none
+}
+
+pub fn triplet() -> Lens {
+  Lens {
+    surfaces: [
+      Surface { curvature: 0.045426, width: 19.0, distance: 3.259, glass: sk16 },
+      Surface { curvature: -0.002295, width: 19.0, distance: 6.008 },
+      Surface { curvature: -0.045018, width: 10.0, distance: 1.0, glass: f2 },
+      Surface { curvature: 0.049281, width: 10.0, distance: 4.75 },
+      Surface { curvature: 0.01255, width: 15.0, distance: 2.952, glass: sk16 },
+      Surface { curvature: -0.054362, width: 15.0, distance: 42.208 },
+    ],
+    stop: 3,
+    beam: 10.0,
+    field: 20.0,
+  }
+}

@@ -1,0 +1,42 @@
+// The table of surfaces, as text.
+import ./catalog
+import ./lens { Lens }
+import ./surface { Column, Places }
+
+// Rounds a number for the screen, where "-0.00" would only confuse.
+pub fn fixed(value: F64, places: Places) -> Text {
+  is_zero = value.abs().to_fixed(places) == (0.0).to_fixed(places)
+  (if is_zero { 0.0 } else { value }).to_fixed(places)
+}
+
+// The text of each column, padded so that the rows line up.
+pub data Line { label: Text, cells: List<Text>, material: Text }
+
+// Returns the heading, and then a line for each row from `first` up to `end`.
+pub fn lines(lens: Lens, first: Size, end: Size) -> List<Line> {
+  var result: List<Line> = [
+    Line { label: "Row", cells: Column.all.map(column => Text(column.title)), material: "Glass" },
+  ]
+  for row in first..end {
+    surface = lens.surfaces[row]
+    result.push(Line {
+      label: if row == lens.stop { "stop {row + 1}" } else { "{row + 1}" },
+      cells: Column.all.map(column => fixed(surface.get(column), column.places)),
+      material: catalog.material_of(surface.glass)?.title else "own",
+    })
+  }
+
+  label_width = result.map(line => line.label.size).max() else 0
+  widths = Column.all.map(column => result.map(line => line.cells[Int(column)].size).max() else 0)
+  for edit line in result {
+    line.label = line.label.pad_start(label_width)
+    line.material = line.material.pad_end("Glass".size)
+    for at, width in widths { line.cells[at] = line.cells[at].pad_start(width) }
+  }
+
+  result
+}
+
+pub fn Line.text(self) -> Text { "{@label}  {@cells.join("  ")}  {@material}" }
+
+expect fixed(-0.001, 2) == "0.00" and fixed(-0.006, 2) == "-0.01"

@@ -1,0 +1,44 @@
+// One row of the table: a spherical surface, and the material behind it. Lengths are in mm.
+
+// These ranges are far wider than any camera lens needs. They keep the arithmetic meaningful.
+pub type Curvature = F64 where -10.0 <= it <= 10.0
+pub type Width = F64 where 0.01 <= it <= 10_000.0
+pub type Distance = F64 where -10_000.0 <= it <= 10_000.0
+pub type Index = F64 where 1.0 <= it <= 10.0
+
+// How strongly a material bends each color.
+pub data Glass { red: Index, green: Index, blue: Index }
+
+pub const air = Glass { red: 1.0, green: 1.0, blue: 1.0 }
+
+pub data Surface {
+  // 1 / radius. It's positive if the surface bulges toward the incoming light.
+  curvature: Curvature,
+  // The diameter that lets light through.
+  width: Width,
+  // Along the axis to the next surface, or from the last surface to the sensor.
+  distance: Distance,
+  glass: Glass = air,
+}
+
+pub table Column | title: Str  | places: Places {
+  curvature      | "Curvature" | 6
+  width          | "Width"     | 2
+  distance       | "Distance"  | 3
+  red            | "Red"       | 4
+  green          | "Green"     | 4
+  blue           | "Blue"      | 4
+}
+
+pub type Places = Int where 0 <= it <= 6
+
+pub fn Surface.get(self, column: Column) -> F64 {
+  match column {
+    :curvature => @curvature
+    :width => @width
+    :distance => @distance
+    :red => @glass.red
+    :green => @glass.green
+    :blue => @glass.blue
+  }
+}
