@@ -6,10 +6,20 @@ pub type Width = F64 where 0.01 <= it <= 10_000.0
 pub type Distance = F64 where -10_000.0 <= it <= 10_000.0
 pub type Index = F64 where 1.0 <= it <= 10.0
 
+pub type Color = red | green | blue
+
 // How strongly a material bends each color.
 pub data Glass { red: Index, green: Index, blue: Index }
 
 pub const air = Glass { red: 1.0, green: 1.0, blue: 1.0 }
+
+pub fn Glass.index(self, color: Color) -> F64 {
+  match color {
+    :red => @red
+    :green => @green
+    :blue => @blue
+  }
+}
 
 pub data Surface {
   // 1 / radius. It's positive if the surface bulges toward the incoming light.

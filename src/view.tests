@@ -14,3 +14,7 @@ test "the table has a row for each surface" {
   expect screen.contains("     3  -0.045018  10.00     1.000  1.6150  1.6200  1.6321  F2")
   expect screen.contains("stop 4   0.049281  10.00     4.750  1.0000  1.0000  1.0000  air")
 }
+
+test "the focal length is reported" {
+  expect screen_after("").contains("focal length 50.019 mm, f/5.0, focus 0.224 mm behind")
+}
