@@ -1,7 +1,5 @@
 import ./catalog
-import ./surface { Glass }
-
-const plain = Glass { red: 1.5, green: 1.5, blue: 1.5 }
+import ./helpers { plain }
 
 fn element(front: F64, thickness: F64, back: F64) -> List<Surface> {
   [

@@ -6,6 +6,10 @@ pub type Width = F64 where 0.01 <= it <= 10_000.0
 pub type Distance = F64 where -10_000.0 <= it <= 10_000.0
 pub type Index = F64 where 1.0 <= it <= 10.0
 
+// Lengths that differ by less than this count as equal, so that rounding can't lose a ray that's
+// exactly on a rim, or make surfaces cross that only touch.
+pub const slack = 1e-9
+
 pub type Color = red | green | blue
 
 // How strongly a material bends each color.

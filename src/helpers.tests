@@ -1,0 +1,28 @@
+// Small lenses for tests.
+import ./lens { Lens }
+import ./surface { Curvature, Distance, Glass, Index, Surface, Width, air }
+
+// A glass that bends every color alike.
+pub const plain = Glass { red: 1.5, green: 1.5, blue: 1.5 }
+
+pub fn face(curvature: Curvature, width: Width, distance: Distance, glass: Glass = air) -> Surface {
+  Surface { curvature, width, distance, glass }
+}
+
+// A generated Surface is usually so extreme that it loses every ray. These are of a camera's size.
+pub data Sketch { curvature: i8, width: u8, distance: u8, index: u8, is_air: Bool }
+
+pub fn Sketch.surface(self) -> Surface {
+  green: Index = 1.4 + F64(@index) / 500.0
+  Surface {
+    curvature: F64(@curvature) / 1500.0,
+    width: 40.0 - F64(@width) / 8.0,
+    distance: F64(@distance) / 10.0 + 0.5,
+    glass: if @is_air { air } else { Glass { red: green - 0.003, green, blue: green + 0.007 } },
+  }
+}
+
+pub fn sketched(first: Sketch, rest: [Sketch]) -> Lens {
+  surfaces = [first.surface()] + rest.first_items(8).map(sketch => sketch.surface())
+  Lens { surfaces, stop: 0, beam: 10.0, field: 10.0 }
+}

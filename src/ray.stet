@@ -1,0 +1,108 @@
+// Follows one ray through a lens exactly, by Snell's law in three dimensions.
+import ./surface { Color, Surface, slack }
+
+// z runs along the axis, toward the sensor.
+pub data Vector { x: F64, y: F64, z: F64 }
+
+// `heading` has a length of 1.
+pub data Ray { from: Vector, heading: Vector }
+
+pub type Loss = missed | reflected
+
+// The sensor's row is the one after the last surface's.
+pub type Fate = arrived(x: F64, y: F64) | lost(row: Size, loss: Loss)
+
+pub data Trail {
+  // Where the ray met each surface that it reached, measured from that surface's center.
+  points: List<Vector>,
+  // The way it was going when it arrived or was lost.
+  heading: Vector,
+  fate: Fate,
+}
+
+fn Vector.dot(self, other: Vector) -> F64 { @x * other.x + @y * other.y + @z * other.z }
+
+fn Vector.scaled(self, factor: F64) -> Vector {
+  Vector { x: @x * factor, y: @y * factor, z: @z * factor }
+}
+
+fn Vector.plus(self, other: Vector) -> Vector {
+  Vector { x: @x + other.x, y: @y + other.y, z: @z + other.z }
+}
+
+fn Ray.at(self, length: F64) -> Vector { @from.plus(@heading.scaled(length)) }
+
+// `start` is measured from the center of the first surface.
+pub fn follow(surfaces: [Surface], color: Color, start: Ray) -> Trail {
+  // A ray arrives only by way of every surface, within its width.
+  claim if result.fate is :arrived(_, _) { result.points.size == surfaces.size }
+  claim result.points.size <= surfaces.size
+  claim every row, point in result.points { is_within(point, surfaces[row].width) }
+
+  var ray = start, index = 1.0, points = List<Vector>()
+  for row, surface in surfaces {
+    // The light comes from infinity, so the first surface is ahead of it wherever `start` is.
+    point = meet(ray, surface.curvature, may_go_back: row == 0)
+      else return Trail { points, heading: ray.heading, fate: :lost(row, :missed) }
+    if not is_within(point, surface.width) {
+      return Trail { points, heading: ray.heading, fate: :lost(row, :missed) }
+    }
+
+    points.push(point)
+    next_index = surface.glass.index(color)
+    heading = bend(ray.heading, normal_at(point, surface.curvature), index / next_index)
+      else return Trail { points, heading: ray.heading, fate: :lost(row, :reflected) }
+    ray = Ray { from: Vector { ..point, z: point.z - surface.distance }, heading }
+    index = next_index
+  }
+
+  fate: Fate = match meet(ray, 0.0, may_go_back: false) {
+    some(point) => :arrived(point.x, point.y)
+    none => :lost(surfaces.size, :missed)
+  }
+
+  Trail { points, heading: ray.heading, fate }
+}
+
+fn is_within(point: Vector, width: F64) -> Bool {
+  (point.x * point.x + point.y * point.y).sqrt() <= width / 2.0 + slack
+}
+
+// Returns where a ray meets the half of a sphere that passes through the origin. Where surfaces
+// cross, a ray can be past the next one already. Real light doesn't go back for it, so it misses.
+fn meet(ray: Ray, curvature: F64, may_go_back: Bool) -> Vector? {
+  if not (ray.heading.z > 0.0) { return none }
+
+  // Working from the plane z = 0 keeps the precision of a ray that starts far away.
+  to_plane = -ray.from.z / ray.heading.z
+  near = ray.at(to_plane)
+  offset = curvature * (near.x * near.x + near.y * near.y)
+  approach = ray.heading.z - curvature * (near.x * ray.heading.x + near.y * ray.heading.y)
+  discriminant = approach * approach - curvature * offset
+  if not (discriminant >= 0.0) { return none }
+
+  // These are two forms of one root. Each is used where it doesn't subtract near-equal numbers.
+  to_sphere = if approach > 0.0 {
+    offset / (approach + discriminant.sqrt())
+  } else {
+    (approach - discriminant.sqrt()) / curvature
+  }
+
+  point = near.plus(ray.heading.scaled(to_sphere))
+  is_ahead = may_go_back or to_plane + to_sphere >= -slack
+  is_on_near_half = curvature * point.z <= 1.0
+  if is_ahead and is_on_near_half and point.dot(point).is_finite() { point } else { none }
+}
+
+fn normal_at(point: Vector, curvature: F64) -> Vector {
+  Vector { x: -curvature * point.x, y: -curvature * point.y, z: 1.0 - curvature * point.z }
+}
+
+// Snell's law, where `ratio` is the index before the surface over the index after it. Returns none
+// if the ray is totally reflected.
+fn bend(heading: Vector, normal: Vector, ratio: F64) -> Vector? {
+  cos_in = heading.dot(normal)
+  cos_out_squared = 1.0 - ratio * ratio * (1.0 - cos_in * cos_in)
+  if cos_out_squared < 0.0 { return none }
+  heading.scaled(ratio).plus(normal.scaled(cos_out_squared.sqrt() - ratio * cos_in))
+}
