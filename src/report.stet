@@ -1,13 +1,19 @@
 // The lines that say how well the lens works.
 import extra/term_ui as ui
 import extra/tui { Run, Style }
+import ./analysis { Analysis }
 import ./lens { Lens }
 import ./paraxial
 import ./sheet { fixed }
+import ./tally { Tally }
 
+const alarm = Style { color: :red, bold: true }
 const warning = Style { color: :yellow }
 
-pub fn show(lens: Lens) { line("Focus", focus_runs(lens)) }
+pub fn show(lens: Lens, found: Analysis) {
+  line("Focus", focus_runs(lens))
+  line("Rays", ray_runs(found.tally))
+}
 
 fn line(title: Str, take runs: List<Run>) {
   runs.insert(0, Run { text: title.pad_end(7), style: Style { bold: true } })
@@ -32,4 +38,17 @@ fn focus_runs(lens: Lens) -> List<Run> {
 
   speed = length.abs() / lens.beam
   [Run { text: "focal length {fixed(length, 3)} mm, f/{fixed(speed, 1)}, " }, place]
+}
+
+fn ray_runs(rays: Tally) -> List<Run> {
+  losses = if rays.lost() == 0 {
+    Run { text: "0 lost" }
+  } else {
+    Run {
+      text: "{rays.lost()} lost ({rays.missed} missed, {rays.reflected} reflected)",
+      style: alarm,
+    }
+  }
+
+  [Run { text: "{rays.sent} sent = {rays.arrived} arrived + " }, losses]
 }

@@ -8,7 +8,7 @@ import ./sheet
 pub fn show(edit app: App) {
   for line in sheet.lines(app.lens, 0, app.lens.surfaces.size) { ui.label(line.text()) }
   ui.spacer()
-  report.show(app.lens)
+  report.show(app.lens, app.analysis)
   if ui.is_pressed(:char('q'), help: "quit") { ui.quit() }
   ui.key_help()
 }

@@ -18,3 +18,7 @@ test "the table has a row for each surface" {
 test "the focal length is reported" {
   expect screen_after("").contains("focal length 50.019 mm, f/5.0, focus 0.224 mm behind")
 }
+
+test "the rays are counted" {
+  expect screen_after("").contains("549 sent = 549 arrived + 0 lost")
+}

@@ -1,0 +1,28 @@
+// All that tracing tells us about a lens. It's worked out once after each edit.
+import ./beam { Beam, Shot }
+import ./lens { Lens }
+import ./tally { Tally }
+
+pub data Analysis {
+  // From the center of the picture to its edge.
+  beams: [Beam; 3],
+  tally: Tally,
+  // The rays that each row lost, and last, those that left the lens but missed the sensor.
+  by_row: List<Tally>,
+}
+
+pub fn of(lens: Lens) -> Analysis {
+  claim result.tally.sent == 549
+
+  beams = [beam.send(lens, :center), beam.send(lens, :middle), beam.send(lens, :edge)]
+  shots = beams[0].shots + beams[1].shots + beams[2].shots
+  Analysis {
+    tally: tally.of(shots),
+    by_row: List.filled_by(lens.surfaces.size + 1, row => lost_at(shots, row)),
+    beams,
+  }
+}
+
+fn lost_at(shots: [Shot], row: Int) -> Tally {
+  tally.of(shots.filter(shot => shot.fate is :lost(at, _) and at == row))
+}

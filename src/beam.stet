@@ -1,0 +1,66 @@
+// The rays that are sent through a lens: a beam from each of three points of the subject.
+import math { tau }
+import ./lens { Lens }
+import ./paraxial
+import ./ray { Fate, Ray, Trail, Vector }
+import ./surface { Color }
+
+// Where a beam comes from. `share` is its part of the lens's field angle.
+pub table Source | share: F64 {
+  center         | 0.0
+  middle         | 0.7
+  edge           | 1.0
+}
+
+// A place in a beam's cross section, where the rim is at a distance of 1.
+pub data Offset { x: F64, y: F64 }
+
+const rings = 4
+
+// One ray in the middle, and rings of 6, 12, 18 and 24 around it.
+const pattern: List<Offset> = ring_pattern()
+
+fn ring_pattern() -> List<Offset> {
+  var offsets: List<Offset> = [Offset { x: 0.0, y: 0.0 }]
+  for ring in 1..=rings {
+    radius = F64(ring) / F64(rings)
+    for spoke in 0..6 * ring {
+      angle = tau * F64(spoke) / F64(6 * ring)
+      offsets.push(Offset { x: radius * angle.sin(), y: radius * angle.cos() })
+    }
+  }
+
+  offsets
+}
+
+pub data Shot { color: Color, fate: Fate }
+
+pub data Beam { source: Source, shots: List<Shot> }
+
+// Follows one ray of a beam.
+pub fn trail(lens: Lens, source: Source, color: Color, offset: Offset) -> Trail {
+  angle = (lens.field * source.share).to_radians()
+
+  // If the stop can't be aimed at, the first surface is.
+  depth = paraxial.entrance_pupil(lens.surfaces, lens.stop) else 0.0
+  radius = lens.beam / 2.0
+  ray.follow(lens.surfaces, color, Ray {
+    from: Vector { x: offset.x * radius, y: offset.y * radius, z: depth },
+    heading: Vector { x: 0.0, y: angle.sin(), z: angle.cos() },
+  })
+}
+
+pub fn send(lens: Lens, source: Source) -> Beam {
+  // 61 rays in each of three colors, whatever becomes of them.
+  claim result.shots.size == 183
+
+  var shots = List<Shot>()
+  for color in Color.all {
+    shots.append(pattern.map(offset => Shot {
+      color,
+      fate: trail(lens, source, color, offset).fate,
+    }))
+  }
+
+  Beam { source, shots }
+}
