@@ -1,5 +1,6 @@
 // All that tracing tells us about a lens. It's worked out once after each edit.
 import ./beam { Beam, Shot }
+import ./blur
 import ./lens { Lens }
 import ./tally { Tally }
 
@@ -9,6 +10,7 @@ pub data Analysis {
   tally: Tally,
   // The rays that each row lost, and last, those that left the lens but missed the sensor.
   by_row: List<Tally>,
+  score: Int,
 }
 
 pub fn of(lens: Lens) -> Analysis {
@@ -19,8 +21,13 @@ pub fn of(lens: Lens) -> Analysis {
   Analysis {
     tally: tally.of(shots),
     by_row: List.filled_by(lens.surfaces.size + 1, row => lost_at(shots, row)),
+    score: blur.score(beams),
     beams,
   }
+}
+
+pub fn Analysis.reading(self) -> blur.Reading {
+  blur.Reading { score: @score, lost: @tally.lost() }
 }
 
 fn lost_at(shots: [Shot], row: Int) -> Tally {

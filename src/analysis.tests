@@ -31,6 +31,6 @@ test "rays that reflect are counted apart from those that miss" {
 test "a slanting beam is aimed at the stop" {
   // The aim is paraxial, so its error grows with the cube of the angle, to 0.23 mm at 20 degrees.
   lens = Lens { ..catalog.triplet(), field: 2.0 }
-  middle_ray = beam.trail(lens, :edge, :green, beam.Offset { x: 0.0, y: 0.0 })
+  middle_ray = beam.trail(lens, :edge, :green, beam.middle)
   expect middle_ray.points[lens.stop].y.abs() < 0.001 and middle_ray.points[0].y < -0.3
 }

@@ -15,13 +15,15 @@ pub table Source | share: F64 {
 // A place in a beam's cross section, where the rim is at a distance of 1.
 pub data Offset { x: F64, y: F64 }
 
+pub const middle = Offset { x: 0.0, y: 0.0 }
+
 const rings = 4
 
 // One ray in the middle, and rings of 6, 12, 18 and 24 around it.
 const pattern: List<Offset> = ring_pattern()
 
 fn ring_pattern() -> List<Offset> {
-  var offsets: List<Offset> = [Offset { x: 0.0, y: 0.0 }]
+  var offsets: List<Offset> = [middle]
   for ring in 1..=rings {
     radius = F64(ring) / F64(rings)
     for spoke in 0..6 * ring {
@@ -35,7 +37,15 @@ fn ring_pattern() -> List<Offset> {
 
 pub data Shot { color: Color, fate: Fate }
 
-pub data Beam { source: Source, shots: List<Shot> }
+// The pattern, in each of three colors.
+pub const rays_in_beam = 183
+
+pub data Beam {
+  source: Source,
+  // The green ray in the middle of the beam, which blur is measured from.
+  center: Fate,
+  shots: List<Shot>,
+} where shots.size == rays_in_beam
 
 // Follows one ray of a beam.
 pub fn trail(lens: Lens, source: Source, color: Color, offset: Offset) -> Trail {
@@ -51,9 +61,6 @@ pub fn trail(lens: Lens, source: Source, color: Color, offset: Offset) -> Trail 
 }
 
 pub fn send(lens: Lens, source: Source) -> Beam {
-  // 61 rays in each of three colors, whatever becomes of them.
-  claim result.shots.size == 183
-
   var shots = List<Shot>()
   for color in Color.all {
     shots.append(pattern.map(offset => Shot {
@@ -62,5 +69,5 @@ pub fn send(lens: Lens, source: Source) -> Beam {
     }))
   }
 
-  Beam { source, shots }
+  Beam { source, center: trail(lens, source, :green, middle).fate, shots }
 }

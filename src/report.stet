@@ -2,9 +2,10 @@
 import extra/term_ui as ui
 import extra/tui { Run, Style }
 import ./analysis { Analysis }
+import ./blur
 import ./lens { Lens }
 import ./paraxial
-import ./sheet { fixed }
+import ./sheet { fixed, small_length }
 import ./tally { Tally }
 
 const alarm = Style { color: :red, bold: true }
@@ -12,6 +13,7 @@ const warning = Style { color: :yellow }
 
 pub fn show(lens: Lens, found: Analysis) {
   line("Focus", focus_runs(lens))
+  line("Blur", blur_runs(found))
   line("Rays", ray_runs(found.tally))
 }
 
@@ -38,6 +40,17 @@ fn focus_runs(lens: Lens) -> List<Run> {
 
   speed = length.abs() / lens.beam
   [Run { text: "focal length {fixed(length, 3)} mm, f/{fixed(speed, 1)}, " }, place]
+}
+
+fn score_text(nanometers: Int) -> Text { small_length(F64(nanometers) / 1e6) }
+
+fn blur_runs(found: Analysis) -> List<Run> {
+  var runs: List<Run> = [Run { text: "score {score_text(found.score)}" }]
+  if found.tally.lost() > 0 {
+    runs.push(Run { text: " with {found.tally.lost()} lost", style: alarm })
+  }
+
+  runs
 }
 
 fn ray_runs(rays: Tally) -> List<Run> {

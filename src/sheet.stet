@@ -9,6 +9,11 @@ pub fn fixed(value: F64, places: Places) -> Text {
   (if is_zero { 0.0 } else { value }).to_fixed(places)
 }
 
+// Takes millimeters.
+pub fn small_length(length: F64) -> Text {
+  if length.abs() < 1.0 { "{fixed(length * 1000.0, 1)} µm" } else { "{fixed(length, 3)} mm" }
+}
+
 // The text of each column, padded so that the rows line up.
 pub data Line { label: Text, cells: List<Text>, material: Text }
 
@@ -40,3 +45,4 @@ pub fn lines(lens: Lens, first: Size, end: Size) -> List<Line> {
 pub fn Line.text(self) -> Text { "{@label}  {@cells.join("  ")}  {@material}" }
 
 expect fixed(-0.001, 2) == "0.00" and fixed(-0.006, 2) == "-0.01"
+expect small_length(0.01234) == "12.3 µm" and small_length(2.5) == "2.500 mm"
