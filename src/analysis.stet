@@ -1,6 +1,7 @@
 // All that tracing tells us about a lens. It's worked out once after each edit.
 import ./beam { Beam, Shot }
 import ./blur
+import ./fringe { Fringe }
 import ./lens { Lens }
 import ./tally { Tally }
 
@@ -11,6 +12,7 @@ pub data Analysis {
   // The rays that each row lost, and last, those that left the lens but missed the sensor.
   by_row: List<Tally>,
   score: Int,
+  fringe: Fringe,
 }
 
 pub fn of(lens: Lens) -> Analysis {
@@ -22,6 +24,7 @@ pub fn of(lens: Lens) -> Analysis {
     tally: tally.of(shots),
     by_row: List.filled_by(lens.surfaces.size + 1, row => lost_at(shots, row)),
     score: blur.score(beams),
+    fringe: fringe.of(lens),
     beams,
   }
 }

@@ -3,6 +3,7 @@ import extra/term_ui as ui
 import extra/tui { Run, Style }
 import ./analysis { Analysis }
 import ./blur
+import ./fringe { Fringe }
 import ./lens { Lens }
 import ./paraxial
 import ./sheet { fixed, small_length }
@@ -14,6 +15,7 @@ const warning = Style { color: :yellow }
 pub fn show(lens: Lens, found: Analysis) {
   line("Focus", focus_runs(lens))
   line("Blur", blur_runs(found))
+  line("Color", [Run { text: fringe_text(found.fringe) }])
   line("Rays", ray_runs(found.tally))
 }
 
@@ -51,6 +53,22 @@ fn blur_runs(found: Analysis) -> List<Run> {
   }
 
   runs
+}
+
+fn fringe_text(fringe: Fringe) -> Text {
+  axis = match fringe.along_axis {
+    some(shift) =>
+      "blue focuses {small_length(shift.abs())} {if shift < 0.0 { "behind" } else { "before" }} red"
+    none => "no focus to compare"
+  }
+
+  edge = match fringe.at_edge {
+    some(shift) =>
+      "blue is {small_length(shift.abs())} {if shift < 0.0 { "inside" } else { "outside" }} red"
+    none => "the central ray is lost"
+  }
+
+  "{axis}; at the edge, {edge}"
 }
 
 fn ray_runs(rays: Tally) -> List<Run> {

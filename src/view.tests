@@ -22,3 +22,7 @@ test "the focal length is reported" {
 test "the rays are counted" {
   expect screen_after("").contains("549 sent = 549 arrived + 0 lost")
 }
+
+test "color fringing is reported" {
+  expect screen_after("").contains("blue focuses 80.5 µm before red; at the edge, blue is")
+}
