@@ -1,6 +1,7 @@
 // All that tracing tells us about a lens. It's worked out once after each edit.
 import ./beam { Beam, Shot }
 import ./blur
+import ./crossing
 import ./fringe { Fringe }
 import ./lens { Lens }
 import ./tally { Tally }
@@ -11,6 +12,8 @@ pub data Analysis {
   tally: Tally,
   // The rays that each row lost, and last, those that left the lens but missed the sensor.
   by_row: List<Tally>,
+  // For each row and then the sensor, the first row that it crosses.
+  crossings: List<Int?>,
   score: Int,
   fringe: Fringe,
 }
@@ -23,6 +26,7 @@ pub fn of(lens: Lens) -> Analysis {
   Analysis {
     tally: tally.of(shots),
     by_row: List.filled_by(lens.surfaces.size + 1, row => lost_at(shots, row)),
+    crossings: crossing.partners(crossing.outlines(lens.surfaces)),
     score: blur.score(beams),
     fringe: fringe.of(lens),
     beams,

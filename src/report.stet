@@ -17,6 +17,7 @@ pub fn show(lens: Lens, found: Analysis) {
   line("Blur", blur_runs(found))
   line("Color", [Run { text: fringe_text(found.fringe) }])
   line("Rays", ray_runs(found.tally))
+  if crossing_text(found.crossings) is some(text) { line("Fault", [Run { text, style: alarm }]) }
 }
 
 fn line(title: Str, take runs: List<Run>) {
@@ -82,4 +83,27 @@ fn ray_runs(rays: Tally) -> List<Run> {
   }
 
   [Run { text: "{rays.sent} sent = {rays.arrived} arrived + " }, losses]
+}
+
+// The table may be scrolled away from the rows that cross, so this is always on the screen.
+fn crossing_text(crossings: [Int?]) -> Text? {
+  row = try crossings.find_where(partner => partner is not none)
+  other = try crossings[row]
+  name = if other == crossings.size - 1 { "the sensor" } else { "row {other + 1}" }
+  count = crossings.count(partner => partner is not none)
+  "row {row + 1} crosses {name}{if count > 2 { " ({count} surfaces cross in all)" } else { "" }}"
+}
+
+// What's wrong with one row, for the table's last column.
+pub fn row_faults(found: Analysis, row: Size) -> Run {
+  var faults = List<Text>()
+  if found.crossings[row] is some(other) {
+    is_sensor = other == found.crossings.size - 1
+    faults.push(if is_sensor { "crosses sensor" } else { "crosses {other + 1}" })
+  }
+
+  losses = found.by_row[row]
+  if losses.missed > 0 { faults.push("{losses.missed} miss") }
+  if losses.reflected > 0 { faults.push("{losses.reflected} reflect") }
+  Run { text: faults.join(", "), style: alarm }
 }

@@ -1,4 +1,5 @@
 // A Session runs the view with no terminal.
+import ./catalog
 
 // Returns the text on the screen after these keys are typed.
 fn screen_after(keys: Str, size: (Int, Int) = (80, 24)) -> Text {
@@ -25,4 +26,13 @@ test "the rays are counted" {
 
 test "color fringing is reported" {
   expect screen_after("").contains("blue focuses 80.5 µm before red; at the edge, blue is")
+}
+
+test "crossed surfaces are flagged in their rows and in the report" {
+  var lens = catalog.triplet()
+  lens.surfaces[0].distance = 1.0
+  var app = App.new(lens), session = ui.Session.new((80, 24))
+  screen = session.render((edit provider) => with ui.View = edit provider { show(edit app) }).text()
+  expect screen.contains("SK16  crosses 2") and screen.contains("air   crosses 1")
+  expect screen.contains("Fault  row 1 crosses row 2")
 }

@@ -1,0 +1,71 @@
+// Finds surfaces that pass through each other, which nobody could grind or assemble.
+import ./surface { Surface, slack }
+
+// A surface's shape, and the place of its center along the axis.
+pub data Outline { position: F64, curvature: F64, half_width: F64 }
+
+// Returns an outline for each surface, and then one for the sensor, which has no rim.
+pub fn outlines(surfaces: [Surface]) -> List<Outline> {
+  claim result.size == surfaces.size + 1
+
+  var placed = List<Outline>(), position = 0.0
+  for surface in surfaces {
+    // A surface can't be wider than its sphere.
+    half_width = min(surface.width / 2.0, 1.0 / surface.curvature.abs())
+    placed.push(Outline { position, curvature: surface.curvature, half_width })
+    position += surface.distance
+  }
+
+  placed.push(Outline { position, curvature: 0.0, half_width: F64.infinity() })
+  placed
+}
+
+// The place along the axis of the surface at this height, which is within its half width.
+pub fn Outline.depth_at(self, height: F64) -> F64 {
+  sine = @curvature * height
+
+  // At the rim of a full hemisphere, rounding can leave the sine just above 1.
+  @position + sine * height / (1.0 + max(1.0 - sine * sine, 0.0).sqrt())
+}
+
+// The gap between two spheres only grows or only shrinks from the axis outward, so it's narrowest
+// either on the axis or at the nearer rim.
+fn are_crossed(front: Outline, back: Outline) -> Bool {
+  rim = min(front.half_width, back.half_width)
+  back.position < front.position - slack or back.depth_at(rim) < front.depth_at(rim) - slack
+}
+
+// Returns, for each outline, the first other one that it crosses. Neighbors aren't enough, since
+// two wide surfaces can meet around a narrow one that's between them.
+pub fn partners(placed: [Outline]) -> List<Int?> {
+  claim result.size == placed.size
+
+  // Both surfaces of a pair that cross are flagged, and no others are.
+  claim every back in 0..placed.size {
+    every front in 0..back {
+      if are_crossed(placed[front], placed[back]) {
+        result[front] is not none and result[back] is not none
+      }
+    }
+  }
+
+  claim every row, partner in result {
+    if partner is some(other) {
+      0 <= other < placed.size and are_crossed(placed[min(row, other)], placed[max(row, other)])
+    }
+  }
+
+  List.filled_by(placed.size, row => partner_of(placed, row))
+}
+
+fn partner_of(placed: [Outline], row: Int) -> Int? {
+  for front in 0..row {
+    if are_crossed(placed[front], placed[row]) { return front }
+  }
+
+  for back in row + 1..placed.size {
+    if are_crossed(placed[row], placed[back]) { return back }
+  }
+
+  none
+}
