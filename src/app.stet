@@ -1,10 +1,98 @@
-// What the user is working on. This module knows nothing about the screen.
+// What the user is working on, and where they are in it. This module doesn't draw anything.
 import ./analysis { Analysis }
 import ./catalog
+import ./design { Cell, Design, Edit }
 import ./lens { Lens }
+import ./surface { Column }
+import ./words
 
-pub type App { pub readonly lens: Lens, pub readonly analysis: Frozen<Analysis> }
+// A design, with what its rays showed.
+pub type Version { pub readonly design: Design, pub readonly analysis: Analysis }
+  // The figures on the screen are never those of an earlier lens.
+  claim identical(@analysis, analysis.of(@design.lens))
 
-pub fn App.new(take lens: Lens = catalog.triplet()) -> App {
-  App { analysis: Frozen.of(analysis.of(lens)), lens }
+fn traced(take current: Design) -> Frozen<Version> {
+  Frozen.of(Version { analysis: analysis.of(current.lens), design: current })
 }
+
+pub type App {
+  pub readonly now: Frozen<Version>,
+  pub readonly cursor: Cell = :surface(0, :curvature),
+  // A number that's still being typed.
+  pub readonly typed: Text = "",
+  // Why the last key was refused.
+  pub readonly complaint: Text = "",
+}
+
+pub type Direction = up | down | left | right
+
+const settings: [Cell; 3] = [:focal_length, :beam, :field]
+
+pub fn App.new(take lens: Lens = catalog.triplet()) -> App { App { now: traced(Design.new(lens)) } }
+
+// Returns false if the edit is refused.
+pub fn App.apply(edit self, change: Edit) -> Bool {
+  claim result or identical(@now, old @now)
+
+  next = @now.design.after(change) catch reason {
+    @complaint = words.refusal(reason)
+    return false
+  }
+
+  @now = traced(next)
+  true
+}
+
+pub fn App.clear_complaint(edit self) { @complaint.clear() }
+
+// As in a spreadsheet, moving away enters what was typed. If that's refused, the cursor stays.
+pub fn App.move(edit self, direction: Direction) {
+  @enter()
+  if @typed.is_empty() {
+    @cursor = neighbor(@cursor, direction, @now.design.lens.surfaces.size)
+  }
+}
+
+fn neighbor(cell: Cell, direction: Direction, rows: Size) -> Cell {
+  step = if direction is :up | :left { -1 } else { 1 }
+  is_sideways = direction is :left | :right
+  if cell is :surface(row, column) {
+    if is_sideways {
+      return :surface(row, Column.all.get(Int(column) + step) else column)
+    }
+
+    if row + step < 0 { return settings[min(Int(column), settings.size - 1)] }
+    return :surface(min(row + step, rows - 1), column)
+  }
+
+  at = settings.find(cell) else panic("a cell that's not in the table is a setting")
+  if direction is :down { return :surface(0, Column.all[at]) }
+  if is_sideways { settings.get(at + step) else cell } else { cell }
+}
+
+pub fn App.type_text(edit self, text: Str) { @typed.add(text) }
+
+pub fn App.backspace(edit self) { _ = @typed.pop() }
+
+pub fn App.cancel_typing(edit self) { @typed.clear() }
+
+// A number that's refused stays, to be corrected.
+pub fn App.enter(edit self) {
+  if @typed.is_empty() { return }
+  value = parse_number(@typed) else {
+    @complaint = "That isn't a number."
+    return
+  }
+
+  if @apply(:set(@cursor, value)) { @typed.clear() }
+}
+
+// Accepts a fraction too, since lenses are usually published with radii and not curvatures.
+fn parse_number(text: Str) -> F64? {
+  (top, bottom) = text.cut('/')
+  value = (try top.trim().to_float()) / (try (bottom else "1").trim().to_float())
+  if value.is_finite() { value } else { none }
+}
+
+expect parse_number("-.5") == -0.5 and parse_number("1/-50") == -0.02
+expect parse_number(each("-", "1,5", "1/0", "1/", "1/2/3", "1e999")) is none

@@ -56,3 +56,18 @@ pub fn Surface.get(self, column: Column) -> F64 {
     :blue => @glass.blue
   }
 }
+
+// Returns none if the value is outside the column's range.
+pub fn Surface.with_value(self, column: Column, value: F64) -> Surface? {
+  var changed = self
+  match column {
+    :curvature => changed.curvature = try Curvature.of(value)
+    :width => changed.width = try Width.of(value)
+    :distance => changed.distance = try Distance.of(value)
+    :red => changed.glass.red = try Index.of(value)
+    :green => changed.glass.green = try Index.of(value)
+    :blue => changed.glass.blue = try Index.of(value)
+  }
+
+  changed
+}

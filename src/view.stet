@@ -1,20 +1,40 @@
-// What the screen shows, and what each key does.
+// Lays out the screen.
 import extra/term_ui as ui
-import extra/tui { Run }
+import extra/tui { Run, Style }
 import ./app { App }
+import ./grid
+import ./keys
 import ./report
-import ./sheet
+import ./words
+
+const key_line = "arrows move  0-9 type  q quit"
 
 // This runs again after every key, so it changes the state only inside a handler.
 pub fn show(edit app: App) {
-  for at, line in sheet.lines(app.lens, 0, app.lens.surfaces.size) {
-    var runs: List<Run> = [Run { text: "{line.text()} " }]
-    if at > 0 { runs.push(report.row_faults(app.analysis, at - 1)) }
-    ui.styled_text(runs, wraps: false)
+  ui.intercept_keys(event => keys.handle(edit app, event))
+  ui.with_size((_, rows) => {
+    grid.show(app, room: max(rows / 3 - 2, 1))
+    ui.spacer()
+    report.show(app.now.design.lens, app.now.analysis)
+    status_line(app)
+    ui.label(key_line, Style { dim: true })
+  })
+}
+
+fn status_line(app: App) {
+  var runs = List<Run>()
+  if not app.typed.is_empty() {
+    runs.push(Run { text: "New value: {app.typed}_  ", style: Style { bold: true } })
   }
 
-  ui.spacer()
-  report.show(app.lens, app.analysis)
-  if ui.is_pressed(:char('q'), help: "quit") { ui.quit() }
-  ui.key_help()
+  runs.push(
+    if not app.complaint.is_empty() {
+      Run { text: app.complaint, style: Style { color: :red, bold: true } }
+    } else if not app.typed.is_empty() {
+      Run { text: "Enter sets it, and Esc cancels.", style: Style { dim: true } }
+    } else {
+      Run { text: words.hint(app.now.design, app.cursor), style: Style { color: :cyan } }
+    }
+  )
+  ui.styled_text(runs)
 }

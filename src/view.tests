@@ -1,13 +1,22 @@
 // A Session runs the view with no terminal.
-import ./catalog
+import extra/tui { Frame }
 
-// Returns the text on the screen after these keys are typed.
-fn screen_after(keys: Str, size: (Int, Int) = (80, 24)) -> Text {
+const up = "\x1b[A"
+const down = "\x1b[B"
+const right = "\x1b[C"
+const left = "\x1b[D"
+const escape = "\x1b"
+
+fn frame_after(keys: Str, size: (Int, Int) = (80, 24)) -> Frame {
   var app = App.new(), session = ui.Session.new(size)
   session.send_keys(keys, uses_alt: false)
-  frame = session.render((edit provider) => with ui.View = edit provider { show(edit app) })
-  frame.text()
+  session.render((edit provider) => with ui.View = edit provider { show(edit app) })
 }
+
+fn screen_after(keys: Str, size: (Int, Int) = (80, 24)) -> Text { frame_after(keys, size).text() }
+
+// The text of the cell that the cursor is on.
+fn cell_after(keys: Str) -> Text { ui.highlighted_text(frame_after(keys)).trim() }
 
 test "the table has a row for each surface" {
   screen = screen_after("")
@@ -29,10 +38,33 @@ test "color fringing is reported" {
 }
 
 test "crossed surfaces are flagged in their rows and in the report" {
-  var lens = catalog.triplet()
-  lens.surfaces[0].distance = 1.0
-  var app = App.new(lens), session = ui.Session.new((80, 24))
-  screen = session.render((edit provider) => with ui.View = edit provider { show(edit app) }).text()
+  screen = screen_after("{right}{right}1\r")
   expect screen.contains("SK16  crosses 2") and screen.contains("air   crosses 1")
   expect screen.contains("Fault  row 1 crosses row 2")
+}
+
+test "the arrows reach every cell, and stop at the edges" {
+  expect cell_after(left) == "0.045426"
+  expect cell_after(down.repeat(9) + right) == "15.00"
+  expect cell_after(right.repeat(9)) == "1.6276"
+  expect cell_after(up + up + left) == "50.019 mm"
+  expect cell_after(up + right.repeat(5)) == "20.0°"
+  expect cell_after(up + right + down) == "19.00"
+}
+
+test "a typed number is entered by Enter or by moving away, and the rays are traced again" {
+  expect cell_after("1/255\x7f\r") == "0.040000"
+  screen = screen_after("{right}4{down}")
+  expect screen.contains("0.045426   4.00") and not screen.contains("549 arrived")
+}
+
+test "what's refused stays to be corrected, and Esc drops it" {
+  expect screen_after("1,5{down}").contains("New value: 1,5_  That isn't a number.")
+  expect screen_after("50\r").contains("For a radius of 50 mm, type 1/50")
+  expect screen_after("50\r{escape}") == screen_after("")
+}
+
+test "a short screen scrolls the table to the cursor" {
+  screen = screen_after(down.repeat(5), (80, 15))
+  expect screen.contains("rows 4-6 of 6") and screen.contains("-0.054362")
 }

@@ -1,0 +1,60 @@
+// Draws the table, with the settings above it and the cursor in it.
+import extra/term_ui as ui
+import extra/tui { Run, Style }
+import ./app { App }
+import ./design { Cell }
+import ./report
+import ./sheet { fixed }
+import ./surface { Column }
+
+// Shows at most `room` surfaces, around the cursor.
+pub fn show(app: App, room: Size) {
+  lens = app.now.design.lens
+  count = min(room, lens.surfaces.size)
+  cursor_row = if app.cursor is :surface(row, _) { row } else { 0 }
+  first = (cursor_row - count / 2).clamp(0, lens.surfaces.size - count)
+
+  settings_line(app)
+  for at, line in sheet.lines(lens, first, first + count) {
+    if at > 0 {
+      surface_line(app, first + at - 1, line)
+    } else {
+      extent = "  rows {first + 1}-{first + count} of {lens.surfaces.size}"
+      ui.label(line.text() + if count < lens.surfaces.size { extent } else { "" }, Style {
+        bold: true,
+      })
+    }
+  }
+}
+
+fn settings_line(app: App) {
+  lens = app.now.design.lens
+  length = app.now.design.value(:focal_length).map(value => "{fixed(value, 3)} mm") else "none"
+  ui.styled_text(
+    runs: [
+      Run { text: "Focal length " },
+      cell_run(app, :focal_length, length),
+      Run { text: "   Beam " },
+      cell_run(app, :beam, "{fixed(lens.beam, 2)} mm"),
+      Run { text: "   Field " },
+      cell_run(app, :field, "{fixed(lens.field, 1)}°"),
+    ],
+    wraps: false,
+  )
+}
+
+fn surface_line(app: App, row: Size, line: sheet.Line) {
+  var runs: List<Run> = [Run { text: line.label }]
+  for column in Column.all {
+    runs.push(Run { text: "  " })
+    runs.push(cell_run(app, :surface(row, column), line.cells[Int(column)]))
+  }
+
+  runs.push(Run { text: "  {line.material} ", style: Style { dim: true } })
+  runs.push(report.row_faults(app.now.analysis, row))
+  ui.styled_text(runs, wraps: false)
+}
+
+fn cell_run(app: App, cell: Cell, text: Str) -> Run {
+  Run { text, style: Style { reverse: cell == app.cursor } }
+}

@@ -1,0 +1,42 @@
+// What each key does.
+import extra/term_ui as ui
+import extra/tui { Event, Key }
+import ./app { App }
+
+// Returns false for an event that's left to the library, such as Ctrl-C.
+pub fn handle(edit app: App, event: Event) -> Bool {
+  match event {
+    :key(key, :plain) => {
+      app.clear_complaint()
+      press(edit app, key)
+    }
+    :paste(text) => app.type_text(text.trim())
+    else => return false
+  }
+
+  true
+}
+
+fn press(edit app: App, key: Key) {
+  match key {
+    :up => app.move(:up)
+    :down => app.move(:down)
+    :left => app.move(:left)
+    :right | :tab => app.move(:right)
+    :enter => app.enter()
+    :backspace => app.backspace()
+    :escape => app.cancel_typing()
+    // Once a number is begun, it takes every character, or "1,5" would quietly become 15.
+    :char(char) if not app.typed.is_empty() or char is '0'..='9' | '.' | '-' | '+' =>
+      app.type_text("{char}")
+    :char(char) => command(edit app, char)
+    else => {}
+  }
+}
+
+fn command(edit app: App, char: Char) {
+  match char {
+    'q' => ui.quit()
+    else => {}
+  }
+}
