@@ -1,5 +1,6 @@
 // What the user is working on, and where they are in it. This module doesn't draw anything.
 import ./analysis { Analysis }
+import ./blur
 import ./catalog
 import ./design { Cell, Design, Edit }
 import ./lens { Lens }
@@ -17,6 +18,11 @@ fn traced(take current: Design) -> Frozen<Version> {
 
 pub type App {
   pub readonly now: Frozen<Version>,
+  // What undo and redo go back to, the nearest last.
+  past: List<Frozen<Design>> = [],
+  future: List<Frozen<Design>> = [],
+  // The blur of the lens that was on the screen before this one.
+  pub readonly before: blur.Reading? = none,
   pub readonly cursor: Cell = :surface(0, :curvature),
   // A number that's still being typed.
   pub readonly typed: Text = "",
@@ -39,9 +45,41 @@ pub fn App.apply(edit self, change: Edit) -> Bool {
     return false
   }
 
-  @now = traced(next)
+  if next != @now.design {
+    @past.push(Frozen.of(@now.design))
+    @future.clear()
+    @switch_to(next)
+  }
+
   true
 }
+
+fn App.switch_to(edit self, take next: Design) {
+  @before = @now.analysis.reading()
+  @now = traced(next)
+}
+
+pub fn App.undo(edit self) {
+  earlier = @past.pop() else {
+    @complaint = "There's nothing to undo."
+    return
+  }
+
+  @future.push(Frozen.of(@now.design))
+  @switch_to(earlier)
+}
+
+pub fn App.redo(edit self) {
+  later = @future.pop() else {
+    @complaint = "There's nothing to redo."
+    return
+  }
+
+  @past.push(Frozen.of(@now.design))
+  @switch_to(later)
+}
+
+pub fn App.nudge(edit self, steps: Int) { _ = @apply(:nudge(@cursor, steps)) }
 
 pub fn App.clear_complaint(edit self) { @complaint.clear() }
 

@@ -7,7 +7,7 @@ import ./surface { Column, Width }
 // The first three are above the table.
 pub type Cell = focal_length | beam | field | surface(row: Size, column: Column)
 
-pub type Edit = set(Cell, F64)
+pub type Edit = set(Cell, F64) | nudge(Cell, steps: Int)
 
 pub type Refusal = out_of_range(Cell) | nothing_solves
 
@@ -26,18 +26,36 @@ pub fn Design.value(self, cell: Cell) -> F64? {
 }
 
 pub fn Design.after(self, change: Edit) -> Design {
-  var lens = @lens
   match change {
-    :set(cell, value) => {
-      refusal = Refusal.out_of_range(cell)
-      match cell {
-        :focal_length => fail Refusal.nothing_solves
-        :beam => lens.beam = Width.of(value) else fail refusal
-        :field => lens.field = FieldAngle.of(value) else fail refusal
-        :surface(row, column) =>
-          lens.surfaces[row] = lens.surfaces[row].with_value(column, value) else fail refusal
-      }
+    :set(cell, value) => @with_value(cell, value)
+    :nudge(cell, steps) => {
+      value = @value(cell) else fail Refusal.nothing_solves
+
+      // Rounding lets a step up and a step down come back to exactly the same number.
+      @with_value(cell, (value + F64(steps) * step_of(cell)).round_to(10))
     }
+  }
+}
+
+fn step_of(cell: Cell) -> F64 {
+  match cell {
+    :focal_length | :beam | :field => 0.5
+    :surface(_, :curvature) => 0.0001
+    :surface(_, :width) => 0.1
+    :surface(_, :distance) => 0.05
+    :surface(_, :red | :green | :blue) => 0.001
+  }
+}
+
+fn Design.with_value(self, cell: Cell, value: F64) -> Design {
+  var lens = @lens
+  refusal = Refusal.out_of_range(cell)
+  match cell {
+    :focal_length => fail Refusal.nothing_solves
+    :beam => lens.beam = Width.of(value) else fail refusal
+    :field => lens.field = FieldAngle.of(value) else fail refusal
+    :surface(row, column) =>
+      lens.surfaces[row] = lens.surfaces[row].with_value(column, value) else fail refusal
   }
 
   Design { lens }

@@ -36,6 +36,12 @@ fn press(edit app: App, key: Key) {
 
 fn command(edit app: App, char: Char) {
   match char {
+    '[' => app.nudge(-1)
+    ']' => app.nudge(1)
+    '{' => app.nudge(-10)
+    '}' => app.nudge(10)
+    'u' => app.undo()
+    'U' => app.redo()
     'q' => ui.quit()
     else => {}
   }

@@ -12,9 +12,9 @@ import ./tally { Tally }
 const alarm = Style { color: :red, bold: true }
 const warning = Style { color: :yellow }
 
-pub fn show(lens: Lens, found: Analysis) {
+pub fn show(lens: Lens, found: Analysis, before: blur.Reading?) {
   line("Focus", focus_runs(lens))
-  line("Blur", blur_runs(found))
+  line("Blur", blur_runs(found.reading(), before))
   line("Color", [Run { text: fringe_text(found.fringe) }])
   line("Rays", ray_runs(found.tally))
   if crossing_text(found.crossings) is some(text) { line("Fault", [Run { text, style: alarm }]) }
@@ -47,11 +47,20 @@ fn focus_runs(lens: Lens) -> List<Run> {
 
 fn score_text(nanometers: Int) -> Text { small_length(F64(nanometers) / 1e6) }
 
-fn blur_runs(found: Analysis) -> List<Run> {
-  var runs: List<Run> = [Run { text: "score {score_text(found.score)}" }]
-  if found.tally.lost() > 0 {
-    runs.push(Run { text: " with {found.tally.lost()} lost", style: alarm })
+fn blur_runs(now: blur.Reading, before: blur.Reading?) -> List<Run> {
+  var runs: List<Run> = [Run { text: "score {score_text(now.score)}" }]
+  if now.lost > 0 {
+    runs.push(Run { text: " with {now.lost} lost", style: alarm })
   }
+
+  earlier = before else return runs
+  was = score_text(earlier.score)
+  runs.push(match blur.trend(earlier, now) {
+    :better => Run { text: "  ▼ better, was {was}", style: Style { color: :green } }
+    :same => Run { text: "  unchanged", style: Style { dim: true } }
+    :worse => Run { text: "  ▲ worse, was {was}", style: warning }
+    :loses_rays => Run { text: "  ▲ {now.lost - earlier.lost} more lost, was {was}", style: alarm }
+  })
 
   runs
 }

@@ -7,7 +7,7 @@ import ./keys
 import ./report
 import ./words
 
-const key_line = "arrows move  0-9 type  q quit"
+const key_line = "arrows move  0-9 type  [ ] nudge  u undo  q quit"
 
 // This runs again after every key, so it changes the state only inside a handler.
 pub fn show(edit app: App) {
@@ -15,7 +15,7 @@ pub fn show(edit app: App) {
   ui.with_size((_, rows) => {
     grid.show(app, room: max(rows / 3 - 2, 1))
     ui.spacer()
-    report.show(app.now.design.lens, app.now.analysis)
+    report.show(app.now.design.lens, app.now.analysis, app.before)
     status_line(app)
     ui.label(key_line, Style { dim: true })
   })

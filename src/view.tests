@@ -68,3 +68,22 @@ test "a short screen scrolls the table to the cursor" {
   screen = screen_after(down.repeat(5), (80, 15))
   expect screen.contains("rows 4-6 of 6") and screen.contains("-0.054362")
 }
+
+test "the brackets nudge a cell, and come back to the same number" {
+  expect cell_after("]") == "0.045526" and cell_after("\{") == "0.044426"
+  expect screen_after(right.repeat(4) + "]").contains("1.6214  1.6276  own")
+  expect screen_after(right.repeat(4) + "]]]\{[[[}").contains("1.6204  1.6276  SK16")
+}
+
+test "edits can be undone and redone, and a new edit ends the redos" {
+  expect cell_after("]]]uu") == "0.045526" and cell_after("]]]uuU") == "0.045626"
+  expect screen_after("]u[U").contains("nothing to redo")
+  expect screen_after("50\r{escape}u").contains("nothing to undo")
+}
+
+test "the blur line says what the last edit did" {
+  expect screen_after("}").contains("▲ worse") and screen_after("}u").contains("▼ better")
+  expect screen_after("{right}]").contains("unchanged")
+  screen = screen_after("{down}{down}{down}{right}5\r")
+  expect screen.contains("more lost") and not screen.contains("better")
+}
