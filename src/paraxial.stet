@@ -7,8 +7,9 @@ data NearRay { height: F64, slope: F64 }
 const parallel = NearRay { height: 1.0, slope: 0.0 }
 const through_vertex = NearRay { height: 0.0, slope: 1.0 }
 
-// A lens with less power than this, per mm, is treated as having none. What's left is rounding.
-const least_power = 1e-12
+// A focal length over 10 km counts as none. It's the small difference of large powers, so rounding
+// leaves too few of its digits to report or to hold.
+const least_power = 1e-7
 
 // Returns the ray just after it has been bent by the last of these surfaces.
 fn follow(surfaces: [Surface], color: Color, start: NearRay) -> NearRay {

@@ -41,3 +41,7 @@ test "a stop behind a window seems nearer than it is" {
 test "a stop at the focus can't be aimed at" {
   expect entrance_pupil(element(0.03125, 96.0, 0.0), 1) is none
 }
+
+test "a shell whose faces all but cancel has no focal length" {
+  expect focal_length(element(0.0005, 0.7, 0.0005)) is none
+}

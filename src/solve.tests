@@ -1,0 +1,58 @@
+import ./catalog
+import ./helpers { Sketch, face, plain, sketched }
+
+// The lens itself shows that there's an answer, so the solver has to find one.
+test "a cell that's been disturbed is solved" (first: Sketch, rest: List<Sketch>, choice: u8) {
+  var surfaces = sketched(first, rest).surfaces
+  wanted = paraxial.focal_length(surfaces) else return
+  row = Int(choice) % surfaces.size
+  column = each(Column.curvature, :distance, :green)
+  disturbed = surfaces[row].get(column) + 0.002
+  changed = if column is :green {
+    with_green(surfaces[row], disturbed)  // Red and blue move too, as they do when it's solved.
+  } else {
+    surfaces[row].with_value(column, disturbed)
+  }
+
+  surfaces[row] = changed else panic("it's in range")
+  surfaces[row] = cell(surfaces, row, column, wanted) catch :no_effect { surfaces[row] }
+  expect has_focal_length(surfaces, wanted)
+}
+
+test "a flat-backed lens gets the radius that the lensmaker's equation gives" {
+  surfaces = [face(0.0, 20.0, 4.0, plain), face(0.0, 20.0, 90.0)]
+  expect cell(surfaces, 0, :curvature, 100.0).curvature.is_near(1.0 / 50.0, 1e-12)
+  expect cell(surfaces, 0, :curvature, -100.0).curvature.is_near(-1.0 / 50.0, 1e-12)
+}
+
+test "a solved glass keeps its spread of colors" {
+  glass = cell([face(0.02, 20.0, 4.0, catalog.bk7), face(0.0, 20.0, 90.0)], 0, :green, 80.0).glass
+  expect glass.green.is_near(1.625, 1e-9) and (glass.blue - glass.red).is_near(0.0081, 1e-9)
+}
+
+test "a cell that doesn't change the focal length can't solve" {
+  (row, column) = each((0, Column.width), (0, Column.red), (0, Column.blue), (5, Column.distance))
+  expect cell(catalog.triplet().surfaces, row, column, 50.0) fails :no_effect
+}
+
+test "a focal length that needs an impossible value is out of reach" {
+  surfaces = [face(0.02, 20.0, 4.0, plain), face(0.0, 20.0, 90.0)]
+  expect cell(surfaces, 0, :green, -100.0) fails :out_of_reach
+  expect cell(surfaces, 0, :curvature, 0.1) fails :out_of_reach
+}
+
+test "an index can be solved back to that of air" {
+  var surfaces = [face(0.0, 40.0, 0.5), face(1.0 / 1500.0, 40.0, 0.5, plain)]
+  wanted = paraxial.focal_length(surfaces) else panic("it bends light")
+  surfaces[0].glass = Glass { red: 1.002, green: 1.002, blue: 1.002 }
+  expect cell(surfaces, 0, :green, wanted).glass == surface.air
+}
+
+test "so can one that barely matters, between two faces of the same curve" {
+  glass = Glass { red: 1.397, green: 1.4, blue: 1.407 }
+  pair = [face(2.0 / 1500.0, 40.0, 0.5, glass), face(2.0 / 1500.0, 40.0, 0.5)]
+  var surfaces = pair[..] + pair[..]
+  wanted = paraxial.focal_length(surfaces) else panic("it bends light")
+  surfaces[1].glass = Glass { red: 1.002, green: 1.002, blue: 1.002 }
+  expect cell(surfaces, 1, :green, wanted).glass.green.is_near(1.0, 1e-6)
+}
