@@ -2,23 +2,44 @@
 // so one that's refused can't leave anything half done.
 import ./lens { FieldAngle, Lens }
 import ./paraxial
+import ./solve
 import ./surface { Column, Width }
 
 // The first three are above the table.
 pub type Cell = focal_length | beam | field | surface(row: Size, column: Column)
 
-pub type Edit = set(Cell, F64) | nudge(Cell, steps: Int)
+pub type Edit = set(Cell, F64) | nudge(Cell, steps: Int) | toggle_solve(Cell)
 
-pub type Refusal = out_of_range(Cell) | nothing_solves
+pub type Refusal =
+  | out_of_range(Cell)
+  // The focal length was edited, with no cell to deliver it.
+  | nothing_solves
+  // The edit is to a cell that solves itself.
+  | is_solving
+  | no_focal_length
+  // The cell that was asked to solve doesn't change the focal length.
+  | no_effect
+  // The solving cell can't make up for the edit.
+  | cannot_hold(Hold)
 
-pub type Design { pub readonly lens: Lens }
+// The cell that solves itself, and the focal length that it keeps.
+pub data Hold { row: Size, column: Column, focal_length: F64 }
 
-pub fn Design.new(take lens: Lens) -> Design { Design { lens } }
+pub type Design { pub readonly lens: Lens, pub readonly hold: Hold? }
+  claim if @hold is some(hold) { hold.row < @lens.surfaces.size }
+  // While a cell solves itself, the lens has the focal length that was fixed.
+  claim if @hold is some(hold) { solve.has_focal_length(@lens.surfaces, hold.focal_length) }
+
+pub fn Design.new(take lens: Lens) -> Design { Design { lens, hold: none } }
+
+pub fn Design.is_solving(self, cell: Cell) -> Bool {
+  @hold is some(hold) and cell == :surface(hold.row, hold.column)
+}
 
 // Only a focal length can be none.
 pub fn Design.value(self, cell: Cell) -> F64? {
   match cell {
-    :focal_length => paraxial.focal_length(@lens.surfaces)
+    :focal_length => @hold?.focal_length else paraxial.focal_length(@lens.surfaces)
     :beam => @lens.beam
     :field => @lens.field
     :surface(row, column) => @lens.surfaces[row].get(column)
@@ -26,6 +47,13 @@ pub fn Design.value(self, cell: Cell) -> F64? {
 }
 
 pub fn Design.after(self, change: Edit) -> Design {
+  // The fixed focal length changes only if the user edits it or releases the solving cell.
+  claim if succeeds and @hold is some(before) {
+    change is :set(:focal_length, _) | :nudge(:focal_length, _)
+      or (change is :toggle_solve(cell) and cell == :surface(before.row, before.column))
+      or (result.hold is some(now) and identical(now.focal_length, before.focal_length))
+  }
+
   match change {
     :set(cell, value) => @with_value(cell, value)
     :nudge(cell, steps) => {
@@ -34,6 +62,7 @@ pub fn Design.after(self, change: Edit) -> Design {
       // Rounding lets a step up and a step down come back to exactly the same number.
       @with_value(cell, (value + F64(steps) * step_of(cell)).round_to(10))
     }
+    :toggle_solve(cell) => @with_solve_toggled(cell)
   }
 }
 
@@ -48,15 +77,47 @@ fn step_of(cell: Cell) -> F64 {
 }
 
 fn Design.with_value(self, cell: Cell, value: F64) -> Design {
-  var lens = @lens
+  if @is_solving(cell) { fail Refusal.is_solving }
+  var lens = @lens, hold = @hold
   refusal = Refusal.out_of_range(cell)
   match cell {
-    :focal_length => fail Refusal.nothing_solves
+    :focal_length => {
+      held = @hold else fail Refusal.nothing_solves
+      if value == 0.0 { fail refusal }
+      hold = Hold { ..held, focal_length: value }
+    }
     :beam => lens.beam = Width.of(value) else fail refusal
     :field => lens.field = FieldAngle.of(value) else fail refusal
     :surface(row, column) =>
       lens.surfaces[row] = lens.surfaces[row].with_value(column, value) else fail refusal
   }
 
-  Design { lens }
+  settled(lens, hold)
+}
+
+// One cell solves at a time, so choosing another hands the job over to it.
+fn Design.with_solve_toggled(self, cell: Cell) -> Design {
+  if @is_solving(cell) { return settled(@lens, none) }
+  :surface(row, column) = cell else fail Refusal.no_effect
+  focal_length = @value(:focal_length) else fail Refusal.no_focal_length
+  settled(@lens, Hold { row, column, focal_length }) catch :cannot_hold(_) {
+    fail Refusal.no_effect
+  }
+}
+
+// Lets the solving cell make up for an edit.
+fn settled(take lens: Lens, hold: Hold?) -> Design {
+  if hold is some(held) {
+    lens.surfaces[held.row] = solve.cell(
+      lens.surfaces, held.row, held.column, held.focal_length,
+    ) catch _ {
+      fail Refusal.cannot_hold(held)
+    }
+
+    if not solve.has_focal_length(lens.surfaces, held.focal_length) {
+      fail Refusal.cannot_hold(held)
+    }
+  }
+
+  Design { lens, hold }
 }

@@ -24,3 +24,40 @@ test "a number that makes no sense is refused" {
   )
   expect triplet().after(:set(cell, value)) fails :out_of_range(_)
 }
+
+fn has_length(current: Design, length: F64) -> Bool {
+  paraxial.focal_length(current.lens.surfaces) is some(found) and found.is_near(length, 1e-4)
+}
+
+test "a solving cell keeps the focal length while the others are edited" {
+  cell = each(Cell.surface(5, :curvature), Cell.surface(1, :distance), Cell.surface(4, :green))
+  var current = triplet().after(:toggle_solve(cell))
+  expect current.lens == triplet().lens
+  for column in Column.all {
+    current = current.after(:nudge(:surface(0, column), 3))
+    expect has_length(current, 50.0185)
+  }
+
+  expect current.value(cell) != triplet().value(cell)
+  expect has_length(current.after(:set(:focal_length, 52.0)), 52.0)
+  released = current.after(:toggle_solve(cell))
+  expect not has_length(released.after(:nudge(:surface(0, :curvature), 3)), 50.0185)
+}
+
+test "the job can be handed to another cell" {
+  first = triplet().after(:toggle_solve(:surface(5, :curvature))).after(:set(:focal_length, 55.0))
+  second = first.after(:toggle_solve(:surface(0, :curvature)))
+  expect second.hold == Hold { row: 0, column: :curvature, focal_length: 55.0 }
+  expect second.lens == first.lens
+}
+
+test "edits that would break the fixed focal length are refused" {
+  held = triplet().after(:toggle_solve(:surface(5, :curvature)))
+  expect held.after(:set(:surface(5, :curvature), 0.0)) fails :is_solving
+  expect held.after(:set(:focal_length, 0.0)) fails :out_of_range(_)
+  expect held.after(:toggle_solve(each(Cell.beam, Cell.surface(0, :width)))) fails :no_effect
+  expect triplet().after(:set(:focal_length, 60.0)) fails :nothing_solves
+
+  // With the same index on both sides, the last surface bends nothing.
+  expect held.after(:set(:surface(4, :green), 1.0)) fails :cannot_hold(_)
+}

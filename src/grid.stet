@@ -7,6 +7,8 @@ import ./report
 import ./sheet { fixed }
 import ./surface { Column }
 
+const solving = Style { color: :magenta, bold: true }
+
 // Shows at most `room` surfaces, around the cursor.
 pub fn show(app: App, room: Size) {
   lens = app.now.design.lens
@@ -34,6 +36,7 @@ fn settings_line(app: App) {
     runs: [
       Run { text: "Focal length " },
       cell_run(app, :focal_length, length),
+      Run { text: if app.now.design.hold is none { "" } else { " fixed" }, style: solving },
       Run { text: "   Beam " },
       cell_run(app, :beam, "{fixed(lens.beam, 2)} mm"),
       Run { text: "   Field " },
@@ -46,8 +49,10 @@ fn settings_line(app: App) {
 fn surface_line(app: App, row: Size, line: sheet.Line) {
   var runs: List<Run> = [Run { text: line.label }]
   for column in Column.all {
-    runs.push(Run { text: "  " })
-    runs.push(cell_run(app, :surface(row, column), line.cells[Int(column)]))
+    cell: Cell = :surface(row, column)
+    mark = if app.now.design.is_solving(cell) { " =" } else { "  " }
+    runs.push(Run { text: mark, style: solving })
+    runs.push(cell_run(app, cell, line.cells[Int(column)]))
   }
 
   runs.push(Run { text: "  {line.material} ", style: Style { dim: true } })
@@ -56,5 +61,6 @@ fn surface_line(app: App, row: Size, line: sheet.Line) {
 }
 
 fn cell_run(app: App, cell: Cell, text: Str) -> Run {
-  Run { text, style: Style { reverse: cell == app.cursor } }
+  base = if app.now.design.is_solving(cell) { solving } else { Style {} }
+  Run { text, style: Style { ..base, reverse: cell == app.cursor } }
 }

@@ -40,6 +40,7 @@ fn command(edit app: App, char: Char) {
     ']' => app.nudge(1)
     '{' => app.nudge(-10)
     '}' => app.nudge(10)
+    's' => _ = app.apply(:toggle_solve(app.cursor))
     'u' => app.undo()
     'U' => app.redo()
     'q' => ui.quit()

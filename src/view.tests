@@ -87,3 +87,11 @@ test "the blur line says what the last edit did" {
   screen = screen_after("{down}{down}{down}{right}5\r")
   expect screen.contains("more lost") and not screen.contains("better")
 }
+
+test "s fixes the focal length, and marks the cell that keeps it" {
+  screen = screen_after("s{down}}}")
+  expect screen.contains("Focal length 50.019 mm fixed") and screen.contains("1 = 0.047")
+  expect screen.contains("focal length 50.019 mm, f/5.0")
+  expect screen_after("s{up}60\r").contains("focal length 60.000 mm, f/6.0")
+  expect screen_after("s]").contains("Refused: that cell solves itself")
+}

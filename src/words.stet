@@ -3,8 +3,11 @@ import ./design { Cell, Design, Refusal }
 import ./sheet { fixed }
 
 pub fn hint(current: Design, cell: Cell) -> Text {
+  if current.is_solving(cell) { return "This cell solves itself. Press s to release it." }
   match cell {
-    :focal_length => "The focal length sets how large the picture is."
+    :focal_length if current.hold is not none =>
+      "This is fixed. Change it, and the cell that's marked = will follow."
+    :focal_length => "To fix this, press s on a curvature, a distance or a green index."
     :beam => "The diameter of the light that's sent in, in mm. A wider beam is brighter."
     :field => "The angle of the light from the edge of the picture, in degrees."
     :surface(row, :curvature) => {
@@ -25,7 +28,14 @@ pub fn hint(current: Design, cell: Cell) -> Text {
 pub fn refusal(reason: Refusal) -> Text {
   match reason {
     :out_of_range(cell) => "That has to be {range(cell)}."
-    :nothing_solves => "The focal length follows from the table."
+    :nothing_solves => "First press s on a curvature, a distance or a green index, to let it solve."
+    :is_solving => "Refused: that cell solves itself. Press s on it to release it."
+    :no_focal_length => "This lens has no focal length to fix."
+    :no_effect => "That cell can't solve, since it doesn't change the focal length."
+    :cannot_hold(hold) => {
+      length = fixed(hold.focal_length, 3)
+      "Refused: the solving cell in row {hold.row + 1} couldn't keep {length} mm."
+    }
   }
 }
 
