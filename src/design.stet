@@ -3,7 +3,7 @@
 import ./lens { FieldAngle, Lens }
 import ./paraxial
 import ./solve
-import ./surface { Column, Width }
+import ./surface { Column, Distance, Width }
 
 // The first three are above the table.
 pub type Cell = focal_length | beam | field | surface(row: Size, column: Column)
@@ -25,15 +25,25 @@ pub type Refusal =
 // The cell that solves itself, and the focal length that it keeps.
 pub data Hold { row: Size, column: Column, focal_length: F64 }
 
-pub type Design { pub readonly lens: Lens, pub readonly hold: Hold? }
+pub type Design {
+  pub readonly lens: Lens,
+  pub readonly hold: Hold?,
+  // Whether the last distance solves itself, to keep the sensor at the focus.
+  pub readonly follows_focus: Bool,
+}
   claim if @hold is some(hold) { hold.row < @lens.surfaces.size }
   // While a cell solves itself, the lens has the focal length that was fixed.
   claim if @hold is some(hold) { solve.has_focal_length(@lens.surfaces, hold.focal_length) }
 
-pub fn Design.new(take lens: Lens) -> Design { Design { lens, hold: none } }
+pub fn Design.new(take lens: Lens) -> Design {
+  Design { lens: focused(lens), hold: none, follows_focus: true }
+}
+
+pub fn Design.sensor_cell(self) -> Cell { :surface(@lens.surfaces.size - 1, :distance) }
 
 pub fn Design.is_solving(self, cell: Cell) -> Bool {
-  @hold is some(hold) and cell == :surface(hold.row, hold.column)
+  (@hold is some(hold) and cell == :surface(hold.row, hold.column))
+    or (@follows_focus and cell == @sensor_cell())
 }
 
 // Only a focal length can be none.
@@ -92,32 +102,43 @@ fn Design.with_value(self, cell: Cell, value: F64) -> Design {
       lens.surfaces[row] = lens.surfaces[row].with_value(column, value) else fail refusal
   }
 
-  settled(lens, hold)
+  settled(lens, hold, @follows_focus)
 }
 
-// One cell solves at a time, so choosing another hands the job over to it.
+// One cell keeps the focal length, so choosing another hands the job over to it.
 fn Design.with_solve_toggled(self, cell: Cell) -> Design {
-  if @is_solving(cell) { return settled(@lens, none) }
+  if cell == @sensor_cell() { return settled(@lens, @hold, not @follows_focus) }
+  if @is_solving(cell) { return settled(@lens, none, @follows_focus) }
   :surface(row, column) = cell else fail Refusal.no_effect
   focal_length = @value(:focal_length) else fail Refusal.no_focal_length
-  settled(@lens, Hold { row, column, focal_length }) catch :cannot_hold(_) {
+  settled(@lens, Hold { row, column, focal_length }, @follows_focus) catch :cannot_hold(_) {
     fail Refusal.no_effect
   }
 }
 
-// Lets the solving cell make up for an edit.
-fn settled(take lens: Lens, hold: Hold?) -> Design {
+// Lets the solving cells make up for an edit.
+fn settled(take lens: Lens, hold: Hold?, follows_focus: Bool) -> Design {
   if hold is some(held) {
-    lens.surfaces[held.row] = solve.cell(
-      lens.surfaces, held.row, held.column, held.focal_length,
-    ) catch _ {
+    solved = solve.cell(lens.surfaces, held.row, held.column, held.focal_length) catch _ {
       fail Refusal.cannot_hold(held)
     }
 
-    if not solve.has_focal_length(lens.surfaces, held.focal_length) {
-      fail Refusal.cannot_hold(held)
-    }
+    lens.surfaces[held.row] = solved
   }
 
-  Design { lens, hold }
+  // The focal length is checked last, on the lens exactly as it will be kept.
+  finished = if follows_focus { focused(lens) } else { lens }
+  if hold is some(held) and not solve.has_focal_length(finished.surfaces, held.focal_length) {
+    fail Refusal.cannot_hold(held)
+  }
+
+  Design { lens: finished, hold, follows_focus }
+}
+
+// Moves the sensor to the green focus. If there's none behind the lens, the sensor stays put.
+fn focused(take lens: Lens) -> Lens {
+  focus = paraxial.focus(lens.surfaces, :green) else return lens
+  distance = Distance.of(focus) else return lens
+  if distance >= 0.0 { lens.surfaces[lens.surfaces.size - 1].distance = distance }
+  lens
 }

@@ -4,8 +4,9 @@ fn triplet() -> Design { Design.new(catalog.triplet()) }
 
 test "setting a cell changes that cell alone" {
   column = each(Column.all)
-  edited = triplet().after(:set(:surface(2, column), 1.75))
-  for row, surface in triplet().lens.surfaces {
+  released = triplet().after(:toggle_solve(triplet().sensor_cell()))
+  edited = released.after(:set(:surface(2, column), 1.75))
+  for row, surface in released.lens.surfaces {
     for other in Column.all {
       expected = if row == 2 and other == column { 1.75 } else { surface.get(other) }
       expect edited.value(:surface(row, other)) == expected
@@ -60,4 +61,19 @@ test "edits that would break the fixed focal length are refused" {
 
   // With the same index on both sides, the last surface bends nothing.
   expect held.after(:set(:surface(4, :green), 1.0)) fails :cannot_hold(_)
+}
+
+test "the sensor follows the focus until it's released" {
+  sensor = triplet().sensor_cell()
+  bend: Edit = :nudge(:surface(0, :curvature), 10)
+  following = triplet().after(bend)
+  expect following.value(sensor) == paraxial.focus(following.lens.surfaces, :green)
+  expect following.value(sensor) != triplet().value(sensor)
+  expect triplet().after(:toggle_solve(sensor)).after(bend).value(sensor) == triplet().value(sensor)
+}
+
+test "the sensor stays put if the lens spreads its light" {
+  sensor = triplet().sensor_cell()
+  expect triplet().after(:set(:surface(0, :curvature), -0.1)).value(sensor)
+    == triplet().value(sensor)
 }

@@ -26,7 +26,10 @@ test "the table has a row for each surface" {
 }
 
 test "the focal length is reported" {
-  expect screen_after("").contains("focal length 50.019 mm, f/5.0, focus 0.224 mm behind")
+  expect screen_after("").contains("focal length 50.019 mm, f/5.0, focus on the sensor")
+  sensor = "{down.repeat(5)}{right}{right}"
+  expect screen_after("{sensor}s42.208\r").contains("focus 0.224 mm behind the sensor")
+  expect screen_after("-0.1\r").contains("no focus behind the lens")
 }
 
 test "the rays are counted" {

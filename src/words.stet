@@ -3,6 +3,14 @@ import ./design { Cell, Design, Refusal }
 import ./sheet { fixed }
 
 pub fn hint(current: Design, cell: Cell) -> Text {
+  if cell == current.sensor_cell() {
+    if current.follows_focus {
+      return "The sensor follows the focus. Press s to place it yourself."
+    }
+
+    return "The distance to the sensor, in mm. Press s to have it follow the focus."
+  }
+
   if current.is_solving(cell) { return "This cell solves itself. Press s to release it." }
   match cell {
     :focal_length if current.hold is not none =>
@@ -16,10 +24,7 @@ pub fn hint(current: Design, cell: Cell) -> Text {
       "Curvature is 1/radius: this is {shape}. You can type 1/50."
     }
     :surface(_, :width) => "The diameter of this surface, in mm. Rays outside it are lost."
-    :surface(row, :distance) => {
-      is_last = row == current.lens.surfaces.size - 1
-      "The distance to the {if is_last { "sensor" } else { "next surface" }}, in mm."
-    }
+    :surface(_, :distance) => "The distance to the next surface, along the axis, in mm."
     :surface(_, color) =>
       "How strongly the glass behind this surface bends {color.name} light. Air is 1."
   }
