@@ -2,7 +2,7 @@
 import ./analysis { Analysis }
 import ./blur
 import ./catalog
-import ./design { Cell, Design, Edit }
+import ./design { Cell, Design, Edit, RowEdit }
 import ./lens { Lens }
 import ./surface { Column }
 import ./words
@@ -57,6 +57,9 @@ pub fn App.apply(edit self, change: Edit) -> Bool {
 fn App.switch_to(edit self, take next: Design) {
   @before = @now.analysis.reading()
   @now = traced(next)
+  if @cursor is :surface(row, column) {
+    @cursor = :surface(min(row, @now.design.lens.surfaces.size - 1), column)
+  }
 }
 
 pub fn App.undo(edit self) {
@@ -80,6 +83,15 @@ pub fn App.redo(edit self) {
 }
 
 pub fn App.nudge(edit self, steps: Int) { _ = @apply(:nudge(@cursor, steps)) }
+
+pub fn App.edit_row(edit self, change: RowEdit) {
+  :surface(row, _) = @cursor else {
+    @complaint = "Move down to a row first."
+    return
+  }
+
+  if @apply(:row(row, change)) and change is :add_after { @move(:down) }
+}
 
 pub fn App.clear_complaint(edit self) { @complaint.clear() }
 

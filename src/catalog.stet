@@ -31,6 +31,12 @@ pub fn material_of(glass: Glass) -> Material? {
   none
 }
 
+// Goes through the materials in order, and from a made-up glass to the first real one.
+pub fn next_glass(glass: Glass) -> Glass {
+  current = material_of(glass) else return bk7
+  Material.all[(Int(current) + 1) % Material.all.size].glass
+}
+
 pub fn triplet() -> Lens {
   Lens {
     surfaces: [

@@ -1,5 +1,6 @@
 // A lens that's being designed, and the edits that can be made to it. An edit returns a new design,
 // so one that's refused can't leave anything half done.
+import ./catalog
 import ./lens { FieldAngle, Lens }
 import ./paraxial
 import ./solve
@@ -8,7 +9,9 @@ import ./surface { Column, Distance, Width }
 // The first three are above the table.
 pub type Cell = focal_length | beam | field | surface(row: Size, column: Column)
 
-pub type Edit = set(Cell, F64) | nudge(Cell, steps: Int) | toggle_solve(Cell)
+pub type Edit = set(Cell, F64) | nudge(Cell, steps: Int) | toggle_solve(Cell) | row(Size, RowEdit)
+
+pub type RowEdit = add_after | remove | next_glass | make_stop
 
 pub type Refusal =
   | out_of_range(Cell)
@@ -17,6 +20,8 @@ pub type Refusal =
   // The edit is to a cell that solves itself.
   | is_solving
   | no_focal_length
+  | only_row
+  | row_is_solving
   // The cell that was asked to solve doesn't change the focal length.
   | no_effect
   // The solving cell can't make up for the edit.
@@ -73,6 +78,7 @@ pub fn Design.after(self, change: Edit) -> Design {
       @with_value(cell, (value + F64(steps) * step_of(cell)).round_to(10))
     }
     :toggle_solve(cell) => @with_solve_toggled(cell)
+    :row(row, row_edit) => @with_row_edited(row, row_edit)
   }
 }
 
@@ -114,6 +120,29 @@ fn Design.with_solve_toggled(self, cell: Cell) -> Design {
   settled(@lens, Hold { row, column, focal_length }, @follows_focus) catch :cannot_hold(_) {
     fail Refusal.no_effect
   }
+}
+
+fn Design.with_row_edited(self, row: Size, change: RowEdit) -> Design {
+  var lens = @lens, hold = @hold
+  match change {
+    :add_after => {
+      lens = lens.with_row_after(row)
+      if edit hold is some(held) and held.row > row { held.row += 1 }
+    }
+    :remove => {
+      if lens.surfaces.size == 1 { fail Refusal.only_row }
+      if hold?.row == row { fail Refusal.row_is_solving }
+      lens = lens.without_row(row) else fail Refusal.out_of_range(:surface(row, :distance))
+      if edit hold is some(held) and held.row > row { held.row -= 1 }
+    }
+    :next_glass => {
+      if @is_solving(:surface(row, :green)) { fail Refusal.row_is_solving }
+      lens.surfaces[row].glass = catalog.next_glass(lens.surfaces[row].glass)
+    }
+    :make_stop => lens.stop = row
+  }
+
+  settled(lens, hold, @follows_focus)
 }
 
 // Lets the solving cells make up for an edit.

@@ -1,4 +1,4 @@
-import ./catalog
+import ./analysis
 
 fn triplet() -> Design { Design.new(catalog.triplet()) }
 
@@ -76,4 +76,21 @@ test "the sensor stays put if the lens spreads its light" {
   sensor = triplet().sensor_cell()
   expect triplet().after(:set(:surface(0, :curvature), -0.1)).value(sensor)
     == triplet().value(sensor)
+}
+
+test "a new row changes nothing until it's edited, and removing it puts the lens back" {
+  row = each(0..6)
+  longer = triplet().after(:row(row, :add_after))
+  (before, after) = (analysis.of(triplet().lens), analysis.of(longer.lens))
+  expect has_length(longer, 50.0185) and (after.score - before.score).abs() <= 1
+  expect after.crossings.all(partner => partner is none)
+  expect longer.after(:row(row + 1, :remove)).lens == triplet().lens
+}
+
+test "the solving cell stays with its surface as rows come and go" {
+  held = triplet().after(:toggle_solve(:surface(4, :green)))
+  longer = held.after(:row(1, :add_after))
+  expect longer.is_solving(:surface(5, :green)) and longer.lens.stop == 4
+  expect longer.after(:row(2, :remove)).hold == held.hold
+  expect held.after(:row(4, each(RowEdit.remove, RowEdit.next_glass))) fails :row_is_solving
 }

@@ -41,6 +41,10 @@ fn command(edit app: App, char: Char) {
     '{' => app.nudge(-10)
     '}' => app.nudge(10)
     's' => _ = app.apply(:toggle_solve(app.cursor))
+    'a' => app.edit_row(:add_after)
+    'd' => app.edit_row(:remove)
+    'g' => app.edit_row(:next_glass)
+    't' => app.edit_row(:make_stop)
     'u' => app.undo()
     'U' => app.redo()
     'q' => ui.quit()

@@ -1,5 +1,5 @@
 // A whole lens, and the light that's sent into it from a subject at infinity.
-import ./surface { Surface, Width }
+import ./surface { Distance, Surface, Width }
 
 // Degrees from the axis.
 pub type FieldAngle = F64 where 0.0 <= it <= 89.0
@@ -14,3 +14,44 @@ pub data Lens {
   // The angle of the beam from the edge of the picture.
   field: FieldAngle,
 } where stop < surfaces.size
+
+// Adds a surface halfway to the next one. It has the same glass on both sides, so it bends nothing
+// until it's edited, and a shape between its neighbors', so that it fits between them.
+pub fn Lens.with_row_after(self, row: Size) -> Lens {
+  require row < @surfaces.size
+  claim result.surfaces.size == @surfaces.size + 1
+
+  front = @surfaces[row]
+
+  // Light spreads toward the sensor, so a new last surface stays near the lens and is a bit wider.
+  wider = Width.of(front.width * 1.25) else front.width
+  (gap, back) = match @surfaces.get(row + 1) {
+    some(next) => (front.distance / 2.0, next)
+    none => (min(front.distance / 2.0, 2.0), Surface { ..front, curvature: 0.0, width: wider })
+  }
+
+  var surfaces = copy @surfaces
+  surfaces[row].distance = gap
+  surfaces.insert(row + 1, Surface {
+    curvature: (front.curvature + back.curvature) / 2.0,
+    width: max(front.width, back.width),
+    distance: front.distance - gap,
+    glass: front.glass,
+  })
+
+  Lens { ..self, surfaces, stop: if @stop > row { @stop + 1 } else { @stop } }
+}
+
+// The other surfaces stay where they are. Returns none if that leaves a distance out of range.
+pub fn Lens.without_row(self, row: Size) -> Lens? {
+  require row < @surfaces.size, @surfaces.size > 1
+  claim if result is some(shorter) { shorter.surfaces.size == @surfaces.size - 1 }
+
+  var surfaces = copy @surfaces
+  removed = surfaces.remove(row)
+  if row > 0 {
+    surfaces[row - 1].distance = try Distance.of(surfaces[row - 1].distance + removed.distance)
+  }
+
+  Lens { ..self, surfaces, stop: if @stop >= row { max(@stop - 1, 0) } else { @stop } }
+}

@@ -7,7 +7,7 @@ import ./keys
 import ./report
 import ./words
 
-const key_line = "arrows move  0-9 type  [ ] nudge  s solve  u undo  q quit"
+const key_line = "0-9 type  [ ] nudge  s solve  g glass  a add  d delete  u undo  q quit"
 
 // This runs again after every key, so it changes the state only inside a handler.
 pub fn show(edit app: App) {

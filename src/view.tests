@@ -98,3 +98,16 @@ test "s fixes the focal length, and marks the cell that keeps it" {
   expect screen_after("s{up}60\r").contains("focal length 60.000 mm, f/6.0")
   expect screen_after("s]").contains("Refused: that cell solves itself")
 }
+
+test "rows are added and deleted at the cursor, down to the last one" {
+  expect cell_after("a1/40\r") == "0.025000" and screen_after("a").contains("of 7")
+  expect cell_after("{down.repeat(5)}d") == "0.012550"
+  expect cell_after("{down.repeat(5)}au") == "-0.054362"
+  expect screen_after("dddddd").contains("at least one row")
+  expect screen_after("{up}d").contains("Move down to a row first")
+}
+
+test "g changes the glass, and t moves the stop" {
+  expect screen_after("g").contains("1.5987  1.6034  1.6146  F5")
+  expect screen_after("t").contains("stop 1") and not screen_after("t").contains("stop 4")
+}

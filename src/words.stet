@@ -35,6 +35,8 @@ pub fn refusal(reason: Refusal) -> Text {
     :out_of_range(cell) => "That has to be {range(cell)}."
     :nothing_solves => "First press s on a curvature, a distance or a green index, to let it solve."
     :is_solving => "Refused: that cell solves itself. Press s on it to release it."
+    :only_row => "A lens needs at least one row."
+    :row_is_solving => "Refused: a cell in this row solves itself. Press s on it to release it."
     :no_focal_length => "This lens has no focal length to fix."
     :no_effect => "That cell can't solve, since it doesn't change the focal length."
     :cannot_hold(hold) => {
