@@ -84,8 +84,13 @@ pub fn App.redo(edit self) {
 
 pub fn App.nudge(edit self, steps: Int) { _ = @apply(:nudge(@cursor, steps)) }
 
+// It's none while the cursor is above the table.
+pub fn App.cursor_row(self) -> Size? {
+  if @cursor is :surface(row, _) { row } else { none }
+}
+
 pub fn App.edit_row(edit self, change: RowEdit) {
-  :surface(row, _) = @cursor else {
+  row = @cursor_row() else {
     @complaint = "Move down to a row first."
     return
   }

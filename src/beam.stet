@@ -47,17 +47,21 @@ pub data Beam {
   shots: List<Shot>,
 } where shots.size == rays_in_beam
 
-// Follows one ray of a beam.
-pub fn trail(lens: Lens, source: Source, color: Color, offset: Offset) -> Trail {
+// One ray of a beam, before it enters the lens.
+pub fn aim(lens: Lens, source: Source, offset: Offset) -> Ray {
   angle = (lens.field * source.share).to_radians()
 
   // If the stop can't be aimed at, the first surface is.
   depth = paraxial.entrance_pupil(lens.surfaces, lens.stop) else 0.0
   radius = lens.beam / 2.0
-  ray.follow(lens.surfaces, color, Ray {
+  Ray {
     from: Vector { x: offset.x * radius, y: offset.y * radius, z: depth },
     heading: Vector { x: 0.0, y: angle.sin(), z: angle.cos() },
-  })
+  }
+}
+
+pub fn trail(lens: Lens, source: Source, color: Color, offset: Offset) -> Trail {
+  ray.follow(lens.surfaces, color, aim(lens, source, offset))
 }
 
 pub fn send(lens: Lens, source: Source) -> Beam {

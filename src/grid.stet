@@ -13,7 +13,7 @@ const solving = Style { color: :magenta, bold: true }
 pub fn show(app: App, room: Size) {
   lens = app.now.design.lens
   count = min(room, lens.surfaces.size)
-  cursor_row = if app.cursor is :surface(row, _) { row } else { 0 }
+  cursor_row = app.cursor_row() else 0
   first = (cursor_row - count / 2).clamp(0, lens.surfaces.size - count)
 
   settings_line(app)

@@ -5,6 +5,7 @@ import ./app { App }
 import ./grid
 import ./keys
 import ./report
+import ./side_view
 import ./words
 
 const key_line = "0-9 type  [ ] nudge  s solve  g glass  a add  d delete  u undo  q quit"
@@ -14,11 +15,17 @@ pub fn show(edit app: App) {
   ui.intercept_keys(event => keys.handle(edit app, event))
   ui.with_size((_, rows) => {
     grid.show(app, room: max(rows / 3 - 2, 1))
-    ui.spacer()
+    pictures(app)
     report.show(app.now.design.lens, app.now.analysis, app.before)
     status_line(app)
     ui.label(key_line, Style { dim: true })
   })
+}
+
+fn pictures(app: App) {
+  ui.panel("Side view", height: :fill, () => ui.canvas((edit frame) => {
+    side_view.draw(edit frame, app.now.design.lens, app.now.analysis, app.cursor_row())
+  }))
 }
 
 fn status_line(app: App) {
