@@ -5,7 +5,9 @@ import ./app { App }
 import ./grid
 import ./keys
 import ./report
+import ./sheet { small_length }
 import ./side_view
+import ./spots
 import ./words
 
 const key_line = "0-9 type  [ ] nudge  s solve  g glass  a add  d delete  u undo  q quit"
@@ -13,19 +15,31 @@ const key_line = "0-9 type  [ ] nudge  s solve  g glass  a add  d delete  u undo
 // This runs again after every key, so it changes the state only inside a handler.
 pub fn show(edit app: App) {
   ui.intercept_keys(event => keys.handle(edit app, event))
-  ui.with_size((_, rows) => {
+  ui.with_size((columns, rows) => {
     grid.show(app, room: max(rows / 3 - 2, 1))
-    pictures(app)
+    pictures(app, columns, rows)
     report.show(app.now.design.lens, app.now.analysis, app.before)
     status_line(app)
     ui.label(key_line, Style { dim: true })
   })
 }
 
-fn pictures(app: App) {
-  ui.panel("Side view", height: :fill, () => ui.canvas((edit frame) => {
-    side_view.draw(edit frame, app.now.design.lens, app.now.analysis, app.cursor_row())
-  }))
+fn pictures(app: App, columns: Size, rows: Size) {
+  lens = app.now.design.lens
+  ui.row(height: :fill, () => {
+    ui.panel("Side view", width: :fill, () => ui.canvas((edit frame) => {
+      side_view.draw(edit frame, lens, app.now.analysis, app.cursor_row())
+    }))
+
+    // On a tall screen the spots are stacked, which leaves more width for the side view.
+    if columns >= 70 {
+      beams = app.now.analysis.beams
+      width: ui.Length = if rows >= 40 { :fixed(28) } else { :percent(42) }
+      ui.panel("Spots, {small_length(spots.span(beams))} across", width: width, () => {
+        ui.canvas((edit frame) => spots.draw(edit frame, lens, beams))
+      })
+    }
+  })
 }
 
 fn status_line(app: App) {

@@ -1,0 +1,100 @@
+// Draws where each beam's rays land on the sensor, greatly enlarged.
+import extra/tui { Frame, Style }
+import ./beam { Beam }
+import ./blur
+import ./dots { Dots, Point }
+import ./lens { Lens }
+import ./sheet { fixed, small_length }
+import ./surface { Color }
+import ./tally
+
+// Inks mix as light does, so a spot is white where the colors agree and tinted where they fringe.
+// Red is bit 0, green is bit 1 and blue is bit 2.
+const mixes: [tui.Color; 8] = [:usual, :red, :green, :yellow, :blue, :magenta, :cyan, :usual]
+
+fn ink_of(color: Color) -> u8 { u8(1 << Int(color)) }
+
+// How far each ray that arrived is from the central one, in mm.
+fn distances(beam: Beam) -> List<F64> {
+  beam.shots.filter_map(shot => blur.offset(shot.fate, beam.center).map(((x, y)) => x.hypot(y)))
+}
+
+// The mm that one plot spans. It goes up by 1, 2 and 5, so that it holds still while a cell is
+// nudged and the spots can be seen to grow or shrink.
+pub fn span(beams: [Beam]) -> F64 {
+  var widest = 0.0, decade = 0.001
+  for beam in beams {
+    for distance in distances(beam) { widest = max(widest, 2.0 * distance) }
+  }
+
+  loop {
+    for factor in [1.0, 2.0, 5.0] {
+      if widest <= factor * decade { return factor * decade }
+    }
+
+    decade *= 10.0
+  }
+}
+
+// The plots go side by side or one above another, whichever makes them larger.
+pub fn draw(edit frame: Frame, lens: Lens, beams: [Beam; 3]) {
+  is_stacked = min(frame.columns, frame.rows / 3 * 2) > min(frame.columns / 3, frame.rows * 2)
+  (columns, rows) = if is_stacked {
+    (frame.columns, frame.rows / 3)
+  } else {
+    (frame.columns / 3, frame.rows)
+  }
+
+  across = span(beams)
+  for at, beam in beams {
+    var plot = Frame.new((columns, rows))
+    draw_spot(edit plot, beam, across)
+    label(edit plot, beam, lens.field * beam.source.share)
+    if is_stacked {
+      frame.put_frame(0, at * rows, plot)
+    } else {
+      frame.put_frame(at * columns, 0, plot)
+    }
+  }
+}
+
+fn draw_spot(edit plot: Frame, beam: Beam, across: F64) {
+  var picture = Dots.new(plot.columns, plot.rows)
+  corner = picture.corner()
+
+  // The top and bottom rows are left for the labels.
+  scale = max(min(corner.x, corner.y - 8.0), 0.0) / across
+  for shot in beam.shots {
+    (x, y) = blur.offset(shot.fate, beam.center) else continue
+    place = Point {
+      x: (corner.x / 2.0).floor() + x * scale,
+      y: (corner.y / 2.0).floor() - y * scale,
+    }
+
+    picture.plot(place, ink_of(shot.color))
+  }
+
+  picture.paint(edit plot, inks => Style { color: mixes[inks] })
+}
+
+// A spot's size leaves out its lost rays, so it's never shown without their count.
+fn label(edit plot: Frame, beam: Beam, degrees: F64) {
+  lost = tally.of(beam.shots).lost()
+  alarm = Style { color: :red, bold: true }
+  size = root_mean_square(distances(beam)).map(length => small_length(length)) else "no center"
+  centered(edit plot, 0, "{fixed(degrees, 1)}°", Style { dim: true })
+  if lost == 0 { return centered(edit plot, plot.rows - 1, size, Style {}) }
+  centered(edit plot, plot.rows - 2, size, alarm)
+  centered(edit plot, plot.rows - 1, "{lost} lost", alarm)
+}
+
+fn centered(edit plot: Frame, row: Int, text: Str, style: Style) {
+  plot.put(max(plot.columns - text.char_count(), 0) / 2, row, text, style)
+}
+
+fn root_mean_square(lengths: [F64]) -> F64? {
+  if lengths.is_empty() { return none }
+  var total = 0.0
+  for length in lengths { total += length * length }
+  (total / F64(lengths.size)).sqrt()
+}
