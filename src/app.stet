@@ -3,7 +3,6 @@ import ./analysis { Analysis }
 import ./blur
 import ./catalog
 import ./design { Cell, Design, Edit, RowEdit }
-import ./lens { Lens }
 import ./surface { Column }
 import ./words
 
@@ -26,22 +25,25 @@ pub type App {
   pub readonly cursor: Cell = :surface(0, :curvature),
   // A number that's still being typed.
   pub readonly typed: Text = "",
-  // Why the last key was refused.
-  pub readonly complaint: Text = "",
+  // What to tell the user about the last key.
+  pub readonly notice: Notice? = none,
+  sample: catalog.Sample = :triplet,
 }
+
+pub type Notice = complaint(Text) | remark(Text)
 
 pub type Direction = up | down | left | right
 
 const settings: [Cell; 3] = [:focal_length, :beam, :field]
 
-pub fn App.new(take lens: Lens = catalog.triplet()) -> App { App { now: traced(Design.new(lens)) } }
+pub fn App.new() -> App { App { now: traced(Design.new(catalog.triplet())) } }
 
 // Returns false if the edit is refused.
 pub fn App.apply(edit self, change: Edit) -> Bool {
   claim result or identical(@now, old @now)
 
   next = @now.design.after(change) catch reason {
-    @complaint = words.refusal(reason)
+    @notice = :complaint(words.refusal(reason))
     return false
   }
 
@@ -64,7 +66,7 @@ fn App.switch_to(edit self, take next: Design) {
 
 pub fn App.undo(edit self) {
   earlier = @past.pop() else {
-    @complaint = "There's nothing to undo."
+    @notice = :complaint("There's nothing to undo.")
     return
   }
 
@@ -74,7 +76,7 @@ pub fn App.undo(edit self) {
 
 pub fn App.redo(edit self) {
   later = @future.pop() else {
-    @complaint = "There's nothing to redo."
+    @notice = :complaint("There's nothing to redo.")
     return
   }
 
@@ -91,14 +93,21 @@ pub fn App.cursor_row(self) -> Size? {
 
 pub fn App.edit_row(edit self, change: RowEdit) {
   row = @cursor_row() else {
-    @complaint = "Move down to a row first."
+    @notice = :complaint("Move down to a row first.")
     return
   }
 
   if @apply(:row(row, change)) and change is :add_after { @move(:down) }
 }
 
-pub fn App.clear_complaint(edit self) { @complaint.clear() }
+pub fn App.next_sample(edit self) {
+  @sample = @sample.next()
+  _ = @apply(:start_over(@sample))
+  @before = none  // Another lens's blur is no guide to this one's.
+  @notice = :remark(@sample.about)
+}
+
+pub fn App.clear_notice(edit self) { @notice = none }
 
 // As in a spreadsheet, moving away enters what was typed. If that's refused, the cursor stays.
 pub fn App.move(edit self, direction: Direction) {
@@ -135,7 +144,7 @@ pub fn App.cancel_typing(edit self) { @typed.clear() }
 pub fn App.enter(edit self) {
   if @typed.is_empty() { return }
   value = parse_number(@typed) else {
-    @complaint = "That isn't a number."
+    @notice = :complaint("That isn't a number.")
     return
   }
 

@@ -37,6 +37,70 @@ pub fn next_glass(glass: Glass) -> Glass {
   Material.all[(Int(current) + 1) % Material.all.size].glass
 }
 
+pub table Sample | about: Str {
+  triplet        | "A Cooke triplet: the fewest elements that can correct every basic flaw."
+  singlet        | "A single element. Fix its focal length, and bend it to cut the blur."
+  achromat       | "An achromat: a crown and a flint glass cancel each other's fringes."
+  double_gauss   | "A double Gauss: its symmetry about the stop allows a wide beam."
+}
+
+pub fn Sample.lens(self) -> Lens {
+  match self {
+    :triplet => triplet()
+    :singlet => singlet()
+    :achromat => achromat()
+    :double_gauss => double_gauss()
+  }
+}
+
+pub fn Sample.next(self) -> Sample { Sample.all[(Int(self) + 1) % Sample.all.size] }
+
+fn singlet() -> Lens {
+  Lens {
+    surfaces: [
+      Surface { curvature: 0.009744, width: 25.0, distance: 4.0, glass: bk7 },
+      Surface { curvature: -0.009744, width: 25.0, distance: 98.0 },
+    ],
+    stop: 0,
+    beam: 20.0,
+    field: 3.0,
+  }
+}
+
+fn achromat() -> Lens {
+  Lens {
+    surfaces: [
+      Surface { curvature: 0.015924, width: 25.0, distance: 4.0, glass: bk7 },
+      Surface { curvature: -0.021882, width: 25.0, distance: 2.5, glass: sf5 },
+      Surface { curvature: -0.0078, width: 25.0, distance: 97.0 },
+    ],
+    stop: 0,
+    beam: 20.0,
+    field: 3.0,
+  }
+}
+
+fn double_gauss() -> Lens {
+  Lens {
+    surfaces: [
+      Surface { curvature: 0.018466, width: 62.0, distance: 8.747, glass: sk2 },
+      Surface { curvature: 0.006556, width: 62.0, distance: 0.5 },
+      Surface { curvature: 0.027816, width: 51.0, distance: 14.0, glass: sk16 },
+      Surface { curvature: 0.0, width: 51.0, distance: 3.777, glass: f5 },
+      Surface { curvature: 0.044904, width: 32.0, distance: 14.253 },
+      Surface { curvature: 0.0, width: 22.0, distance: 12.428 },
+      Surface { curvature: -0.038933, width: 28.0, distance: 3.777, glass: f5 },
+      Surface { curvature: 0.0, width: 40.0, distance: 10.834, glass: sk16 },
+      Surface { curvature: -0.027041, width: 40.0, distance: 0.5 },
+      Surface { curvature: 0.005091, width: 45.0, distance: 6.858, glass: sk16 },
+      Surface { curvature: -0.014893, width: 45.0, distance: 57.315 },
+    ],
+    stop: 5,
+    beam: 33.0,
+    field: 14.0,
+  }
+}
+
 pub fn triplet() -> Lens {
   Lens {
     surfaces: [

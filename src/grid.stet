@@ -16,20 +16,21 @@ pub fn show(app: App, room: Size) {
   cursor_row = app.cursor_row() else 0
   first = (cursor_row - count / 2).clamp(0, lens.surfaces.size - count)
 
-  settings_line(app)
+  total = lens.surfaces.size
+  settings_line(
+    app,
+    if count < total { "   rows {first + 1}-{first + count} of {total}" } else { "" },
+  )
   for at, line in sheet.lines(lens, first, first + count) {
     if at > 0 {
       surface_line(app, first + at - 1, line)
     } else {
-      extent = "  rows {first + 1}-{first + count} of {lens.surfaces.size}"
-      ui.label(line.text() + if count < lens.surfaces.size { extent } else { "" }, Style {
-        bold: true,
-      })
+      ui.label(line.text(), Style { bold: true })
     }
   }
 }
 
-fn settings_line(app: App) {
+fn settings_line(app: App, extent: Str) {
   lens = app.now.design.lens
   length = app.now.design.value(:focal_length).map(value => "{fixed(value, 3)} mm") else "none"
   ui.styled_text(
@@ -41,6 +42,7 @@ fn settings_line(app: App) {
       cell_run(app, :beam, "{fixed(lens.beam, 2)} mm"),
       Run { text: "   Field " },
       cell_run(app, :field, "{fixed(lens.field, 1)}°"),
+      Run { text: extent, style: Style { dim: true } },
     ],
     wraps: false,
   )

@@ -7,7 +7,7 @@ import ./app { App }
 pub fn handle(edit app: App, event: Event) -> Bool {
   match event {
     :key(key, :plain) => {
-      app.clear_complaint()
+      app.clear_notice()
       press(edit app, key)
     }
     :paste(text) => app.type_text(text.trim())
@@ -45,6 +45,7 @@ fn command(edit app: App, char: Char) {
     'd' => app.edit_row(:remove)
     'g' => app.edit_row(:next_glass)
     't' => app.edit_row(:make_stop)
+    'n' => app.next_sample()
     'u' => app.undo()
     'U' => app.redo()
     'q' => ui.quit()

@@ -10,14 +10,16 @@ import ./side_view
 import ./spots
 import ./words
 
-const key_line = "0-9 type  [ ] nudge  s solve  g glass  a add  d delete  u undo  q quit"
+const advice = Style { color: :cyan }
+
+const key_line = "0-9 type  [ ] nudge  s solve  g glass  n next lens  u undo  q quit"
 
 // This runs again after every key, so it changes the state only inside a handler.
 pub fn show(edit app: App) {
   ui.intercept_keys(event => keys.handle(edit app, event))
-  ui.with_size((columns, rows) => {
+  ui.with_size((_, rows) => {
     grid.show(app, room: max(rows / 3 - 2, 1))
-    pictures(app, columns, rows)
+    ui.with_size((width, height) => pictures(app, width, height))
     report.show(app.now.design.lens, app.now.analysis, app.before)
     status_line(app)
     ui.label(key_line, Style { dim: true })
@@ -34,7 +36,7 @@ fn pictures(app: App, columns: Size, rows: Size) {
     // On a tall screen the spots are stacked, which leaves more width for the side view.
     if columns >= 70 {
       beams = app.now.analysis.beams
-      width: ui.Length = if rows >= 40 { :fixed(28) } else { :percent(42) }
+      width: ui.Length = if rows >= 24 { :fixed(28) } else { :percent(42) }
       ui.panel("Spots, {small_length(spots.span(beams))} across", width: width, () => {
         ui.canvas((edit frame) => spots.draw(edit frame, lens, beams))
       })
@@ -48,14 +50,12 @@ fn status_line(app: App) {
     runs.push(Run { text: "New value: {app.typed}_  ", style: Style { bold: true } })
   }
 
-  runs.push(
-    if not app.complaint.is_empty() {
-      Run { text: app.complaint, style: Style { color: :red, bold: true } }
-    } else if not app.typed.is_empty() {
-      Run { text: "Enter sets it, and Esc cancels.", style: Style { dim: true } }
-    } else {
-      Run { text: words.hint(app.now.design, app.cursor), style: Style { color: :cyan } }
-    }
-  )
+  runs.push(match app.notice {
+    some(:complaint(text)) => Run { text, style: Style { color: :red, bold: true } }
+    some(:remark(text)) => Run { text, style: advice }
+    none if not app.typed.is_empty() => Run { text: "Enter sets it, Esc cancels.", style: advice }
+    none => Run { text: words.hint(app.now.design, app.cursor), style: advice }
+  })
+
   ui.styled_text(runs)
 }

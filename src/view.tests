@@ -111,3 +111,8 @@ test "g changes the glass, and t moves the stop" {
   expect screen_after("g").contains("1.5987  1.6034  1.6146  F5")
   expect screen_after("t").contains("stop 1") and not screen_after("t").contains("stop 4")
 }
+
+test "n goes through the sample lenses, and undo brings the user's own lens back" {
+  expect screen_after("n").contains("A single element") and screen_after("nnn").contains("of 11")
+  expect cell_after("nnnn") == "0.045426" and cell_after("]nu") == "0.045526"
+}

@@ -1,0 +1,21 @@
+import ./analysis
+import ./design { Design }
+import ./paraxial
+
+test "each sample has its usual focal length, loses no rays and has no crossings" {
+  (sample, published) = each(
+    (Sample.triplet, 50.0),
+    (Sample.singlet, 100.0),
+    (Sample.achromat, 100.1),
+    (Sample.double_gauss, 99.5),
+  )
+  lens = Design.new(sample.lens()).lens
+  found = analysis.of(lens)
+  expect paraxial.focal_length(lens.surfaces) is some(length) and length.is_near(published, 0.1)
+  expect found.tally.arrived == 549 and found.crossings.all(partner => partner is none)
+}
+
+test "the achromat has less than a tenth of the singlet's fringing" {
+  single = analysis.of(singlet()).fringe.along_axis else panic("it has a focus")
+  expect analysis.of(achromat()).fringe.along_axis is some(shift) and shift.abs() < single / 10.0
+}
