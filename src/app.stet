@@ -27,6 +27,7 @@ pub type App {
   pub readonly typed: Text = "",
   // What to tell the user about the last key.
   pub readonly notice: Notice? = none,
+  pub is_help_open: Bool = false,
   sample: catalog.Sample = :triplet,
 }
 

@@ -6,6 +6,7 @@ import ./app { App }
 // Returns false for an event that's left to the library, such as Ctrl-C.
 pub fn handle(edit app: App, event: Event) -> Bool {
   match event {
+    :key(_, :plain) | :paste(_) if app.is_help_open => app.is_help_open = false
     :key(key, :plain) => {
       app.clear_notice()
       press(edit app, key)
@@ -48,6 +49,7 @@ fn command(edit app: App, char: Char) {
     'n' => app.next_sample()
     'u' => app.undo()
     'U' => app.redo()
+    '?' => app.is_help_open = true
     'q' => ui.quit()
     else => {}
   }

@@ -7,6 +7,7 @@ import screen_io { ScreenIo }
 import terminal
 import extra/term_ui as ui
 import ./app { App }
+import ./sheet
 import ./view
 
 // Design a lens in a table, with one row for each glass surface.
@@ -38,6 +39,8 @@ fn main() -> u8 {
     return io.report(1, "lens: can't use the terminal: {e}")
   }
 
+  // Nothing is saved, so the lens is left in the terminal, however the program ended.
+  Console.print(sheet.printout(app.now.design.lens))
   match ending {
     :quit => 0
     :interrupted => 130  // as a shell reports Ctrl-C

@@ -35,3 +35,11 @@ test "it says so if there's no terminal" {
   Terminal.attached = false
   expect main() == 1 and Log.lines.any(line => line.contains("can't use the terminal"))
 }
+
+test "the edited table is printed at the end" {
+  run_as_written()
+  Stdin.after(1s, "1/20\r")
+  Stdin.after(2s, "q")
+  expect main() == 0
+  expect Stdout.out.contains("     1   0.050000  19.00     3.259  1.6173  1.6204  1.6276  SK16\n")
+}

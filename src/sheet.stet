@@ -44,5 +44,11 @@ pub fn lines(lens: Lens, first: Size, end: Size) -> List<Line> {
 
 pub fn Line.text(self) -> Text { "{@label}  {@cells.join("  ")}  {@material}" }
 
+// The whole lens, to keep.
+pub fn printout(lens: Lens) -> Text {
+  rows = lines(lens, 0, lens.surfaces.size).map(line => Text(line.text().trim_end()))
+  "Beam {fixed(lens.beam, 2)} mm, field {fixed(lens.field, 1)}°\n{rows.join("\n")}"
+}
+
 expect fixed(-0.001, 2) == "0.00" and fixed(-0.006, 2) == "-0.01"
 expect small_length(0.01234) == "12.3 µm" and small_length(2.5) == "2.500 mm"

@@ -3,6 +3,7 @@ import extra/term_ui as ui
 import extra/tui { Run, Style }
 import ./app { App }
 import ./grid
+import ./help
 import ./keys
 import ./report
 import ./sheet { small_length }
@@ -12,11 +13,12 @@ import ./words
 
 const advice = Style { color: :cyan }
 
-const key_line = "0-9 type  [ ] nudge  s solve  g glass  n next lens  u undo  q quit"
+const key_line = "0-9 type  [ ] nudge  s solve  g glass  n next lens  u undo  ? help  q quit"
 
 // This runs again after every key, so it changes the state only inside a handler.
 pub fn show(edit app: App) {
   ui.intercept_keys(event => keys.handle(edit app, event))
+  if app.is_help_open { return help.show() }
   ui.with_size((_, rows) => {
     grid.show(app, room: max(rows / 3 - 2, 1))
     ui.with_size((width, height) => pictures(app, width, height))

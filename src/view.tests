@@ -116,3 +116,8 @@ test "n goes through the sample lenses, and undo brings the user's own lens back
   expect screen_after("n").contains("A single element") and screen_after("nnn").contains("of 11")
   expect cell_after("nnnn") == "0.045426" and cell_after("]nu") == "0.045526"
 }
+
+test "the help fits a small terminal, and the key that closes it does nothing else" {
+  expect screen_after("?").contains("so any tint is a color fringe.")
+  expect screen_after("?d") == screen_after("")
+}
