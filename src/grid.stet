@@ -10,7 +10,7 @@ import ./surface { Column }
 const solving = Style { color: :magenta, bold: true }
 
 // Shows at most `room` surfaces, around the cursor.
-pub fn show(app: App, room: Size) {
+pub fn show(app: App, columns: Size, room: Size) {
   lens = app.now.design.lens
   count = min(room, lens.surfaces.size)
   cursor_row = app.cursor_row() else 0
@@ -23,7 +23,7 @@ pub fn show(app: App, room: Size) {
   )
   for at, line in sheet.lines(lens, first, first + count) {
     if at > 0 {
-      surface_line(app, first + at - 1, line)
+      surface_line(app, first + at - 1, line, columns)
     } else {
       ui.label(line.text(), Style { bold: true })
     }
@@ -48,7 +48,7 @@ fn settings_line(app: App, extent: Str) {
   )
 }
 
-fn surface_line(app: App, row: Size, line: sheet.Line) {
+fn surface_line(app: App, row: Size, line: sheet.Line, columns: Size) {
   var runs: List<Run> = [Run { text: line.label }]
   for column in Column.all {
     cell: Cell = :surface(row, column)
@@ -58,7 +58,8 @@ fn surface_line(app: App, row: Size, line: sheet.Line) {
   }
 
   runs.push(Run { text: "  {line.material} ", style: Style { dim: true } })
-  runs.push(report.row_faults(app.now.analysis, row))
+  room = columns - tui.row_width(runs)
+  runs.push(report.row_faults(app.now.analysis, row, room))
   ui.styled_text(runs, wraps: false)
 }
 

@@ -103,8 +103,9 @@ fn crossing_text(crossings: [Int?]) -> Text? {
   "row {row + 1} crosses {name}{if count > 2 { " ({count} surfaces cross in all)" } else { "" }}"
 }
 
-// What's wrong with one row, for the table's last column.
-pub fn row_faults(found: Analysis, row: Size) -> Run {
+// What's wrong with one row, for the table's last column. A count that's cut short would mislead,
+// so what doesn't fit in `room` is left out whole.
+pub fn row_faults(found: Analysis, row: Size, room: Int) -> Run {
   var faults = List<Text>()
   if found.crossings[row] is some(other) {
     is_sensor = other == found.crossings.size - 1
@@ -114,5 +115,11 @@ pub fn row_faults(found: Analysis, row: Size) -> Run {
   losses = found.by_row[row]
   if losses.missed > 0 { faults.push("{losses.missed} miss") }
   if losses.reflected > 0 { faults.push("{losses.reflected} reflect") }
-  Run { text: faults.join(", "), style: alarm }
+  var text = faults.join(", ")
+  while text.char_count() > room and faults.size > 1 {
+    _ = faults.pop()
+    text = "{faults.join(", ")} …"
+  }
+
+  Run { text, style: alarm }
 }

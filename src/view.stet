@@ -19,8 +19,8 @@ const key_line = "0-9 type  [ ] nudge  s solve  g glass  n next lens  u undo  ? 
 pub fn show(edit app: App) {
   ui.intercept_keys(event => keys.handle(edit app, event))
   if app.is_help_open { return help.show() }
-  ui.with_size((_, rows) => {
-    grid.show(app, room: max(rows / 3 - 2, 1))
+  ui.with_size((columns, rows) => {
+    grid.show(app, columns, room: max(rows / 3 - 2, 1))
     ui.with_size((width, height) => pictures(app, width, height))
     report.show(app.now.design.lens, app.now.analysis, app.before)
     status_line(app)

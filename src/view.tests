@@ -121,3 +121,9 @@ test "the help fits a small terminal, and the key that closes it does nothing el
   expect screen_after("?").contains("so any tint is a color fringe.")
   expect screen_after("?d") == screen_after("")
 }
+
+test "a row's count of lost rays is shown whole or not at all" {
+  keys = "n{down}-1/13\r"
+  expect screen_after(keys, (100, 24)).contains("crosses 1, 216 miss")
+  expect screen_after(keys).contains("crosses 1 …") and screen_after(keys).contains("+ 216 lost")
+}
