@@ -1,5 +1,8 @@
 // A Session runs the view with no terminal.
 import extra/tui { Frame }
+import ./analysis
+import ./paraxial
+import ./sheet { fixed }
 
 const up = "\x1b[A"
 const down = "\x1b[B"
@@ -126,4 +129,71 @@ test "a row's count of lost rays is shown whole or not at all" {
   keys = "n{down}-1/13\r"
   expect screen_after(keys, (100, 24)).contains("crosses 1, 216 miss")
   expect screen_after(keys).contains("crosses 1 …") and screen_after(keys).contains("+ 216 lost")
+}
+
+const moves = [
+  up,
+  down,
+  down,
+  left,
+  right,
+  right,
+  "s",
+  "s",
+  "[",
+  "]",
+  "\{",
+  "}",
+  "g",
+  "t",
+  "a",
+  "d",
+  "u",
+  "U",
+  "n",
+]
+
+const numbers = [
+  "0", "1", "1.5", "3", "-2", "10", "-10", "89", "1/9", "-1/12", "1/60", "0.01", "10000", "-10000",
+  "1e300", "1e-300",
+]
+
+type Step = press(u8) | enter(u8)
+
+fn Step.keys(self) -> Text {
+  match self {
+    :press(choice) => moves[choice % moves.size]
+    :enter(choice) => "{numbers[choice % numbers.size]}\r"
+  }
+}
+
+test "the rules hold on the screen, whatever is typed" (steps: List<Step>) {
+  var app = App.new(), session = ui.Session.new((80, 24))
+  for step in steps.first_items(40) {
+    before = copy app
+    session.send_keys(step.keys(), uses_alt: false)
+    screen =
+      session.render((edit provider) => with ui.View = edit provider { show(edit app) }).text()
+    if app.notice is some(:complaint(_)) { expect app.now.design == before.now.design }
+    app.cancel_typing()
+
+    lens = app.now.design.lens
+    found = analysis.of(lens)
+    lost = found.beams.sum(beam => beam.shots.count(shot => shot.fate is :lost(_, _)))
+    expect screen.contains("549 sent = {549 - lost} arrived + {lost} lost")
+    expect screen.contains("with {lost} lost") == (lost > 0)
+    if lost > before.now.analysis.tally.lost() { expect not screen.contains("better") }
+    expect screen.contains("Fault") == found.crossings.any(partner => partner is not none)
+    expect not screen.contains("NaN") and not screen.contains("inf")
+    if app.now.design.hold is some(hold) {
+      expect paraxial.focal_length(lens.surfaces) is some(length)
+        and length.is_near(hold.focal_length, hold.focal_length.abs() * 1e-7)
+        and screen.contains("focal length {fixed(length, 3)} mm")
+    }
+  }
+}
+
+test "a screen of any size can be drawn" {
+  size = (each(0, 1, 20, 70, 300), each(0, 1, 9, 14, 100))
+  expect frame_after(each("", "nnn{down}1\r", "?"), size).rows == size.1
 }
