@@ -18,8 +18,14 @@ pub data Analysis {
   fringe: Fringe,
 }
 
+spec fn arrivals(sent: Beam) -> Int { sent.shots.count(shot => shot.fate is :arrived(_, _)) }
+
 pub fn of(lens: Lens) -> Analysis {
+  // The report accounts for all 549 rays, and for the same ones that the score is of.
   claim result.tally.sent == 549
+  claim result.tally.arrived
+    == arrivals(result.beams[0]) + arrivals(result.beams[1]) + arrivals(result.beams[2])
+  claim result.score == blur.score(result.beams)
 
   beams = [beam.send(lens, :center), beam.send(lens, :middle), beam.send(lens, :edge)]
   shots = beams[0].shots + beams[1].shots + beams[2].shots

@@ -34,6 +34,8 @@ fn squared_charges(beam: Beam) -> Int {
 }
 
 pub fn score(beams: [Beam; 3]) -> Int {
+  claim never panics
+
   total = squared_charges(beams[0]) + squared_charges(beams[1]) + squared_charges(beams[2])
   (total / (3 * rays_in_beam)).isqrt()
 }

@@ -37,7 +37,9 @@ pub fn follow(surfaces: [Surface], color: Color, start: Ray) -> Trail {
   // A ray arrives only by way of every surface, within its width.
   claim if result.fate is :arrived(_, _) { result.points.size == surfaces.size }
   claim result.points.size <= surfaces.size
-  claim every row, point in result.points { is_within(point, surfaces[row].width) }
+  claim every row, point in result.points {
+    (point.x * point.x + point.y * point.y).sqrt() <= surfaces[row].width / 2.0 + 1e-9
+  }
 
   var ray = start, index = 1.0, points = List<Vector>()
   for row, surface in surfaces {
