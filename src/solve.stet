@@ -2,7 +2,6 @@
 //
 // A lens's power is linear in each curvature and each distance, and its power times an index is
 // quadratic in that index. So a few samples give the answer exactly, with no search.
-import arrays
 import ./paraxial
 import ./surface { Column, Glass, Index, Surface }
 
@@ -21,12 +20,12 @@ pub fn cell(surfaces: [Surface], row: Size, column: Column, wanted: F64) -> Surf
   require row < surfaces.size
 
   surface = surfaces[row]
-  powers = arrays.map([1.0, 2.0, 3.0], value => power_with(surfaces, row, column, value))
+  powers = [1.0, 2.0, 3.0].map(value => power_with(surfaces, row, column, value))
   if powers.all(power => (power - powers[0]).abs() < least_effect) { fail Failure.no_effect }
 
   // An edit that doesn't touch the focal length leaves this cell exactly as it was.
   if has_focal_length(surfaces, wanted) { return surface }
-  excess = arrays.map(powers, power => power - 1.0 / wanted)
+  excess = powers.map(power => power - 1.0 / wanted)
   candidates: List<Surface?> = if column is :green {
     // Air is at the very end of the range, and rounding can push its root out, so it's tried too.
     roots = roots_through(excess[0], 2.0 * excess[1], 3.0 * excess[2])
