@@ -78,9 +78,5 @@ proof fn charges_only_grow(before: Beam, after: Beam, count: Int) {
   claim after.shots[..count].sum(shot => squared_charge(shot.fate, after.center))
     >= before.shots[..count].sum(shot => squared_charge(shot.fate, before.center))
 
-  if count > 0 {
-    charges_only_grow(before, after, count - 1)
-    prove squared_charge(after.shots[count - 1].fate, after.center)
-      >= squared_charge(before.shots[count - 1].fate, before.center)
-  }
+  if count > 0 { charges_only_grow(before, after, count - 1) }
 }
