@@ -30,6 +30,8 @@ fn main() {
   terminal = Exec.stream(child, :input) else panic("it has no terminal")
   var screen = tui.Pane.new(80, 24, 0)
   wait_for(terminal, edit screen, "Curvature")
+  terminal.add("s\x1b[A60\r".bytes)
+  wait_for(terminal, edit screen, "focal length 60.000 mm")
   terminal.add("q".bytes)
 
   // Read to the end, since it can't end while the terminal's buffer is full.
