@@ -21,6 +21,11 @@ pub data Analysis {
 spec fn arrivals(sent: Beam) -> Int { sent.shots.count(shot => shot.fate is :arrived(_, _)) }
 
 pub fn of(lens: Lens) -> Analysis {
+  // The rays are those that the tracer followed through this lens.
+  claim beam.is_traced(result.beams[0], lens, :center)
+  claim beam.is_traced(result.beams[1], lens, :middle)
+  claim beam.is_traced(result.beams[2], lens, :edge)
+
   // The report accounts for all 549 rays, and for the same ones that the score is of.
   claim result.tally.sent == 549
   claim result.tally.arrived

@@ -47,8 +47,18 @@ pub data Beam {
   shots: List<Shot>,
 } where shots.size == rays_in_beam
 
+spec fn heads_at(start: Ray, degrees: F64) -> Bool {
+  angle = degrees.to_radians()
+  identical(start.heading, Vector { x: 0.0, y: angle.sin(), z: angle.cos() })
+}
+
 // One ray of a beam, before it enters the lens.
 pub fn aim(lens: Lens, source: Source, offset: Offset) -> Ray {
+  // The beams come in at 0, 0.7 and 1 times the field angle.
+  claim if source is :center { heads_at(result, lens.field * 0.0) }
+  claim if source is :middle { heads_at(result, lens.field * 0.7) }
+  claim if source is :edge { heads_at(result, lens.field * 1.0) }
+
   angle = (lens.field * source.share).to_radians()
 
   // If the stop can't be aimed at, the first surface is.
@@ -64,7 +74,29 @@ pub fn trail(lens: Lens, source: Source, color: Color, offset: Offset) -> Trail 
   ray.follow(lens.surfaces, color, aim(lens, source, offset))
 }
 
+// The shot is of this color, and its fate is what the tracer says of that ray in this lens.
+spec fn is_shot_of(shot: Shot, lens: Lens, source: Source, color: Color, offset: Offset) -> Bool {
+  shot.color == color
+    and identical(shot.fate, ray.follow(lens.surfaces, color, aim(lens, source, offset)).fate)
+}
+
+// The beam has each ray of the pattern once in each color, and its center is the middle green one.
+pub spec fn is_traced(sent: Beam, lens: Lens, source: Source) -> Bool {
+  sent.source == source
+    and identical(
+      sent.center,
+      ray.follow(lens.surfaces, :green, aim(lens, source, Offset { x: 0.0, y: 0.0 })).fate,
+    )
+    and every at in 0..61 {
+      is_shot_of(sent.shots[at], lens, source, :red, pattern[at])
+        and is_shot_of(sent.shots[61 + at], lens, source, :green, pattern[at])
+        and is_shot_of(sent.shots[122 + at], lens, source, :blue, pattern[at])
+    }
+}
+
 pub fn send(lens: Lens, source: Source) -> Beam {
+  claim is_traced(result, lens, source)
+
   var shots = List<Shot>()
   for color in Color.all {
     shots.append(pattern.map(offset => Shot {
