@@ -18,7 +18,15 @@ pub data Analysis {
   fringe: Fringe,
 }
 
+spec fn all_shots(beams: [Beam; 3]) -> [Shot] { beams[0].shots + beams[1].shots + beams[2].shots }
+
 spec fn arrivals(sent: Beam) -> Int { sent.shots.count(shot => shot.fate is :arrived(_, _)) }
+
+// `counted` has the misses and the reflections of this row.
+spec fn counts_row(counted: Tally, shots: [Shot], row: Int) -> Bool {
+  counted.missed == shots.count(shot => shot.fate is :lost(at, :missed) and at == row)
+    and counted.reflected == shots.count(shot => shot.fate is :lost(at, :reflected) and at == row)
+}
 
 pub fn of(lens: Lens) -> Analysis {
   // The rays are those that the tracer followed through this lens.
@@ -31,6 +39,13 @@ pub fn of(lens: Lens) -> Analysis {
   claim result.tally.arrived
     == arrivals(result.beams[0]) + arrivals(result.beams[1]) + arrivals(result.beams[2])
   claim result.score == blur.score(result.beams)
+
+  // A lost ray is reported as what it was, both in the total and at the row that lost it.
+  spec sent = all_shots(result.beams)
+  claim result.tally.missed == sent.count(shot => shot.fate is :lost(_, :missed))
+  claim result.tally.reflected == sent.count(shot => shot.fate is :lost(_, :reflected))
+  claim result.by_row.size == lens.surfaces.size + 1
+  claim every row, counted in result.by_row { counts_row(counted, sent, row) }
 
   beams = [beam.send(lens, :center), beam.send(lens, :middle), beam.send(lens, :edge)]
   shots = beams[0].shots + beams[1].shots + beams[2].shots
@@ -45,9 +60,13 @@ pub fn of(lens: Lens) -> Analysis {
 }
 
 pub fn Analysis.reading(self) -> blur.Reading {
+  claim result.score == @score and result.lost == @tally.sent - @tally.arrived
+
   blur.Reading { score: @score, lost: @tally.lost() }
 }
 
 fn lost_at(shots: [Shot], row: Int) -> Tally {
+  claim counts_row(result, shots, row)
+
   tally.of(shots.filter(shot => shot.fate is :lost(at, _) and at == row))
 }

@@ -41,8 +41,19 @@ pub fn follow(surfaces: [Surface], color: Color, start: Ray) -> Trail {
     (point.x * point.x + point.y * point.y).sqrt() <= surfaces[row].width / 2.0 + 1e-9
   }
 
+  // A ray is lost at the first row that it doesn't get through, and the sensor reflects nothing.
+  claim if result.fate is :lost(row, :missed) { result.points.size == row }
+  claim if result.fate is :lost(row, :reflected) { result.points.size == row + 1 }
+
+  // Light reflects only inside glass, on its way out to something that bends it less.
+  claim if result.fate is :lost(row, :reflected) {
+    row > 0 and surfaces[row - 1].glass.index(color) > surfaces[row].glass.index(color)
+  }
+
   var ray = start, index = 1.0, points = List<Vector>()
   for row, surface in surfaces {
+    invariant identical(index, if row == 0 { 1.0 } else { surfaces[row - 1].glass.index(color) })
+
     // The light comes from infinity, so the first surface is ahead of it wherever `start` is.
     point = meet(ray, surface.curvature, may_go_back: row == 0)
       else return Trail { points, heading: ray.heading, fate: :lost(row, :missed) }
@@ -103,7 +114,13 @@ fn normal_at(point: Vector, curvature: F64) -> Vector {
 // Snell's law, where `ratio` is the index before the surface over the index after it. Returns none
 // if the ray is totally reflected.
 fn bend(heading: Vector, normal: Vector, ratio: F64) -> Vector? {
+  claim if 0.0 < ratio <= 1.0 { result is not none }
+
   cos_in = heading.dot(normal)
+  prove not (cos_in * cos_in < 0.0)
+  prove not (1.0 - cos_in * cos_in > 1.0)
+  prove if 0.0 < ratio <= 1.0 { 0.0 <= ratio * ratio <= 1.0 }
+  prove if 0.0 < ratio <= 1.0 { not (ratio * ratio * (1.0 - cos_in * cos_in) > 1.0) }
   cos_out_squared = 1.0 - ratio * ratio * (1.0 - cos_in * cos_in)
   if cos_out_squared < 0.0 { return none }
   heading.scaled(ratio).plus(normal.scaled(cos_out_squared.sqrt() - ratio * cos_in))
