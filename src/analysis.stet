@@ -47,12 +47,16 @@ pub fn of(lens: Lens) -> Analysis {
   claim result.by_row.size == lens.surfaces.size + 1
   claim every row, counted in result.by_row { counts_row(counted, sent, row) }
 
+  // The crossings and the fringes are this lens's too.
+  claim crossing.are_flagged(lens.surfaces, result.crossings)
+  claim identical(result.fringe, fringe.of(lens))
+
   beams = [beam.send(lens, :center), beam.send(lens, :middle), beam.send(lens, :edge)]
   shots = beams[0].shots + beams[1].shots + beams[2].shots
   Analysis {
     tally: tally.of(shots),
     by_row: List.filled_by(lens.surfaces.size + 1, row => lost_at(shots, row)),
-    crossings: crossing.partners(crossing.outlines(lens.surfaces)),
+    crossings: crossing.flags(lens.surfaces),
     score: blur.score(beams),
     fringe: fringe.of(lens),
     beams,

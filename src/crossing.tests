@@ -1,8 +1,6 @@
 import ./catalog
 import ./helpers { Sketch, face, sketched }
 
-fn flags(surfaces: [Surface]) -> List<Int?> { partners(outlines(surfaces)) }
-
 test "a real lens has no flags" {
   expect flags(catalog.triplet().surfaces).all(partner => partner is none)
 }
@@ -55,4 +53,44 @@ test "no overlap at any height goes unflagged" (first: Sketch, rest: List<Sketch
       }
     }
   }
+}
+
+// How far the back surface gets in front of the other, at the worst of many heights.
+fn worst_overlap(surfaces: [Surface], front: Int, back: Int) -> F64 {
+  var rim = F64.infinity(), worst = -F64.infinity()
+  for row in [front, back] {
+    surface = surfaces.get(row) else continue
+    rim = min(rim, min(surface.width / 2.0, (1.0 / surface.curvature).abs()))
+  }
+
+  for step in 0..=16 {
+    height = rim * (F64(step) / 16.0)
+    near = depth(surfaces, front, height) else panic("it's within the rim")
+    far = depth(surfaces, back, height) else panic("it's within the rim")
+    worst = max(worst, near - far)
+  }
+
+  worst
+}
+
+test "a flag names a row that really overlaps" (first: Sketch, rest: List<Sketch>) {
+  surfaces = sketched(first, rest).surfaces
+  for row, flag in flags(surfaces) {
+    other = flag else continue
+    expect worst_overlap(surfaces, min(row, other), max(row, other)) > 0.0
+  }
+}
+
+test "a negative distance is flagged in any lens" (surfaces: List<Surface>) {
+  flagged = flags(surfaces)
+  for row, surface in surfaces {
+    if surface.distance < -1e-6 {
+      expect flagged[row] is not none and flagged[row + 1] is not none
+    }
+  }
+}
+
+test "an overlap of a hundredth of a micrometer is flagged, on the axis or at the rim" {
+  expect flags([face(-0.2, 6.0, -1e-5), face(0.2, 6.0, 9.0)]) == [1, 0, none]
+  expect flags([face(0.2, 6.0, 1.99999), face(-0.2, 6.0, 9.0)]) == [1, 0, none]
 }
