@@ -42,8 +42,13 @@ pub type Design {
   pub readonly follows_focus: Bool,
 }
   claim if @hold is some(hold) { hold.row < @lens.surfaces.size }
-  // While a cell solves itself, the lens has the focal length that was fixed.
-  claim if @hold is some(hold) { solve.has_focal_length(@lens.surfaces, hold.focal_length) }
+  // While a cell solves itself, the lens has the focal length that was fixed, to a part in ten
+  // million. This doesn't call the solver's own check, which could then be loosened unnoticed.
+  claim if @hold is some(hold) {
+    hold.focal_length.is_finite()
+      and paraxial.focal_length(@lens.surfaces) is some(length)
+      and (length - hold.focal_length).abs() <= hold.focal_length.abs() * 1e-7
+  }
 
 pub fn Design.new(take lens: Lens) -> Design {
   Design { lens: focused(lens), hold: none, follows_focus: true }
@@ -72,6 +77,24 @@ pub fn Design.after(self, change: Edit) -> Design {
     change is :set(:focal_length, _) | :nudge(:focal_length, _) | :start_over(_)
       or (change is :toggle_solve(cell) and cell == :surface(before.row, before.column))
       or (result.hold is some(now) and identical(now.focal_length, before.focal_length))
+  }
+
+  // What gets fixed is the length that was typed, or else the one that the lens had.
+  claim if succeeds and change is :set(:focal_length, typed) {
+    result.hold is some(now) and identical(now.focal_length, typed)
+  }
+
+  claim if succeeds and @hold is none and result.hold is some(now) {
+    change == :toggle_solve(:surface(now.row, now.column))
+      and identical(paraxial.focal_length(@lens.surfaces), some(now.focal_length))
+  }
+
+  // With no focal length to keep, any number in a cell's range is accepted, and put in that cell.
+  claim if @hold is none and change is :set(:surface(row, column), typed) {
+    if not @is_solving(:surface(row, column))
+        and @lens.surfaces[row].with_value(column, typed) is not none {
+      succeeds and identical(result.lens.surfaces[row].get(column), typed)
+    }
   }
 
   match change {
@@ -105,7 +128,7 @@ fn Design.with_value(self, cell: Cell, value: F64) -> Design {
   match cell {
     :focal_length => {
       held = @hold else fail Refusal.nothing_solves
-      if value == 0.0 { fail refusal }
+      if not (0.0 < value.abs() <= paraxial.longest) { fail refusal }
       hold = Hold { ..held, focal_length: value }
     }
     :beam => lens.beam = Width.of(value) else fail refusal

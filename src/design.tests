@@ -94,3 +94,10 @@ test "the solving cell stays with its surface as rows come and go" {
   expect longer.after(:row(2, :remove)).hold == held.hold
   expect held.after(:row(4, each(RowEdit.remove, RowEdit.next_glass))) fails :row_is_solving
 }
+
+test "a focal length that no lens can have is out of range" {
+  held = triplet().after(:toggle_solve(:surface(5, :curvature)))
+  length = each(F64.infinity(), -F64.infinity(), F64.nan(), 1e300, -1.1e7)
+  expect held.after(:set(:focal_length, length)) fails :out_of_range(:focal_length)
+  expect has_length(held.after(:set(:focal_length, 1000.0)), 1000.0)
+}

@@ -9,7 +9,8 @@ const through_vertex = NearRay { height: 0.0, slope: 1.0 }
 
 // A focal length over 10 km counts as none. It's the small difference of large powers, so rounding
 // leaves too few of its digits to report or to hold.
-const least_power = 1e-7
+pub const longest = 1e7
+const least_power = 1.0 / longest
 
 // Returns the ray just after it has been bent by the last of these surfaces.
 fn follow(surfaces: [Surface], color: Color, start: NearRay) -> NearRay {

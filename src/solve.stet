@@ -12,7 +12,9 @@ const least_effect = 1e-12
 
 // To a part in ten million.
 pub fn has_focal_length(surfaces: [Surface], wanted: F64) -> Bool {
-  paraxial.focal_length(surfaces) is some(length) and (length - wanted).abs() <= wanted.abs() * 1e-7
+  wanted.is_finite()  // Any length is within a part of infinity.
+    and paraxial.focal_length(surfaces) is some(length)
+    and (length - wanted).abs() <= wanted.abs() * 1e-7
 }
 
 // Returns what the surface in this row has to become. Of two answers, it takes the nearer.

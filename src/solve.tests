@@ -1,6 +1,11 @@
 import ./catalog
 import ./helpers { Sketch, face, plain, sketched }
 
+// The tests judge by this, and not by the solver's own check.
+fn is_held(surfaces: [Surface], wanted: F64) -> Bool {
+  paraxial.focal_length(surfaces) is some(length) and length.is_near(wanted, wanted.abs() / 1e7)
+}
+
 // The lens itself shows that there's an answer, so the solver has to find one.
 test "a cell that's been disturbed is solved" (first: Sketch, rest: List<Sketch>, choice: u8) {
   var surfaces = sketched(first, rest).surfaces
@@ -16,7 +21,7 @@ test "a cell that's been disturbed is solved" (first: Sketch, rest: List<Sketch>
 
   surfaces[row] = changed else panic("it's in range")
   surfaces[row] = cell(surfaces, row, column, wanted) catch :no_effect { surfaces[row] }
-  expect has_focal_length(surfaces, wanted)
+  expect is_held(surfaces, wanted)
 }
 
 test "a flat-backed lens gets the radius that the lensmaker's equation gives" {
@@ -55,4 +60,15 @@ test "so can one that barely matters, between two faces of the same curve" {
   wanted = paraxial.focal_length(surfaces) else panic("it bends light")
   surfaces[1].glass = Glass { red: 1.002, green: 1.002, blue: 1.002 }
   expect cell(surfaces, 1, :green, wanted).glass.green.is_near(1.0, 1e-6)
+}
+
+test "a focal length that's off by two parts in ten million is solved again" {
+  var surfaces = [face(0.02 * (1.0 + 2e-7), 20.0, 4.0, plain), face(0.0, 20.0, 90.0)]
+  expect not is_held(surfaces, 100.0)
+  surfaces[0] = cell(surfaces, 0, :curvature, 100.0)
+  expect is_held(surfaces, 100.0)
+}
+
+test "no cell gives an infinite focal length" {
+  expect cell(catalog.triplet().surfaces, 5, :curvature, F64.infinity()) fails :out_of_reach
 }

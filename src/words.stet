@@ -48,7 +48,7 @@ pub fn refusal(reason: Refusal) -> Text {
 
 fn range(cell: Cell) -> Str {
   match cell {
-    :focal_length => "a length other than 0"
+    :focal_length => "a length other than 0, of at most 10 km"
     :field => "from 0 to 89 degrees"
     :surface(_, :curvature) => "from -10 to 10. For a radius of 50 mm, type 1/50"
     :beam | :surface(_, :width) => "from 0.01 to 10,000 mm"
