@@ -12,6 +12,8 @@ pub type Version { pub readonly design: Design, pub readonly analysis: Analysis 
   claim identical(@analysis, analysis.of(@design.lens))
 
 fn traced(take current: Design) -> Frozen<Version> {
+  claim identical(result.design, old current)
+
   Frozen.of(Version { analysis: analysis.of(current.lens), design: current })
 }
 
@@ -30,6 +32,7 @@ pub type App {
   pub is_help_open: Bool = false,
   sample: catalog.Sample = :triplet,
 }
+  claim if @cursor is :surface(row, _) { row < @now.design.lens.surfaces.size }
 
 pub type Notice = complaint(Text) | remark(Text)
 
@@ -39,9 +42,25 @@ const settings: [Cell; 3] = [:focal_length, :beam, :field]
 
 pub fn App.new() -> App { App { now: traced(Design.new(catalog.triplet())) } }
 
+spec fn App.compares_with(self, earlier: Version) -> Bool {
+  @before is some(reading)
+    and reading.score == earlier.analysis.score
+    and reading.lost == earlier.analysis.tally.missed + earlier.analysis.tally.reflected
+}
+
 // Returns false if the edit is refused.
 pub fn App.apply(edit self, change: Edit) -> Bool {
-  claim result or identical(@now, old @now)
+  // A refusal is reported, and changes nothing else, not even what undo goes back to.
+  claim result or identical(self, App { ..old self, notice: @notice })
+  claim result or @notice is some(:complaint(_))
+
+  // Any other edit is made.
+  claim if (old @now).design.after(change) returns next {
+    result and (identical(@now.design, next) or @now.design == next)
+  }
+
+  // The verdict on an edit compares the new lens with the one that it replaced.
+  claim identical(self, App { ..old self, notice: @notice }) or @compares_with(old @now)
 
   next = @now.design.after(change) catch reason {
     @notice = :complaint(words.refusal(reason))
@@ -66,6 +85,10 @@ fn App.switch_to(edit self, take next: Design) {
 }
 
 pub fn App.undo(edit self) {
+  claim if (old @past).last() is some(earlier) {
+    identical(@now.design, earlier) and @compares_with(old @now)
+  }
+
   earlier = @past.pop() else {
     @notice = :complaint("There's nothing to undo.")
     return
@@ -76,6 +99,10 @@ pub fn App.undo(edit self) {
 }
 
 pub fn App.redo(edit self) {
+  claim if (old @future).last() is some(later) {
+    identical(@now.design, later) and @compares_with(old @now)
+  }
+
   later = @future.pop() else {
     @notice = :complaint("There's nothing to redo.")
     return

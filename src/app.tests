@@ -1,0 +1,46 @@
+type Action = bend | widen_field | add_row | toggle_hold | refused | no_change | undo | redo
+type Actions = List<Action> where it.size <= 12
+
+test "undo and redo move along a plain list of designs" (actions: Actions) {
+  var app = App.new(), designs: List<Design> = [app.now.design], at = 0
+  for action in actions {
+    change: Edit? = match action {
+      :bend => :nudge(:surface(0, :curvature), 1)
+      :widen_field => :nudge(:field, 1)
+      :add_row => :row(3, :add_after)
+      :toggle_hold => :toggle_solve(:surface(2, :curvature))
+      :refused => :set(:beam, 0.0)
+      :no_change => :set(:beam, 10.0)
+      :undo | :redo => none
+    }
+
+    if change is some(made) { expect app.apply(made) == (action is not :refused) }
+    match action {
+      :undo => {
+        app.undo()
+        at = max(at - 1, 0)
+      }
+      :redo => {
+        app.redo()
+        at = min(at + 1, designs.size - 1)
+      }
+      :refused | :no_change => {}
+      :bend | :widen_field | :add_row | :toggle_hold => {
+        designs.truncate(at + 1)
+        designs.push(designs[at].after(change else panic("it's an edit")))
+        at += 1
+      }
+    }
+
+    expect app.now.design == designs[at]
+    expect app.past.size == at and app.future.size == designs.size - 1 - at
+  }
+}
+
+test "a sample isn't compared with the lens before it" {
+  var app = App.new()
+  app.nudge(1)
+  expect app.before is not none
+  app.next_sample()
+  expect app.before is none
+}
