@@ -34,3 +34,11 @@ test "a slanting beam is aimed at the stop" {
   middle_ray = beam.trail(lens, :edge, :green, beam.middle)
   expect middle_ray.points[lens.stop].y.abs() < 0.001 and middle_ray.points[0].y < -0.3
 }
+
+test "a beam that just fills a hemisphere loses nothing on its rim, and a wider one does" {
+  radius = each(12.5, 10.0, 7.0)
+  dome = [face(1.0 / radius, 40.0, 2.0 * radius, plain)]
+  lens = Lens { surfaces: dome, stop: 0, beam: 2.0 * radius, field: 0.0 }
+  expect of(lens).tally.arrived == 549
+  expect of(Lens { ..lens, beam: lens.beam + 1e-7 }).by_row[0].missed == 24 * 9
+}

@@ -92,18 +92,23 @@ fn meet(ray: Ray, curvature: F64, may_go_back: Bool) -> Vector? {
   offset = curvature * (near.x * near.x + near.y * near.y)
   approach = ray.heading.z - curvature * (near.x * ray.heading.x + near.y * ray.heading.y)
   discriminant = approach * approach - curvature * offset
-  if not (discriminant >= 0.0) { return none }
+
+  // A ray that's within the slack of a tangent just touches, as one on a hemisphere's rim does.
+  margin = slack * curvature.abs()
+  if not (discriminant >= -2.0 * margin) { return none }
+  root = if discriminant > 2.0 * margin { discriminant.sqrt() } else { 0.0 }
 
   // These are two forms of one root. Each is used where it doesn't subtract near-equal numbers.
-  to_sphere = if approach > 0.0 {
-    offset / (approach + discriminant.sqrt())
+  // Only the second is right for a ray that just touches.
+  to_sphere = if approach > 0.0 and root > 0.0 {
+    offset / (approach + root)
   } else {
-    (approach - discriminant.sqrt()) / curvature
+    (approach - root) / curvature
   }
 
   point = near.plus(ray.heading.scaled(to_sphere))
   is_ahead = may_go_back or to_plane + to_sphere >= -slack
-  is_on_near_half = curvature * point.z <= 1.0
+  is_on_near_half = curvature * point.z <= 1.0 + margin
   if is_ahead and is_on_near_half and point.dot(point).is_finite() { point } else { none }
 }
 
