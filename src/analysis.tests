@@ -1,5 +1,9 @@
 import ./catalog
 import ./helpers { Sketch, face, plain, sketched }
+import ./model
+import ./paraxial
+import ./ray { Fate }
+import ./surface { Color }
 
 fn adds_up(lens: Lens) -> Bool {
   found = of(lens)
@@ -41,4 +45,86 @@ test "a beam that just fills a hemisphere loses nothing on its rim, and a wider 
   lens = Lens { surfaces: dome, stop: 0, beam: 2.0 * radius, field: 0.0 }
   expect of(lens).tally.arrived == 549
   expect of(Lens { ..lens, beam: lens.beam + 1e-7 }).by_row[0].missed == 24 * 9
+}
+
+// To a nanometer, or to a part in a million of a length that's over a mm.
+fn is_close(length: F64, expected: F64) -> Bool {
+  length.is_near(expected, 1e-6 * max(expected.abs(), 1.0))
+}
+
+fn is_same_fate(fate: Fate, expected: Fate) -> Bool {
+  (:arrived(x, y), :arrived(expected_x, expected_y)) = (fate, expected) else return fate == expected
+  is_close(x, expected_x) and is_close(y, expected_y)
+}
+
+fn expect_same_rays(lens: Lens, found: Analysis) {
+  for at, share in model.shares {
+    sent = found.beams[at]
+    expect is_same_fate(sent.center, model.shoot(lens, share, :green, 0.0, 0.0))
+    for color in Color.all {
+      shots = sent.shots.filter(shot => shot.color == color)
+      expected = model.fates(lens, share, color)
+      expect shots.size == expected.size
+      for place, shot in shots { expect is_same_fate(shot.fate, expected[place]) }
+    }
+  }
+
+  // The score rounds each ray to a nanometer, and then rounds down.
+  expect F64(found.score).is_near(model.blur(lens) * 1e6, 1.5)
+}
+
+fn expect_same_fringes(lens: Lens, found: Analysis) {
+  (red, blue) = (model.focus(lens.surfaces, :red), model.focus(lens.surfaces, :blue))
+  if 0.0 < red < 1e5 and 0.0 < blue < 1e5 {
+    expect found.fringe.along_axis is some(shift) and is_close(shift, red - blue)
+  } else if red < 0.0 or blue < 0.0 {
+    expect found.fringe.along_axis is none
+  }
+
+  match (model.shoot(lens, 1.0, :red, 0.0, 0.0), model.shoot(lens, 1.0, :blue, 0.0, 0.0)) {
+    (:arrived(_, red_y), :arrived(_, blue_y)) =>
+      expect found.fringe.at_edge is some(shift) and is_close(shift, blue_y.abs() - red_y.abs())
+    else => expect found.fringe.at_edge is none
+  }
+}
+
+fn expect_same_as_model(lens: Lens) {
+  found = of(lens)
+  expect_same_rays(lens, found)
+  expect_same_fringes(lens, found)
+  power = model.power(lens.surfaces)
+  match paraxial.focal_length(lens.surfaces) {
+    some(length) => expect (1.0 / length).is_near(power, 1e-12) and length.abs() <= 1e7
+    none => expect power.abs() < 1e-7
+  }
+}
+
+test "each sample agrees with the plain model, as it is and with a beam that's far too wide" {
+  lens = each(catalog.Sample.all).lens()
+  expect_same_as_model(Lens { ..lens, beam: lens.beam * each(1.0, 2.1) })
+}
+
+test "the model agrees about a lens that reflects blue rays and lets the red ones through" {
+  // The rim of the beam is at the critical angle for an index of 1.5174.
+  dome = [face(0.0, 20.0, 10.0, catalog.bk7), face(-0.1, 20.0, 5.0)]
+  lens = Lens { surfaces: dome, stop: 0, beam: 13.18, field: 0.0 }
+  expect_same_as_model(lens)
+  expect of(lens).tally.reflected == 3 * 24
+  expect of(lens).beams[0].shots.all(shot => shot.color is :blue or shot.fate is :arrived(_, _))
+}
+
+test "the model agrees about rays that just touch a sphere" {
+  glass = each(plain, catalog.bk7)
+  surfaces = [face(0.0, 40.0, 0.5, plain), face(0.08, 40.0, each(0.5, 20.0), glass)]
+  expect_same_as_model(Lens { surfaces, stop: 0, beam: 25.0, field: 10.0 })
+}
+
+test "any lens agrees with the plain model" (first: Sketch, rest: List<Sketch>, light: [u8; 3]) {
+  lens = sketched(first, rest)
+  expect_same_as_model(Lens {
+    ..lens,
+    stop: light[0] % lens.surfaces.size,
+    beam: 4.0 + F64(light[1]) / 8.0,
+    field: (10.0 + F64(light[2]) / 4.0) % 60.0,
+  })
 }
