@@ -1,0 +1,126 @@
+import ./catalog { bk7 }
+import ./helpers { face, plain }
+import ./model
+import ./surface { Glass }
+
+// What follows this title in the report, on a screen that's wide enough for nothing to wrap.
+fn line_of(lens: Lens, title: Str, before: blur.Reading? = none) -> Text {
+  found = analysis.of(lens)
+  var session = ui.Session.new((200, 5))
+  frame =
+    session.render((edit provider) => with ui.View = edit provider { show(lens, found, before) })
+  for line in frame.text().lines() {
+    if line.strip_prefix(title) is some(rest) { return rest.trim() }
+  }
+
+  ""
+}
+
+// Parallel light through a window stays as wide as the beam. The rays of the four rings are
+// √(37.5 / 61) = 0.784 radii from the middle, as a root mean square.
+fn window(beam: surface.Width, width: surface.Width = 50.0) -> Lens {
+  Lens { surfaces: [face(0.0, width, 10.0)], stop: 0, beam, field: 10.0 }
+}
+
+test "the Blur line gives the score in mm or in µm" {
+  expect line_of(window(8.0), "Blur") == "score 3.136 mm"
+  expect line_of(window(0.2), "Blur") == "score 78.4 µm"
+  lens = each(catalog.Sample.all).lens()
+  expect line_of(lens, "Blur") == "score {(model.blur(lens) * 1000.0).to_fixed(1)} µm"
+}
+
+test "the Blur line gives the verdict, and the score before" {
+  (score, verdict) = each(
+    (4_000_000, "▼ better, was 4.000 mm"),
+    (12_300, "▲ worse, was 12.3 µm"),
+    (analysis.of(window(8.0)).score, "unchanged"),
+  )
+  before = blur.Reading { score, lost: 0 }
+  expect line_of(window(8.0), "Blur", before) == "score 3.136 mm  {verdict}"
+}
+
+test "a lower score with more rays lost isn't called better" {
+  // The outer ring is lost: √((13.5 × 4² + 24 × 10²) / 61) = 6.549.
+  before = blur.Reading { score: 9_000_000, lost: 16 }
+  expect line_of(window(8.0, width: 7.0), "Blur", before)
+    == "score 6.549 mm with 216 lost  ▲ 200 more lost, was 9.000 mm"
+}
+
+// The outer ring of 24 rays misses the first row. The next ring, of 18, reflects at the second.
+fn dome() -> Lens {
+  surfaces = [face(0.0, 18.0, 10.0, plain), face(-0.1, 20.0, 5.0)]
+  Lens { surfaces, stop: 0, beam: 20.0, field: 0.0 }
+}
+
+test "the Rays line tells the rays that missed from those that reflected" {
+  expect line_of(window(8.0), "Rays") == "549 sent = 549 arrived + 0 lost"
+  expect line_of(dome(), "Rays") == "549 sent = 171 arrived + 378 lost (216 missed, 162 reflected)"
+}
+
+test "each row shows the rays that it lost, and how" {
+  found = analysis.of(dome())
+  expect row_faults(found, 0, 40).text == "216 miss"
+    and row_faults(found, 1, 40).text == "162 reflect"
+
+  var lens = dome()
+  (lens.surfaces[0].width, lens.surfaces[1].width) = (30.0, 18.0)
+  expect row_faults(analysis.of(lens), 0, 40).text == ""
+  expect row_faults(analysis.of(lens), 1, 40).text == "216 miss, 162 reflect"
+}
+
+test "rays that miss the sensor are on the Rays line" {
+  lens = Lens { ..window(8.0), surfaces: [face(0.0, 50.0, -1.0)] }
+  expect line_of(lens, "Rays") == "549 sent = 0 arrived + 549 lost (549 missed, 0 reflected)"
+  expect line_of(lens, "Fault") == "row 1 crosses the sensor"
+  expect row_faults(analysis.of(lens), 0, 40).text == "crosses sensor"
+}
+
+test "the Fault line names the first pair, and counts the rest" {
+  expect line_of(window(8.0), "Fault") == ""
+  flat = face(0.0, 50.0, 10.0)
+  back = face(0.0, 50.0, -1.0)
+  expect line_of(Lens { ..window(8.0), surfaces: [flat, back, flat] }, "Fault")
+    == "row 2 crosses row 3"
+  expect line_of(Lens { ..window(8.0), surfaces: [back, back, flat] }, "Fault")
+    == "row 1 crosses row 2 (3 surfaces cross in all)"
+}
+
+// A slanting beam goes through 100 mm of flat glass, which bends it toward the axis. At 30°, it
+// lands 100 × tan(asin(0.5 / index)) mm out: 35.355 for an index of 1.5, and 32.898 for 1.6.
+fn slab(glass: Glass) -> Lens {
+  Lens { surfaces: [face(0.0, 50.0, 100.0, glass)], stop: 0, beam: 8.0, field: 30.0 }
+}
+
+const bends_blue_more = Glass { red: 1.5, green: 1.55, blue: 1.6 }
+const bends_red_more = Glass { red: 1.6, green: 1.55, blue: 1.5 }
+
+test "the Color line says on which side of red the blue lands" {
+  expect line_of(slab(bends_blue_more), "Color")
+    == "no focus to compare; at the edge, blue is 2.458 mm inside red"
+  expect line_of(slab(bends_red_more), "Color")
+    == "no focus to compare; at the edge, blue is 2.458 mm outside red"
+}
+
+test "the Color line says on which side of red the blue focuses" {
+  // One face with a radius of 50 focuses at 50 × index / (index - 1): 150 and 133.333 mm.
+  (glass, side) = each((bends_blue_more, "before"), (bends_red_more, "behind"))
+  lens = Lens { ..slab(glass), surfaces: [face(0.02, 50.0, 100.0, glass)] }
+  expect line_of(lens, "Color").starts_with("blue focuses 16.667 mm {side} red; ")
+}
+
+test "the Color line gives no figure for a ray that's lost" {
+  lens = Lens { ..slab(bk7), surfaces: [face(0.0, 50.0, 100.0, bk7), face(0.0, 10.0, 5.0)] }
+  expect line_of(lens, "Color") == "no focus to compare; at the edge, the central ray is lost"
+}
+
+test "the Focus line says where the focus is" {
+  (curvature, sensor, expected) = each(
+    (0.02, 150.0, "focal length 100.000 mm, f/12.5, focus on the sensor"),
+    (0.02, 150.001, "focal length 100.000 mm, f/12.5, focus 0.001 mm before the sensor"),
+    (0.02, 140.0, "focal length 100.000 mm, f/12.5, focus 10.000 mm behind the sensor"),
+    (-0.02, 150.0, "focal length -100.000 mm, f/12.5, no focus behind the lens"),
+    (0.0, 150.0, "no focal length: the light doesn't come to a focus"),
+  )
+  lens = Lens { ..window(8.0), surfaces: [face(curvature, 50.0, sensor, plain)] }
+  expect line_of(lens, "Focus") == expected
+}
