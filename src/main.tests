@@ -41,5 +41,6 @@ test "the edited table is printed at the end" {
   Stdin.after(1s, "1/20\r")
   Stdin.after(2s, "q")
   expect main() == 0
+  expect Stdout.out.contains("Beam 10.00 mm, field 20.0°\n")
   expect Stdout.out.contains("     1   0.050000  19.00     3.259  1.6173  1.6204  1.6276  SK16\n")
 }

@@ -1,7 +1,9 @@
 // A Session runs the view with no terminal.
 import extra/tui { Frame }
-import ./analysis
+import ./analysis { Analysis }
+import ./lens { Lens }
 import ./paraxial
+import ./ray { Loss }
 import ./sheet { fixed }
 
 const up = "\x1b[A"
@@ -196,4 +198,130 @@ test "the rules hold on the screen, whatever is typed" (steps: List<Step>) {
 test "a screen of any size can be drawn" {
   size = (each(0, 1, 20, 70, 300), each(0, 1, 9, 14, 100))
   expect frame_after(each("", "nnn{down}1\r", "?"), size).rows == size.1
+}
+
+// Whether the text is this number, rounded to this many places.
+fn shows(text: Str, value: F64, places: Int) -> Bool {
+  (_, decimals) = text.cut('.')
+  decimals?.size == places
+    and text.to_float() is some(shown)
+    and shown.is_near(value, 0.5001 / (10.0).powi(places) + value.abs() * 1e-12)
+}
+
+// The same, for a length in mm that's shown with its unit.
+fn shows_length(number: Str, unit: Str, length: F64) -> Bool {
+  if unit == "µm" {
+    shows(number, length * 1000.0, 1)
+  } else {
+    unit == "mm" and shows(number, length, 3)
+  }
+}
+
+// The words of the screen's first line that begins with this one, without a solving cell's marks.
+fn words_of(screen: Str, first: Str) -> List<Text> {
+  for line in screen.lines() {
+    unmarked = line.replace("=", " ").replace(" fixed", "")
+    words = unmarked.words().map(word => Text(word))
+    if words.first() == first { return words }
+  }
+
+  panic("no line begins with {first} in {screen}")
+}
+
+fn expect_table_shown(screen: Str, lens: Lens, found: Analysis) {
+  settings = words_of(screen, "Focal")
+  match paraxial.focal_length(lens.surfaces) {
+    some(length) => expect settings[2].to_float() is some(shown)
+      and shown.is_near(length, 0.0005001 + length.abs() * 1e-7)
+    none => expect settings[2] == "none"
+  }
+
+  beam_at = settings.find("Beam") else panic("the beam isn't shown")
+  expect shows(settings[beam_at + 1], lens.beam, 2)
+  expect shows(settings[beam_at + 4].trim_suffix("°"), lens.field, 1)
+  for row, surface in lens.surfaces {
+    words = if row == lens.stop {
+      words_of(screen, "stop")[1..]
+    } else {
+      words_of(screen, "{row + 1}")[..]
+    }
+
+    expect words[0] == "{row + 1}" and shows(words[1], surface.curvature, 6)
+    expect shows(words[2], surface.width, 2) and shows(words[3], surface.distance, 3)
+    glass = surface.glass
+    for at, index in [glass.red, glass.green, glass.blue] { expect shows(words[4 + at], index, 4) }
+
+    var faults = List<Text>()
+    if found.crossings[row] is some(other) {
+      faults.push(
+        if other == lens.surfaces.size { "crosses sensor" } else { "crosses {other + 1}" }
+      )
+    }
+
+    for (loss, verb) in [(Loss.missed, "miss"), (Loss.reflected, "reflect")] {
+      count = found.beams.sum(beam => beam.shots.count(shot => shot.fate == :lost(row, loss)))
+      if count > 0 { faults.push("{count} {verb}") }
+    }
+
+    expect words[8..].join(" ") == faults.join(", ")
+  }
+}
+
+fn expect_report_shown(screen: Str, found: Analysis) {
+  blur = words_of(screen, "Blur")
+  expect shows_length(blur[2], blur[3], F64(found.score) / 1_000_000.0)
+
+  color = words_of(screen, "Color")
+  if found.fringe.along_axis is some(shift) {
+    expect shows_length(color[3], color[4], shift.abs())
+    expect color[5] == if shift >= 0.0 { "before" } else { "behind" }
+  }
+
+  if found.fringe.at_edge is some(shift) {
+    last = color.last_items(4)
+    expect shows_length(last[0], last[1], shift.abs())
+    expect last[2] == if shift >= 0.0 { "outside" } else { "inside" }
+  }
+
+  rays = found.tally
+  if rays.lost() > 0 {
+    expect screen.contains("lost ({rays.missed} missed, {rays.reflected} reflected)")
+  }
+}
+
+// The screen is large enough for every row and every fault to be shown.
+fn expect_lens_shown(bursts: [Text]) {
+  var app = App.new(), session = ui.Session.new((160, 72))
+  for keys in bursts { session.send_keys(keys, uses_alt: false) }
+  screen = session.render((edit provider) => with ui.View = edit provider { show(edit app) }).text()
+  lens = app.now.design.lens
+  found = analysis.of(lens)
+  expect_table_shown(screen, lens, found)
+  expect_report_shown(screen, found)
+}
+
+type FewSteps = List<Step> where it.size <= 10
+
+test "the figures that are read off the screen are the lens's" (steps: FewSteps) {
+  expect_lens_shown(steps.map(step => step.keys() + escape))
+}
+
+test "so are those of each sample, and of a lens that both misses and reflects" {
+  thick_and_steep = "n0\r{right}{right}20\r{down}{left}{left}-1/13\r{right}19\r"
+  expect screen_after(thick_and_steep, (100, 24)).contains("air   207 miss, 9 reflect")
+  expect_lens_shown([each("", "n", "nn", "nnn", "{down}s{up}}", thick_and_steep)])
+}
+
+test "a pasted number is entered like a typed one" {
+  expect cell_after("\x1b[200~ 1/25\n\x1b[201~\r") == "0.040000"
+}
+
+test "a refusal says why" {
+  (keys, reason) = each(
+    ("s{up}1e300\r", "That has to be a length other than 0, of at most 10 km."),
+    ("s{up}0.01\r", "Refused: the solving cell in row 1 couldn't keep 0.010 mm."),
+    ("nd0\rs", "This lens has no focal length to fix."),
+    ("nd0\r{up}]", "First press s on a curvature"),
+  )
+  expect screen_after(keys, (100, 24)).contains(reason)
 }
