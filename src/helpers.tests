@@ -1,4 +1,5 @@
-// Small lenses for tests.
+// Small lenses for tests, and a way to read a picture.
+import extra/tui { Frame, Style }
 import ./lens { Lens }
 import ./surface { Curvature, Distance, Glass, Index, Surface, Width, air }
 
@@ -25,4 +26,28 @@ pub fn Sketch.surface(self) -> Surface {
 pub fn sketched(first: Sketch, rest: [Sketch]) -> Lens {
   surfaces = [first.surface()] + rest.first_items(8).map(sketch => sketch.surface())
   Lens { surfaces, stop: 0, beam: 10.0, field: 10.0 }
+}
+
+// The braille dots that are drawn in this style, as (x, y) from the top left corner.
+pub fn dots_in(frame: Frame, style: Style) -> List<(Int, Int)> {
+  // Unicode numbers a cell's dots in this order.
+  places = [(0, 0), (0, 1), (0, 2), (1, 0), (1, 1), (1, 2), (0, 3), (1, 3)]
+  var found = List<(Int, Int)>()
+  for row, runs in frame.runs() {
+    var column = 0
+    for run in runs {
+      for glyph in run.text.chars {
+        pattern = Int(glyph) - 0x2800
+        if run.style == style and 0 <= pattern < 256 {
+          for bit, (x, y) in places {
+            if (pattern >> bit) % 2 == 1 { found.push((2 * column + x, 4 * row + y)) }
+          }
+        }
+
+        column += 1
+      }
+    }
+  }
+
+  found
 }

@@ -1,6 +1,7 @@
 import ./analysis
 import ./catalog { bk7 }
-import ./helpers { face, plain }
+import ./helpers { dots_in, face, plain }
+import ./model
 import ./surface { Glass }
 
 fn picture_of(lens: Lens, size: (Int, Int) = (36, 8)) -> Frame {
@@ -37,4 +38,52 @@ test "a spot is tinted only if the glass spreads the colors" {
 
 test "any lens's spots can be drawn at any size" (lens: Lens, size: (u8, u8)) {
   _ = picture_of(lens, (size.0, size.1 % 50))
+}
+
+test "each color is drawn in its own ink, where it lands, on the scale that's given" {
+  // At 30°, a thin beam lands 100 × tan(asin(0.5 / index)) mm out behind this flat glass. That puts
+  // red 1.275 mm above green, and blue 1.182 mm below it.
+  glass = Glass { red: 1.5, green: 1.55, blue: 1.6 }
+  lens = Lens { surfaces: [face(0.0, 50.0, 100.0, glass)], stop: 0, beam: 0.01, field: 30.0 }
+  expect span(analysis.of(lens).beams) == 5.0
+
+  // Each plot is 60 dots wide, and its 5 mm take 59 of them. The third is centered on (149, 35).
+  picture = picture_of(lens, (90, 18))
+  (color, height) = each((tui.Color.red, 35 - 15), (tui.Color.green, 35), (tui.Color.blue, 35 + 14))
+  expect dots_in(picture, Style { color }).filter(dot => dot.0 >= 120) == [(149, height)]
+}
+
+test "a round spot is as wide as it's high" {
+  // The beam's 8 mm are 47 of the 59 dots that stand for 10 mm.
+  spot = dots_in(picture_of(window(9.0), (90, 18)), Style {}).filter(dot => dot.0 < 60)
+  (across, down) = (spot.map(dot => dot.0), spot.map(dot => dot.1))
+  expect across.min() == 29 - 24 and across.max() == 29 + 24
+  expect down.min() == 35 - 24 and down.max() == 35 + 24
+}
+
+// The root mean square distance of a beam's rays from its middle green one, in µm.
+fn modeled_size(lens: Lens, share: F64) -> Text {
+  :arrived(_, center) = model.shoot(lens, share, :green, 0.0, 0.0) else panic("it's a sound lens")
+  var total = 0.0
+  for fate in Color.all.flat_map(color => model.fates(lens, share, color)) {
+    :arrived(x, y) = fate else panic("it's a sound lens")
+    total += x * x + (y - center) * (y - center)
+  }
+
+  ((total / 183.0).sqrt() * 1000.0).to_fixed(1)
+}
+
+test "each spot's size is that of a beam at the angle that it's labeled with" {
+  lens = each(catalog.Sample.all).lens()
+  lines = picture_of(lens, (60, 8)).text().lines().map(line => line.words().list().join(" "))
+  expect lines[0] == model.shares.map(share => "{(share * lens.field).to_fixed(1)}°").join(" ")
+  expect lines[7] == model.shares.map(share => "{modeled_size(lens, share)} µm").join(" ")
+}
+
+test "each spot counts its own lost rays, even if it has no center" {
+  // At the second row the beams are 0, 12.3 and 17.6 mm off the axis, and it's 17 mm to the rim.
+  lens = Lens { ..window(9.0), surfaces: [face(0.0, 9.0, 100.0), face(0.0, 34.0, 10.0)] }
+  lost = Color.all.sum(color => model.fates(lens, 1.0, color).count(fate => fate is :lost(_, _)))
+  lines = picture_of(lens, (60, 8)).text().lines().map(line => line.words().list().join(" "))
+  expect lines[6].ends_with("no center") and lines[7] == "3.136 mm 3.136 mm {lost} lost"
 }

@@ -325,3 +325,7 @@ test "a refusal says why" {
   )
   expect screen_after(keys, (100, 24)).contains(reason)
 }
+
+test "the spots' title gives their scale" {
+  expect screen_after("").contains("Spots, 100.0 µm across")
+}
