@@ -1,4 +1,6 @@
 import ./analysis
+import ./helpers { Sketch, sketched }
+import ./model
 
 fn triplet() -> Design { Design.new(catalog.triplet()) }
 
@@ -100,4 +102,31 @@ test "a focal length that no lens can have is out of range" {
   length = each(F64.infinity(), -F64.infinity(), F64.nan(), 1e300, -1.1e7)
   expect held.after(:set(:focal_length, length)) fails :out_of_range(:focal_length)
   expect has_length(held.after(:set(:focal_length, 1000.0)), 1000.0)
+}
+
+test "an edit that's made up for changes only its own cell, the solving one and the sensor" (
+  first: Sketch,
+  rest: List<Sketch>,
+  choice: (u8, u8),
+) {
+  start = Design.new(sketched(first, rest))
+  rows = start.lens.surfaces.size
+  solving_row = Int(choice.0) % rows
+  solving: Cell = :surface(solving_row, each(Column.curvature, :distance, :green))
+  edited: Cell = :surface(choice.1 % rows, each(Column.all))
+  if solving == start.sensor_cell() { return }
+  held = start.after(:toggle_solve(solving)) catch :no_effect | :no_focal_length { return }
+  result = held.after(:nudge(edited, 2)) catch :is_solving | :cannot_hold(_) { return }
+
+  power = model.power(start.lens.surfaces)
+  expect model.power(result.lens.surfaces).is_near(power, power.abs() * 1.01e-7 + 1e-15)
+  for row in 0..rows {
+    for column in Column.all {
+      cell: Cell = :surface(row, column)
+      moves_with_green = solving == :surface(row, :green) and column is :red | :blue
+      if not (cell == edited or result.is_solving(cell) or moves_with_green) {
+        expect result.value(cell) == start.value(cell)
+      }
+    }
+  }
 }

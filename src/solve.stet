@@ -17,9 +17,19 @@ pub fn has_focal_length(surfaces: [Surface], wanted: F64) -> Bool {
     and (length - wanted).abs() <= wanted.abs() * 1e-7
 }
 
+spec fn differs_only_in(column: Column, before: Surface, after: Surface) -> Bool {
+  (column is :curvature or identical(after.curvature, before.curvature))
+    and (column is :width or identical(after.width, before.width))
+    and (column is :distance or identical(after.distance, before.distance))
+    and (column is :red | :green | :blue or identical(after.glass, before.glass))
+}
+
 // Returns what the surface in this row has to become. Of two answers, it takes the nearer.
 pub fn cell(surfaces: [Surface], row: Size, column: Column, wanted: F64) -> Surface {
   require row < surfaces.size
+
+  // Solving changes no other cell, except that red and blue move with green.
+  claim if succeeds { differs_only_in(column, surfaces[row], result) }
 
   surface = surfaces[row]
   powers = [1.0, 2.0, 3.0].map(value => power_with(surfaces, row, column, value))

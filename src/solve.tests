@@ -72,3 +72,19 @@ test "a focal length that's off by two parts in ten million is solved again" {
 test "no cell gives an infinite focal length" {
   expect cell(catalog.triplet().surfaces, 5, :curvature, F64.infinity()) fails :out_of_reach
 }
+
+test "of two indexes that give the focal length, it takes the nearer" {
+  // This thick element's power is 0.2 (n - 1) - 0.3 (n - 1)² / n, which is 1/20 at 1.5 and at 2.
+  (start, nearer) = each((1.1, 1.5), (1.6, 1.5), (1.74, 1.5), (1.76, 2.0), (1.9, 2.0), (9.0, 2.0))
+  glass = Glass { red: start, green: start, blue: start }
+  surfaces = [face(0.1, 10.0, 30.0, glass), face(-0.1, 10.0, 20.0)]
+  expect cell(surfaces, 0, :green, 20.0).glass.green.is_near(nearer, 1e-9)
+}
+
+test "it takes the farther index if the nearer would put red below that of air" {
+  glass = Glass { red: 1.05, green: 1.6, blue: 1.7 }
+  surfaces = [face(0.1, 10.0, 30.0, glass), face(-0.1, 10.0, 20.0)]
+  solved = cell(surfaces, 0, :green, 20.0).glass
+  expect solved.red.is_near(1.45, 1e-9) and solved.green.is_near(2.0, 1e-9)
+  expect solved.blue.is_near(2.1, 1e-9)
+}
