@@ -150,3 +150,27 @@ test "in a real lens, each corner of a ray's path is at the tracer's height" {
   points = beam.trail(lens, :edge, :green, Offset { x: 0.0, y: 1.0 }).points
   expect path[1..7].map(corner => -corner.y) == points.map(point => point.y)
 }
+
+test "only the surfaces that cross are red, and only the selected one is highlighted" {
+  // The third face is 10 deep at its rim, so it passes through the fourth.
+  surfaces = [
+    face(0.0, 50.0, 20.0),
+    face(0.0, 50.0, 20.0),
+    face(0.04, 40.0, 5.0),
+    face(0.0, 40.0, 55.0),
+  ]
+  lens = Lens { surfaces, stop: 0, beam: 1.0, field: 0.0 }
+  ruler = ruler_for(picture_of(lens, (120, 30)), lens)
+  var frame = Frame.new((120, 30))
+  draw(edit frame, lens, analysis.of(lens), 1)
+  for (z, drawn) in [
+    (0.0, Ink.glass),
+    (20.0, Ink.selected),
+    (40.0, Ink.crossed),
+    (45.0, Ink.crossed),
+  ] {
+    for ink in [Ink.glass, Ink.selected, Ink.crossed] {
+      expect ruler.finds(dots_in(frame, ink.style), z, 0.0) == (ink == drawn)
+    }
+  }
+}

@@ -87,3 +87,9 @@ test "each spot counts its own lost rays, even if it has no center" {
   lines = picture_of(lens, (60, 8)).text().lines().map(line => line.words().list().join(" "))
   expect lines[6].ends_with("no center") and lines[7] == "3.136 mm 3.136 mm {lost} lost"
 }
+
+test "inks mix as light does" {
+  (red, green, blue) = (ink_of(:red), ink_of(:green), ink_of(:blue))
+  expect mixes[red | green] == :yellow and mixes[red | blue] == :magenta
+  expect mixes[green | blue] == :cyan and mixes[red | green | blue] == :usual
+}

@@ -1,6 +1,7 @@
 // A Session runs the view with no terminal.
 import extra/tui { Frame }
 import ./analysis { Analysis }
+import ./helpers { dots_in }
 import ./lens { Lens }
 import ./paraxial
 import ./ray { Loss }
@@ -328,4 +329,26 @@ test "a refusal says why" {
 
 test "the spots' title gives their scale" {
   expect screen_after("").contains("Spots, 100.0 µm across")
+}
+
+test "the side view highlights the cursor's surface" {
+  highlight = Style { color: :magenta, bold: true }
+  places = [0, 2, 5].map(row => {
+    dots = dots_in(frame_after(down.repeat(row), (120, 45)), highlight)
+    dots.map(dot => dot.0).min() else panic("no surface is highlighted")
+  })
+
+  expect places[0] < places[1] < places[2] and dots_in(frame_after(up), highlight).is_empty()
+}
+
+test "a table that's scrolled keeps the cursor, the marks and the faults on their own rows" {
+  frame = frame_after("{down.repeat(5)}{right}1\r", (80, 15))
+  expect frame.text().contains("rows 4-6 of 6") and ui.highlighted_text(frame).trim() == "1.00"
+  expect frame.text()
+    .contains("6  -0.054362   1.00 =  42.432  1.0000  1.0000  1.0000  air   540 miss")
+}
+
+test "the hint gives a curvature's radius" {
+  expect screen_after("-1/40\r").contains("this is a radius of -40.00 mm")
+  expect screen_after("0\r").contains("this is flat")
 }
