@@ -1,5 +1,5 @@
 import ./analysis
-import ./helpers { Sketch, sketched }
+import ./helpers { Sketch, face, plain, sketched }
 import ./model
 
 fn triplet() -> Design { Design.new(catalog.triplet()) }
@@ -129,4 +129,41 @@ test "an edit that's made up for changes only its own cell, the solving one and 
       }
     }
   }
+}
+
+test "the solving cell and the stop stay with their surfaces, wherever a row is added" {
+  row = each(0..6)
+  held = triplet().after(:toggle_solve(:surface(2, :curvature)))
+  longer = held.after(:row(row, :add_after))
+  expect longer.hold?.row == if row < 2 { 3 } else { 2 }
+  expect longer.lens.stop == if row < 3 { 4 } else { 3 }
+  expect longer.after(:row(row + 1, :remove)) == held
+}
+
+test "each cell takes both ends of its range, and nothing beyond them" {
+  (cell, low, high) = each(
+    (Cell.surface(0, :curvature), -10.0, 10.0),
+    (Cell.surface(0, :width), 0.01, 10_000.0),
+    (Cell.surface(0, :distance), -10_000.0, 10_000.0),
+    (Cell.surface(0, :red), 1.0, 10.0),
+    (Cell.surface(0, :green), 1.0, 10.0),
+    (Cell.surface(0, :blue), 1.0, 10.0),
+    (Cell.beam, 0.01, 10_000.0),
+    (Cell.field, 0.0, 89.0),
+  )
+  (end, beyond) = each((low, low - 1e-6), (high, high + 1e-6))
+  expect triplet().after(:set(cell, end)).value(cell) == end
+  expect triplet().after(:set(cell, beyond)) fails :out_of_range(_)
+}
+
+test "the sensor follows a focus that's anywhere up to 10 m behind the lens" {
+  // One face focuses three radii behind itself, in a glass of index 1.5.
+  (curvature, sensor) = each((10.0, 0.3), (1.0 / 3333.0, 9999.0), (1.0 / 3334.0, 7.0), (-10.0, 7.0))
+  lens = Lens { surfaces: [face(curvature, 1.0, 7.0, plain)], stop: 0, beam: 0.1, field: 0.0 }
+  expect Design.new(lens).lens.surfaces[0].distance.is_near(sensor, 1e-6)
+}
+
+test "a row isn't deleted if the gap that it leaves is out of range" {
+  far = triplet().after(:set(:surface(1, :distance), 10_000.0))
+  expect far.after(:row(2, :remove)) fails :out_of_range(_)
 }
