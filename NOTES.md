@@ -19,13 +19,13 @@
 - A row's three indexes are those of the material behind its surface, and its width is a diameter.
 - Three beams are sent, at 0, 0.7 and 1 times the field angle. Each has 61 rays in each color, and is aimed at where the stop seems to be to rays near the axis.
 - The focal length and the focus are those of green rays near the axis. A focal length over 10 km counts as none.
-- Numbers are refused outside these ranges: curvature ±10 per mm, width and beam 0.01 to 10,000 mm, distance ±10,000 mm, index 1 to 10, field 0 to 89°. There's no limit on rows.
+- Numbers are refused outside these ranges: curvature ±10 per mm, width and beam 0.01 to 10,000 mm, distance ±10,000 mm, index 1 to 10, field 0 to 89°, focal length ±10 km but not 0. There's no limit on rows.
 - Surfaces may be made to cross, even by a negative distance. They're flagged and not refused, and so is a surface that crosses the sensor. Surfaces that only touch don't cross.
 - A ray that would have to go backward to reach the next surface or the sensor is lost, as a miss.
-- A surface that's wider than its sphere ends at its hemisphere.
+- A surface that's wider than its sphere ends at its hemisphere. A ray on a rim gets through, even one that only touches a hemisphere.
 - If a beam's middle green ray is lost, all of that beam's rays count as 10 mm in the score.
 - The size under a spot covers only the rays that arrived, so it's red, with the number lost, if any were.
 - One cell at a time keeps the focal length. It can't be typed in, and its row can't be deleted, until it's released. While it solves, the focal length itself can be edited.
-- A green index that solves itself takes red and blue along by the same amount.
+- A green index that solves itself takes red and blue along by the same amount. If two indexes in range would do, it takes the nearer.
 - The sensor starts out following the focus. It stays put if there's no focus within 10 m behind the lens.
 - A new row has the glass of the row above, so it bends nothing until it's edited. Deleting a row leaves the other surfaces where they were.

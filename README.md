@@ -23,12 +23,26 @@ It wants a terminal of at least 80 by 24, with a font that has braille. A larger
 **The blur score** is the root mean square distance of the rays from the middle green ray of their beam, on the sensor. A lost ray counts as 10 mm, which is also the most that any ray counts. So cutting off a lens's worst rays can't make it look sharper.
 
 ## What's proved
-- The rays that are counted as arriving and as lost add up to the 549 that were sent, and each is counted as what the tracer said it was.
-- A ray arrives only if the tracer found a point for it on every surface, within that surface's width. Finding the point, bending the ray and noticing a reflection are only tested.
-- If some rays are lost and the rest land where they did, the blur score doesn't fall. The verdict on an edit is never "better" if more rays are lost than before. Giving it the right two lenses to compare is only tested.
-- Every pair of surfaces is compared, and both are flagged if they're found to cross. The geometry of that comparison is only tested.
-- The stored results are always those of the current lens, and an edit that's refused changes neither.
-- The focal length that you fixed changes only if you edit it, release the cell, load a sample, undo or redo. That the lens really has it, to a part in ten million, is checked on every edit, and the edit is refused otherwise. That the solver finds an answer is only tested.
+The proofs stop at the results that are stored after an edit. Turning a key into an edit, and putting the results on the screen, are only tested.
+
+- Each of the 549 rays has the fate that the tracer gave it in the table's lens, in its own color, at 0, 0.7 or 1 times the field angle. Blur is measured from each beam's middle green ray. Where in the beam a ray starts, and aiming it at the stop, are only tested.
+- The rays that are counted as arriving and as lost add up to those 549. Each lost ray is counted as the miss or the reflection that the tracer said it was, in the total and at its row.
+- A ray arrives only if the tracer found a point for it on every surface, within that surface's width. It's said to reflect only on its way into a lower index. Finding the point, bending the ray and noticing every reflection are only tested.
+- If some rays are lost and the rest land where they did, the blur score doesn't fall. The size of the score is only tested.
+- The verdict is never "better" if more rays are lost than before. After an edit that changes the design, an undo or a redo, "before" is the lens that it replaced.
+- Every pair of the table's surfaces, and each with the sensor, is compared at the place, curve and width that the table gives. Both are flagged if they're found to cross, and no others are. The geometry of that comparison is only tested.
+- The stored results are always those of the current lens. An edit that's refused leaves a complaint, and changes neither them, the lens nor the undo history.
+- While no focal length is fixed, a row's cell that isn't solving takes any number in its range. The ranges themselves are only tested.
+- The focal length that gets fixed is the one that the lens had, or that you typed. It changes only if you edit it, release the cell, load a sample, undo or redo.
+- Solving for a curvature or a distance changes nothing else in that row, and solving for an index changes only the row's glass.
+
+## What's checked on every edit
+That the lens has the focal length that you fixed, to a part in ten million. The edit is refused otherwise, and it's proved that no design is kept without meeting that tolerance. Working out a focal length is only tested, and so is that the solver finds an answer and takes the nearer of two.
 
 ## What's only tested
-Ray paths are compared with a second tracer that works with angles, focal lengths with the lensmaker's equation and with published lenses, and crossings with a search over heights. The size of the blur score, the fringes, the pictures and the text on the screen are tested by examples and by random keys. Scripts in test/ type into the built program, up to a lens of 500 rows.
+- Every ray, the blur score, the fringes and the focal length are compared with a plain model of the optics (src/model.tests), on the samples and on generated lenses of a camera's size. Rays are also compared with a tracer that works with angles, and focal lengths with the lensmaker's equation and with published lenses.
+- Crossings are compared with a search over heights, for both missing and false flags.
+- The table and the report are checked against examples that were worked out by hand, and are read back off the screen after random keys. The printed table has examples.
+- The side view and the spots are measured, dot by dot, against where the rays land in simple lenses.
+- Undo and redo are compared with a plain list of designs.
+- Scripts in test/ type into the built program, up to a lens of 500 rows.
