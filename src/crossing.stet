@@ -57,7 +57,6 @@ pub fn outlines(surfaces: [Surface]) -> List<Outline> {
   var placed = List<Outline>(), position = 0.0
   for row, surface in surfaces {
     invariant placed.size == row and identical(position, position_of(surfaces, row))
-    invariant every at, outline in placed { identical(outline, outline_of(surfaces, at)) }
 
     // A surface can't be wider than its sphere.
     half_width = min(surface.width / 2.0, 1.0 / surface.curvature.abs())

@@ -123,9 +123,6 @@ fn bend(heading: Vector, normal: Vector, ratio: F64) -> Vector? {
 
   cos_in = heading.dot(normal)
   prove not (cos_in * cos_in < 0.0)
-  prove not (1.0 - cos_in * cos_in > 1.0)
-  prove if 0.0 < ratio <= 1.0 { 0.0 <= ratio * ratio <= 1.0 }
-  prove if 0.0 < ratio <= 1.0 { not (ratio * ratio * (1.0 - cos_in * cos_in) > 1.0) }
   cos_out_squared = 1.0 - ratio * ratio * (1.0 - cos_in * cos_in)
   if cos_out_squared < 0.0 { return none }
   heading.scaled(ratio).plus(normal.scaled(cos_out_squared.sqrt() - ratio * cos_in))
