@@ -118,6 +118,12 @@ test "g changes the glass, and t moves the stop" {
   expect screen_after("t").contains("stop 1") and not screen_after("t").contains("stop 4")
 }
 
+test "g comes round to the first glass again while the element's back face solves itself" {
+  lesson = "n{down}s{up}"
+  expect screen_after(lesson + "g".repeat(6)).contains("1.8277  SF6")
+  expect screen_after(lesson + "g".repeat(7)).contains("1.5224  BK7")
+}
+
 test "n goes through the sample lenses, and undo brings the user's own lens back" {
   expect screen_after("n").contains("A single element") and screen_after("nnn").contains("of 11")
   expect cell_after("nnnn") == "0.045426" and cell_after("]nu") == "0.045526"
