@@ -1,6 +1,7 @@
 import ./analysis
 import ./helpers { Sketch, face, plain, sketched }
 import ./model
+import ./surface { Glass }
 
 fn triplet() -> Design { Design.new(catalog.triplet()) }
 
@@ -95,6 +96,33 @@ test "the solving cell stays with its surface as rows come and go" {
   expect longer.is_solving(:surface(5, :green)) and longer.lens.stop == 4
   expect longer.after(:row(2, :remove)).hold == held.hold
   expect held.after(:row(4, each(RowEdit.remove, RowEdit.next_glass))) fails :row_is_solving
+}
+
+test "going through the glasses reaches each one that the solving cell can make up for" (
+  first: Sketch,
+  rest: List<Sketch>,
+  choice: (u8, u8),
+) {
+  start = Design.new(sketched(first, rest))
+  rows = start.lens.surfaces.size
+  solving: Cell = :surface(choice.0 % rows, each(Column.curvature, :distance, :green))
+  row = Int(choice.1) % rows
+  if solving == :surface(row, :green) { return }
+  var current = start.after(:toggle_solve(solving)) catch :no_effect | :no_focal_length { return }
+  hold = current.hold else return
+
+  var reached = List<Glass>()
+  for _ in catalog.Material.all {
+    current = current.after(:row(row, :next_glass)) catch :cannot_hold(_) { current }
+    reached.push(current.lens.surfaces[row].glass)
+  }
+
+  for material in catalog.Material.all {
+    var surfaces = copy start.lens.surfaces
+    surfaces[row].glass = material.glass
+    _ = solve.cell(surfaces, hold.row, hold.column, hold.focal_length) catch _ { continue }
+    expect reached.has(material.glass)
+  }
 }
 
 test "a focal length that no lens can have is out of range" {
