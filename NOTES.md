@@ -27,5 +27,6 @@
 - The size under a spot covers only the rays that arrived, so it's red, with the number lost, if any were.
 - One cell at a time keeps the focal length. It can't be typed in, and its row can't be deleted, until it's released. While it solves, the focal length itself can be edited.
 - A green index that solves itself takes red and blue along by the same amount. If two indexes in range would do, it takes the nearer.
+- `g` skips a glass that the solving cell can't make up for, and is refused only if no other will do.
 - The sensor starts out following the focus. It stays put if there's no focus within 10 m behind the lens.
 - A new row has the glass of the row above, so it bends nothing until it's edited. Deleting a row leaves the other surfaces where they were.

@@ -31,10 +31,11 @@ pub fn material_of(glass: Glass) -> Material? {
   none
 }
 
-// Goes through the materials in order, and from a made-up glass to the first real one.
-pub fn next_glass(glass: Glass) -> Glass {
-  current = material_of(glass) else return bk7
-  Material.all[(Int(current) + 1) % Material.all.size].glass
+// Every other material, in order from the next one. After a made-up glass comes the first real one.
+pub fn glasses_after(glass: Glass) -> List<Glass> {
+  glasses = Material.all.map(material => material.glass)
+  current = material_of(glass) else return glasses[1..] + glasses[..1]
+  glasses[Int(current) + 1..] + glasses[..Int(current)]
 }
 
 pub table Sample | about: Str {

@@ -15,6 +15,11 @@ test "each sample has its usual focal length, loses no rays and has no crossings
   expect found.tally.arrived == 549 and found.crossings.all(partner => partner is none)
 }
 
+test "the glasses go round in order, and a made-up one leads to the first real one" {
+  expect glasses_after(f2) == [sf5, sf6, air, bk7, sk2, sk16, f5]
+  expect glasses_after(Glass { ..f2, red: 1.5 }) == [bk7, sk2, sk16, f5, f2, sf5, sf6, air]
+}
+
 test "the achromat has less than a tenth of the singlet's fringing" {
   single = analysis.of(singlet()).fringe.along_axis else panic("it has a focus")
   expect analysis.of(achromat()).fringe.along_axis is some(shift) and shift.abs() < single / 10.0

@@ -164,14 +164,23 @@ fn Design.with_row_edited(self, row: Size, change: RowEdit) -> Design {
       lens = lens.without_row(row) else fail Refusal.out_of_range(:surface(row, :distance))
       if edit hold is some(held) and held.row > row { held.row -= 1 }
     }
-    :next_glass => {
-      if @is_solving(:surface(row, :green)) { fail Refusal.row_is_solving }
-      lens.surfaces[row].glass = catalog.next_glass(lens.surfaces[row].glass)
-    }
+    :next_glass => return @with_next_glass(row)
     :make_stop => lens.stop = row
   }
 
   settled(lens, hold, @follows_focus)
+}
+
+// A glass that the solving cell can't make up for is skipped, or it would block all those after it.
+fn Design.with_next_glass(self, row: Size) -> Design {
+  if @is_solving(:surface(row, :green)) { fail Refusal.row_is_solving }
+  for glass in catalog.glasses_after(@lens.surfaces[row].glass) {
+    var lens = @lens
+    lens.surfaces[row].glass = glass
+    return settled(lens, @hold, @follows_focus) catch :cannot_hold(_) { continue }
+  }
+
+  fail Refusal.cannot_hold(@hold else panic("only a solving cell refuses a glass"))
 }
 
 // Lets the solving cells make up for an edit.

@@ -125,6 +125,14 @@ test "going through the glasses reaches each one that the solving cell can make 
   }
 }
 
+test "the next glass is refused if no other would keep the focal length" {
+  // The second row's glass would need an index below 1 to make up for any glass in the first.
+  surfaces = [face(0.02, 20.0, 4.0), face(0.0, 20.0, 4.0, plain), face(-0.001, 20.0, 90.0)]
+  lens = Lens { surfaces, stop: 0, beam: 10.0, field: 0.0 }
+  held = Design.new(lens).after(:toggle_solve(:surface(1, :green)))
+  expect held.after(:row(0, :next_glass)) fails :cannot_hold(_)
+}
+
 test "a focal length that no lens can have is out of range" {
   held = triplet().after(:toggle_solve(:surface(5, :curvature)))
   length = each(F64.infinity(), -F64.infinity(), F64.nan(), 1e300, -1.1e7)
