@@ -90,6 +90,22 @@ test "a new row changes nothing until it's edited, and removing it puts the lens
   expect longer.after(:row(row + 1, :remove)).lens == triplet().lens
 }
 
+test "a new row crosses nothing and loses no ray where there's little room for it" {
+  (row, surfaces, beam, field) = each(
+    // An element with a thin edge.
+    (0, [face(1.0 / 15.0, 25.0, 7.0, plain), face(0.0, 25.0, 24.0)], 20.0, 3.0),
+    // A last face that's deeply hollow.
+    (1, [face(1.0 / 15.0, 25.0, 4.0, plain), face(1.0 / 15.0, 25.0, 290.0)], 20.0, 3.0),
+    // A lens as small as a phone's.
+    (1, [face(0.2, 2.0, 1.0, plain), face(0.0, 2.6, 9.0)], 1.8, 30.0),
+  )
+  start = Design.new(Lens { surfaces, stop: 0, beam, field })
+  for current in [start, start.after(:row(row, :add_after))] {
+    found = analysis.of(current.lens)
+    expect found.tally.lost() == 0 and found.crossings.all(partner => partner is none)
+  }
+}
+
 test "the solving cell stays with its surface as rows come and go" {
   held = triplet().after(:toggle_solve(:surface(4, :green)))
   longer = held.after(:row(1, :add_after))
