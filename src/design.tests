@@ -106,6 +106,24 @@ test "a new row crosses nothing and loses no ray where there's little room for i
   }
 }
 
+test "a new row changes neither the rays nor the flags of any lens" (
+  first: Sketch,
+  rest: List<Sketch>,
+  choice: [u8; 3],
+) {
+  lens = sketched(first, rest)
+  lit = Design.new(Lens { ..lens, beam: 4.0 + F64(choice[1]) / 8.0, field: F64(choice[2] % 60) })
+  start = lit.after(:toggle_solve(lit.sensor_cell()))
+  row = Int(choice[0]) % lens.surfaces.size
+  (before, after) = (analysis.of(start.lens), analysis.of(start.after(:row(row, :add_after)).lens))
+  expect after.tally.lost() == before.tally.lost() and (after.score - before.score).abs() <= 1
+
+  var flags = after.crossings.map(partner => partner is not none)
+  is_new_row_flagged = flags.remove(row + 1)
+  expect flags == before.crossings.map(partner => partner is not none)
+  expect flags[row] or not is_new_row_flagged
+}
+
 test "the solving cell stays with its surface as rows come and go" {
   held = triplet().after(:toggle_solve(:surface(4, :green)))
   longer = held.after(:row(1, :add_after))
