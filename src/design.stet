@@ -1,5 +1,6 @@
 // A lens that's being designed, and the edits that can be made to it. An edit returns a new design,
 // so one that's refused can't leave anything half done.
+import ./analysis
 import ./catalog
 import ./lens { FieldAngle, Lens }
 import ./paraxial
@@ -155,7 +156,7 @@ fn Design.with_row_edited(self, row: Size, change: RowEdit) -> Design {
   var lens = @lens, hold = @hold
   match change {
     :add_after => {
-      lens = lens.with_row_after(row)
+      lens = with_idle_row(lens, row)
       if edit hold is some(held) and held.row > row { held.row += 1 }
     }
     :remove => {
@@ -169,6 +170,21 @@ fn Design.with_row_edited(self, row: Size, change: RowEdit) -> Design {
   }
 
   settled(lens, hold, @follows_focus)
+}
+
+// A new row changes nothing until it's edited. If it would cross a surface or cut off rays in its
+// usual place, it lies on the row above.
+fn with_idle_row(lens: Lens, row: Size) -> Lens {
+  require row < lens.surfaces.size
+  claim result.surfaces.size == lens.surfaces.size + 1
+
+  spaced = lens.with_row_after(row)
+  found = analysis.of(spaced)
+  lost = found.tally.lost()
+  cuts_off_rays = lost > 0 and lost > analysis.of(lens).tally.lost()
+  if cuts_off_rays or found.crossings[row + 1] is not none { return lens.with_row_repeated(row) }
+
+  spaced
 }
 
 // A glass that the solving cell can't make up for is skipped, or it would block all those after it.

@@ -1,4 +1,3 @@
-import ./analysis
 import ./helpers { Sketch, face, plain, sketched }
 import ./model
 import ./surface { Glass }
@@ -88,6 +87,14 @@ test "a new row changes nothing until it's edited, and removing it puts the lens
   expect has_length(longer, 50.0185) and (after.score - before.score).abs() <= 1
   expect after.crossings.all(partner => partner is none)
   expect longer.after(:row(row + 1, :remove)).lens == triplet().lens
+}
+
+test "a new row goes halfway to the next if there's room, and on the row above if there isn't" {
+  (thickness, gap, curvature) = each((12.0, 6.0, 0.03125), (6.5, 0.0, 0.0625))
+  surfaces = [face(0.0625, 25.0, thickness, plain), face(0.0, 25.0, 24.0)]
+  start = Design.new(Lens { surfaces, stop: 0, beam: 10.0, field: 3.0 })
+  expect start.after(:row(0, :add_after)).lens.surfaces[..2]
+    == [face(0.0625, 25.0, gap, plain), face(curvature, 25.0, thickness - gap, plain)]
 }
 
 test "a new row crosses nothing and loses no ray where there's little room for it" {

@@ -16,7 +16,7 @@ pub data Lens {
 } where stop < surfaces.size
 
 // Adds a surface halfway to the next one. It has the same glass on both sides, so it bends nothing
-// until it's edited, and a shape between its neighbors', so that it fits between them.
+// until it's edited, and a shape between its neighbors', so that it usually fits between them.
 pub fn Lens.with_row_after(self, row: Size) -> Lens {
   require row < @surfaces.size
   claim result.surfaces.size == @surfaces.size + 1
@@ -30,15 +30,30 @@ pub fn Lens.with_row_after(self, row: Size) -> Lens {
     none => (min(front.distance / 2.0, 2.0), Surface { ..front, curvature: 0.0, width: wider })
   }
 
-  var surfaces = copy @surfaces
-  surfaces[row].distance = gap
-  surfaces.insert(row + 1, Surface {
+  @with_inserted(row, gap, Surface {
     curvature: (front.curvature + back.curvature) / 2.0,
     width: max(front.width, back.width),
     distance: front.distance - gap,
     glass: front.glass,
   })
+}
 
+// Adds a surface that lies exactly on this row's, where there's always room for it.
+pub fn Lens.with_row_repeated(self, row: Size) -> Lens {
+  require row < @surfaces.size
+  claim result.surfaces.size == @surfaces.size + 1
+
+  @with_inserted(row, 0.0, @surfaces[row])
+}
+
+// Puts a surface `gap` behind this row's.
+fn Lens.with_inserted(self, row: Size, gap: Distance, added: Surface) -> Lens {
+  require row < @surfaces.size
+  claim result.surfaces.size == @surfaces.size + 1
+
+  var surfaces = copy @surfaces
+  surfaces[row].distance = gap
+  surfaces.insert(row + 1, added)
   Lens { ..self, surfaces, stop: if @stop > row { @stop + 1 } else { @stop } }
 }
 
