@@ -140,6 +140,30 @@ test "a row's count of lost rays is shown whole or not at all" {
   expect screen_after(keys).contains("crosses 1 …") and screen_after(keys).contains("+ 216 lost")
 }
 
+// Lenses whose figures leave little room at 80 columns.
+fn far_sensor() -> Text { "n{down}{right}{right}s10000\r{left}{left}-1/40\r" }
+
+fn wide_cells() -> Text { "nnn{down.repeat(9)}t{right}10000\r{right}1\r" }
+
+fn long_settings() -> Text {
+  "nnns{up}-1000\r{right}100\r{down.repeat(6)}aaaa{down.repeat(9)}"
+}
+
+test "a spot's size keeps its unit" {
+  expect screen_after(far_sensor(), (120, 24)).contains("1470.182 mm")
+  expect screen_after(far_sensor()).contains("1470 mm")
+}
+
+test "a row that crosses row 10 isn't said to cross row 1" {
+  expect screen_after(wide_cells(), (100, 24)).contains("air   crosses 10, ")
+  expect not screen_after(wide_cells()).contains("crosses 1…")
+}
+
+test "the number of rows isn't cut off" {
+  expect screen_after(long_settings(), (100, 24)).contains("rows 10-15 of 15")
+  expect screen_after(long_settings()).contains("15 rows")
+}
+
 const moves = [
   up,
   down,
