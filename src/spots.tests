@@ -1,6 +1,6 @@
 import ./analysis
 import ./catalog { bk7 }
-import ./helpers { dots_in, face, plain }
+import ./helpers { Sketch, dots_in, face, plain, sketched }
 import ./model
 import ./surface { Glass }
 
@@ -86,6 +86,29 @@ test "each spot counts its own lost rays, even if it has no center" {
   lost = Color.all.sum(color => model.fates(lens, 1.0, color).count(fate => fate is :lost(_, _)))
   lines = picture_of(lens, (60, 8)).text().lines().map(line => line.words().list().join(" "))
   expect lines[6].ends_with("no center") and lines[7] == "3.136 mm 3.136 mm {lost} lost"
+}
+
+test "a size that's shown is the spot's, with its unit, however narrow the plot" (
+  first: Sketch,
+  rest: List<Sketch>,
+  columns: u8,
+) {
+  var lens = sketched(first, rest)
+  lens.surfaces[lens.surfaces.size - 1].distance = each(50.0, 10_000.0)
+  beam = analysis.of(lens).beams[0]
+  size = root_mean_square(distances(beam)) else return
+  var plot = Frame.new((columns % 16, 4))
+  label(edit plot, beam, 0.0)
+
+  lines = plot.text().split('\n').list()
+  words = lines[if tally.of(beam.shots).lost() == 0 { 3 } else { 2 }].words().list()
+  number = words.first() else return
+  shown = number.to_float() else return
+  match words[1..] {
+    ["µm"] => expect shown.is_near(size * 1000.0, 0.0501)
+    ["mm"] => expect shown.is_near(size, if number.contains(".") { 0.000501 } else { 0.501 })
+    else => panic("{size} mm is shown as {words}")
+  }
 }
 
 test "inks mix as light does" {

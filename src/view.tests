@@ -343,6 +343,26 @@ test "so are those of each sample, and of a lens that both misses and reflects" 
   expect_lens_shown([each("", "n", "nn", "nnn", "{down}s{up}}", thick_and_steep)])
 }
 
+// The words that have a digit, on each line down to the table's last.
+fn figures_above_pictures(screen: Str) -> List<List<Text>> {
+  (above, _) = screen.cut_text("╭")
+  above.lines().map(
+    line => line.words()
+      .filter(word => word.bytes.any(byte => byte.is_digit()))
+      .map(word => Text(word.trim_suffix(",")))
+  )
+}
+
+type VeryFewSteps = List<Step> where it.size <= 4
+
+test "a narrow table shows no figure that a wide one doesn't" (steps: VeryFewSteps) {
+  keys = each("", wide_cells(), long_settings()) + steps.map(step => step.keys() + escape).join("")
+  wide = figures_above_pictures(screen_after(keys, (200, 24)))
+  for at, figures in figures_above_pictures(screen_after(keys, (each(80, 81), 24))) {
+    for figure in figures { expect wide[at].has(figure) }
+  }
+}
+
 test "a pasted number is entered like a typed one" {
   expect cell_after("\x1b[200~ 1/25\n\x1b[201~\r") == "0.040000"
 }
