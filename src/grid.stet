@@ -4,7 +4,7 @@ import extra/tui { Run, Style }
 import ./app { App }
 import ./design { Cell }
 import ./report
-import ./sheet { fixed }
+import ./sheet { first_that_fits, fixed }
 import ./surface { Column }
 
 const solving = Style { color: :magenta, bold: true }
@@ -17,10 +17,8 @@ pub fn show(app: App, columns: Size, room: Size) {
   first = (cursor_row - count / 2).clamp(0, lens.surfaces.size - count)
 
   total = lens.surfaces.size
-  settings_line(
-    app,
-    if count < total { "   rows {first + 1}-{first + count} of {total}" } else { "" },
-  )
+  extent: List<Text> = ["   rows {first + 1}-{first + count} of {total}", "   {total} rows"]
+  settings_line(app, if count < total { extent } else { [] }, columns)
   for at, line in sheet.lines(lens, first, first + count) {
     if at > 0 {
       surface_line(app, first + at - 1, line, columns)
@@ -30,22 +28,22 @@ pub fn show(app: App, columns: Size, room: Size) {
   }
 }
 
-fn settings_line(app: App, extent: Str) {
+// It ends with the first wording of `extent` that there's room for.
+fn settings_line(app: App, extent: [Text], columns: Size) {
   lens = app.now.design.lens
   length = app.now.design.value(:focal_length).map(value => "{fixed(value, 3)} mm") else "none"
-  ui.styled_text(
-    runs: [
-      Run { text: "Focal length " },
-      cell_run(app, :focal_length, length),
-      Run { text: if app.now.design.hold is none { "" } else { " fixed" }, style: solving },
-      Run { text: "   Beam " },
-      cell_run(app, :beam, "{fixed(lens.beam, 2)} mm"),
-      Run { text: "   Field " },
-      cell_run(app, :field, "{fixed(lens.field, 1)}°"),
-      Run { text: extent, style: Style { dim: true } },
-    ],
-    wraps: false,
-  )
+  var runs: List<Run> = [
+    Run { text: "Focal length " },
+    cell_run(app, :focal_length, length),
+    Run { text: if app.now.design.hold is none { "" } else { " fixed" }, style: solving },
+    Run { text: "   Beam " },
+    cell_run(app, :beam, "{fixed(lens.beam, 2)} mm"),
+    Run { text: "   Field " },
+    cell_run(app, :field, "{fixed(lens.field, 1)}°"),
+  ]
+  room = columns - tui.row_width(runs)
+  runs.push(Run { text: first_that_fits(extent, room), style: Style { dim: true } })
+  ui.styled_text(runs, wraps: false)
 }
 
 fn surface_line(app: App, row: Size, line: sheet.Line, columns: Size) {

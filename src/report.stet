@@ -6,7 +6,7 @@ import ./blur
 import ./fringe { Fringe }
 import ./lens { Lens }
 import ./paraxial
-import ./sheet { fixed, small_length }
+import ./sheet { first_that_fits, fixed, small_length }
 import ./tally { Tally }
 
 const alarm = Style { color: :red, bold: true }
@@ -103,8 +103,7 @@ fn crossing_text(crossings: [Int?]) -> Text? {
   "row {row + 1} crosses {name}{if count > 2 { " ({count} surfaces cross in all)" } else { "" }}"
 }
 
-// What's wrong with one row, for the table's last column. A count that's cut short would mislead,
-// so what doesn't fit in `room` is left out whole.
+// What's wrong with one row, for the table's last column. What doesn't fit in `room` is left out.
 pub fn row_faults(found: Analysis, row: Size, room: Int) -> Run {
   var faults = List<Text>()
   if found.crossings[row] is some(other) {
@@ -115,11 +114,9 @@ pub fn row_faults(found: Analysis, row: Size, room: Int) -> Run {
   losses = found.by_row[row]
   if losses.missed > 0 { faults.push("{losses.missed} miss") }
   if losses.reflected > 0 { faults.push("{losses.reflected} reflect") }
-  var text = faults.join(", ")
-  while text.char_count() > room and faults.size > 1 {
-    _ = faults.pop()
-    text = "{faults.join(", ")} …"
-  }
 
-  Run { text, style: alarm }
+  var wordings: List<Text> = [faults.join(", ")]
+  for count in reverse 1..faults.size { wordings.push("{faults[..count].join(", ")} …") }
+  wordings.append([if found.crossings[row] is none { "loses …" } else { "crosses …" }, "!"])
+  Run { text: first_that_fits(wordings, room), style: alarm }
 }

@@ -68,6 +68,17 @@ test "each row shows the rays that it lost, and how" {
   expect row_faults(analysis.of(lens), 1, 40).text == "216 miss, 162 reflect"
 }
 
+test "a row's faults are worded more briefly as the room shrinks, but never dropped" {
+  var lens = dome()
+  (lens.surfaces[0].width, lens.surfaces[1].width) = (30.0, 18.0)
+  (room, text) = each((21, "216 miss, 162 reflect"), (20, "216 miss …"), (9, "loses …"), (6, "!"))
+  found = analysis.of(lens)
+  expect row_faults(found, 1, room).text == text and row_faults(found, 0, room).text == ""
+
+  crossed = analysis.of(Lens { ..window(8.0), surfaces: [face(0.0, 50.0, -1.0)] })
+  expect row_faults(crossed, 0, 13).text == "crosses …"
+}
+
 test "rays that miss the sensor are on the Rays line" {
   lens = Lens { ..window(8.0), surfaces: [face(0.0, 50.0, -1.0)] }
   expect line_of(lens, "Rays") == "549 sent = 0 arrived + 549 lost (549 missed, 0 reflected)"

@@ -14,6 +14,12 @@ pub fn small_length(length: F64) -> Text {
   if length.abs() < 1.0 { "{fixed(length * 1000.0, 1)} µm" } else { "{fixed(length, 3)} mm" }
 }
 
+// A figure that's cut short reads as another, so each is given in shorter and shorter wordings.
+// Returns nothing if none of them fits.
+pub fn first_that_fits(wordings: [Text], room: Int) -> Text {
+  wordings.first_where(wording => wording.char_count() <= room) else ""
+}
+
 // The text of each column, padded so that the rows line up.
 pub data Line { label: Text, cells: List<Text>, material: Text }
 

@@ -4,7 +4,7 @@ import ./beam { Beam }
 import ./blur
 import ./dots { Dots, Point }
 import ./lens { Lens }
-import ./sheet { fixed, small_length }
+import ./sheet { first_that_fits, fixed, small_length }
 import ./surface { Color }
 import ./tally
 
@@ -81,7 +81,12 @@ fn draw_spot(edit plot: Frame, beam: Beam, across: F64) {
 fn label(edit plot: Frame, beam: Beam, degrees: F64) {
   lost = tally.of(beam.shots).lost()
   alarm = Style { color: :red, bold: true }
-  size = root_mean_square(distances(beam)).map(length => small_length(length)) else "no center"
+  room = plot.columns - 1  // This keeps it apart from the next spot's.
+  size = match root_mean_square(distances(beam)) {
+    some(length) => first_that_fits([small_length(length), "{fixed(length, 0)} mm", "…"], room)
+    none => "no center"
+  }
+
   centered(edit plot, 0, "{fixed(degrees, 1)}°", Style { dim: true })
   if lost == 0 { return centered(edit plot, plot.rows - 1, size, Style {}) }
   centered(edit plot, plot.rows - 2, size, alarm)
