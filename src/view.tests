@@ -105,6 +105,15 @@ test "s fixes the focal length, and marks the cell that keeps it" {
   expect screen_after("s]").contains("Refused: that cell solves itself")
 }
 
+test "a glass that's solved back to what it was has its name again" {
+  keys = "{right.repeat(4)}s{down}{left.repeat(4)}]["
+  expect screen_after(keys).contains("1.6173 =1.6204  1.6276  SK16")
+}
+
+test "a face that's solved back to flat is called flat" {
+  expect screen_after("nnn{down.repeat(3)}s{up}}\{{down}s").contains("this is flat")
+}
+
 test "rows are added and deleted at the cursor, down to the last one" {
   expect cell_after("a1/40\r") == "0.025000" and screen_after("a").contains("of 7")
   expect cell_after("{down.repeat(5)}d") == "0.012550"
