@@ -1,11 +1,13 @@
 // A Session runs the view with no terminal.
 import extra/tui { Frame }
 import ./analysis { Analysis }
+import ./design { Cell, Edit }
 import ./helpers { dots_in }
 import ./lens { Lens }
 import ./paraxial
 import ./ray { Loss }
 import ./sheet { fixed }
+import ./surface { Column }
 
 const up = "\x1b[A"
 const down = "\x1b[B"
@@ -370,6 +372,38 @@ test "a narrow table shows no figure that a wide one doesn't" (steps: VeryFewSte
   for at, figures in figures_above_pictures(screen_after(keys, (each(80, 81), 24))) {
     for figure in figures { expect wide[at].has(figure) }
   }
+}
+
+// Without the verdict on the last edit.
+fn lens_on_screen(edit app: App) -> List<Text> {
+  var session = ui.Session.new((100, 45))
+  screen = session.render((edit provider) => with ui.View = edit provider { show(edit app) }).text()
+  screen.lines().filter(line => not line.starts_with("Blur")).map(line => Text(line))
+}
+
+test "a nudge that's made up for and taken back leaves the screen as it was" {
+  var app = App.new()
+  for _ in 0..each(0..4) { app.next_sample() }
+  app.clear_notice()
+  rows = app.now.design.lens.surfaces.size
+  solving_row = each(0..rows)
+  for _ in 0..solving_row { app.move(:down) }
+  before = lens_on_screen(edit app)
+
+  solving: Cell = :surface(solving_row, each(Column.curvature, :green))
+  nudged: Cell = :surface((solving_row + 1) % rows, :curvature)
+  steps = each(-10, 1)
+  changes: [Edit; 4] = [
+    :toggle_solve(solving),
+    :nudge(nudged, steps),
+    :nudge(nudged, -steps),
+    :toggle_solve(solving),
+  ]
+  for change in changes {
+    if not app.apply(change) { return }
+  }
+
+  expect lens_on_screen(edit app) == before
 }
 
 test "a pasted number is entered like a typed one" {
