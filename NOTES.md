@@ -18,7 +18,7 @@
 - The subject is at infinity, surfaces are spherical or flat, and the sensor is flat and has no edge.
 - A row's three indexes are those of the material behind its surface, and its width is a diameter.
 - Three beams are sent, at 0, 0.7 and 1 times the field angle. Each has 61 rays in each color, and is aimed at where the stop seems to be to rays near the axis.
-- The focal length and the focus are those of green rays near the axis. A focal length over 10 km counts as none.
+- The focal length and the focus are those of green rays near the axis. A focal length over 10 km counts as none, and the hint calls a radius over 10 km flat.
 - Numbers are refused outside these ranges: curvature ±10 per mm, width and beam 0.01 to 10,000 mm, distance ±10,000 mm, index 1 to 10, field 0 to 89°, focal length ±10 km but not 0. There's no limit on rows.
 - Surfaces may be made to cross, even by a negative distance. They're flagged and not refused, and so is a surface that crosses the sensor. Surfaces that only touch don't cross.
 - A ray that would have to go backward to reach the next surface or the sensor is lost, as a miss.

@@ -25,7 +25,7 @@ pub table Material | title: Str | glass: Glass {
 // Returns none for a glass that the user made up.
 pub fn material_of(glass: Glass) -> Material? {
   for material in Material.all {
-    if material.glass == glass { return material }
+    if material.glass.is_like(glass) { return material }
   }
 
   none

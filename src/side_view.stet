@@ -70,7 +70,7 @@ pub fn draw(edit frame: Frame, lens: Lens, found: Analysis, selected: Size?) {
     }
 
     draw_surface(edit picture, window, outlines[row], ink)
-    if surface.glass != air and row + 1 < lens.surfaces.size {
+    if not surface.glass.is_like(air) and row + 1 < lens.surfaces.size {
       draw_rims(edit picture, window, outlines[row], outlines[row + 1])
     }
   }

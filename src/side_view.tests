@@ -151,6 +151,14 @@ test "in a real lens, each corner of a ray's path is at the tracer's height" {
   expect path[1..7].map(corner => -corner.y) == points.map(point => point.y)
 }
 
+test "a gap that's air but for rounding isn't drawn as a piece of glass" {
+  lens = catalog.triplet()
+  var solved = copy lens
+  solved.surfaces[1].glass.green = 1.0 + 1e-15
+  expect dots_in(picture_of(solved, (120, 30)), Ink.glass.style)
+    == dots_in(picture_of(lens, (120, 30)), Ink.glass.style)
+}
+
 test "only the surfaces that cross are red, and only the selected one is highlighted" {
   // The third face is 10 deep at its rim, so it passes through the fourth.
   surfaces = [

@@ -25,6 +25,11 @@ pub fn Glass.index(self, color: Color) -> F64 {
   }
 }
 
+// A solved index carries some rounding, which doesn't make it another material.
+pub fn Glass.is_like(self, other: Glass) -> Bool {
+  Color.all.all(color => @index(color).is_near(other.index(color), 1e-9))
+}
+
 pub data Surface {
   // 1 / radius. It's positive if the surface bulges toward the incoming light.
   curvature: Curvature,

@@ -1,5 +1,6 @@
 // What the bottom line tells the user about a cell, or about an edit that was refused.
 import ./design { Cell, Design, Refusal }
+import ./paraxial
 import ./sheet { fixed }
 
 pub fn hint(current: Design, cell: Cell) -> Text {
@@ -20,7 +21,10 @@ pub fn hint(current: Design, cell: Cell) -> Text {
     :field => "The angle of the light from the edge of the picture, in degrees."
     :surface(row, :curvature) => {
       curvature = current.lens.surfaces[row].curvature
-      shape = if curvature == 0.0 { "flat" } else { "a radius of {fixed(1.0 / curvature, 2)} mm" }
+
+      // A solved curvature is seldom exactly 0.
+      is_flat = curvature.abs() < 1.0 / paraxial.longest
+      shape = if is_flat { "flat" } else { "a radius of {fixed(1.0 / curvature, 2)} mm" }
       "Curvature is 1/radius: this is {shape}. You can type 1/50."
     }
     :surface(_, :width) => "The diameter of this surface, in mm. Rays outside it are lost."
