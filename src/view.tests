@@ -69,6 +69,10 @@ test "a typed number is entered by Enter or by moving away, and the rays are tra
   expect screen.contains("0.045426   4.00") and not screen.contains("549 arrived")
 }
 
+test "Backspace works on a terminal that sends it as Ctrl-H" {
+  expect cell_after("1/255\x08\r") == "0.040000"
+}
+
 test "what's refused stays to be corrected, and Esc drops it" {
   expect screen_after("1,5{down}").contains("New value: 1,5_  That isn't a number.")
   expect screen_after("50\r").contains("For a radius of 50 mm, type 1/50")
