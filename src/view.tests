@@ -410,6 +410,11 @@ test "a nudge that's made up for and taken back leaves the screen as it was" {
   expect lens_on_screen(edit app) == before
 }
 
+test "both codes for Backspace do the same, whatever came before" (steps: VeryFewSteps) {
+  keys = steps.map(step => step.keys()).join("") + each("", "12", "1,5\r", "?")
+  expect screen_after(keys + "\x08") == screen_after(keys + "\x7f")
+}
+
 test "a pasted number is entered like a typed one" {
   expect cell_after("\x1b[200~ 1/25\n\x1b[201~\r") == "0.040000"
 }
