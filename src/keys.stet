@@ -6,6 +6,8 @@ import ./app { App }
 // Returns false for an event that's left to the library, such as Ctrl-C.
 pub fn handle(edit app: App, event: Event) -> Bool {
   match event {
+    // Some terminals send Backspace as Ctrl-H.
+    :key(:char('h'), :ctrl) => return handle(edit app, :key(:backspace, :plain))
     :key(_, :plain) | :paste(_) if app.is_help_open => app.is_help_open = false
     :key(key, :plain) => {
       app.clear_notice()
