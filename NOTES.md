@@ -1,9 +1,10 @@
 # Notes
 
 ## Open questions about the spec
-- **Should a lens be saved?** The spec names no files, so the program touches none.
-- **May a lost ray improve the blur score, as long as it's noticed?** We took the stricter reading: a lost ray is charged in the score, and reported as well.
+- **Should a lens be saved?** The spec names no files, so the program touches none. The table that's printed on leaving is rounded as on the screen, so a weak curve can't be typed back in exactly: a radius of 5,168 mm comes back as 5,181.
+- **May a lost ray improve the blur score, as long as it's noticed?** We took the stricter reading: a lost ray is charged in the score, and reported as well. The price is that one lost ray puts the score above 0.4 mm, which drowns the blur of a good lens.
 - **What if the solving cell can't make up for an edit?** We refuse the edit, since the spec says that the focal length stays fixed.
+- **Should a slanting beam be aimed exactly at the stop?** We aim it as if it were near the axis, so a small stop can lose rays that a real lens would pass. The double Gauss at 20°, with a beam of 1 mm and a stop of 2 mm, loses 99. The alternative is to search for the ray through the stop's center.
 
 ## Rules that must always hold
 1. The rays that arrive and the rays that are lost add up to the rays that were sent.
@@ -19,6 +20,7 @@
 - A row's three indexes are those of the material behind its surface, and its width is a diameter.
 - Three beams are sent, at 0, 0.7 and 1 times the field angle. Each has 61 rays in each color, and is aimed at where the stop seems to be to rays near the axis.
 - The focal length and the focus are those of green rays near the axis. A focal length over 10 km counts as none, and the hint calls a radius over 10 km flat.
+- If the last row isn't air, the focal length is still 1 / power, which is shorter than the distance in that glass by its index.
 - Numbers are refused outside these ranges: curvature ±10 per mm, width and beam 0.01 to 10,000 mm, distance ±10,000 mm, index 1 to 10, field 0 to 89°, focal length ±10 km but not 0. There's no limit on rows.
 - Surfaces may be made to cross, even by a negative distance. They're flagged and not refused, and so is a surface that crosses the sensor. Surfaces that only touch don't cross.
 - A ray that would have to go backward to reach the next surface or the sensor is lost, as a miss.
@@ -30,4 +32,4 @@
 - `g` skips a glass that the solving cell can't make up for, and is refused only if no other will do.
 - The sensor starts out following the focus. It stays put if there's no focus within 10 m behind the lens.
 - A new row has the glass of the row above, so it bends nothing until it's edited. It goes halfway to the next row, or up to 2 mm behind the last. If it would cross a surface or cut off rays there, it's a copy of the row above, at a distance of 0.
-- Deleting a row leaves the other surfaces where they were.
+- Deleting a row leaves the other surfaces where they were. If it was the stop, the row above becomes the stop, or else the new first row.
