@@ -1,9 +1,6 @@
 # Notes
 
 ## Open questions about the spec
-- **Should a lens be saved?** The spec names no files, so the program touches none. The table that's printed on leaving is rounded as on the screen, so a weak curve can't be typed back in exactly: a radius of 5,168 mm comes back as 5,181.
-- **May a lost ray improve the blur score, as long as it's noticed?** We took the stricter reading: a lost ray is charged in the score, and reported as well. The price is that one lost ray puts the score above 0.4 mm, which drowns the blur of a good lens.
-- **What if the solving cell can't make up for an edit?** We refuse the edit, since the spec says that the focal length stays fixed.
 - **Should a slanting beam be aimed exactly at the stop?** We aim it as if it were near the axis, so a small stop can lose rays that a real lens would pass. The double Gauss at 20°, with a beam of 1 mm and a stop of 2 mm, loses 99. The alternative is to search for the ray through the stop's center.
 
 ## Rules that must always hold
@@ -14,6 +11,7 @@
 5. While a cell solves itself, the focal length stays where I fixed it.
 6. An edit that's refused leaves my lens as it was.
 7. The numbers and pictures on the screen are those of the lens in the table.
+8. The blur of the rest is never shown without the number lost, and never decides the verdict.
 
 ## Other rules
 - The subject is at infinity, surfaces are spherical or flat, and the sensor is flat and has no edge.
@@ -27,9 +25,14 @@
 - A surface that's wider than its sphere ends at its hemisphere. A ray on a rim gets through, even one that only touches a hemisphere.
 - If a beam's middle green ray is lost, all of that beam's rays count as 10 mm in the score.
 - The size under a spot covers only the rays that arrived, so it's red, with the number lost, if any were.
+- While any ray is lost, the Blur line gives the blur of the rest, just after the number lost. It's the root mean square over the rays that the sizes under the spots cover, so it has no cap of 10 mm. It's left out if there are no such rays.
+- A Blur line that's too long drops the figure after the verdict, and if that isn't enough, the blur of the rest. It always keeps the score, the number lost and the verdict.
 - One cell at a time keeps the focal length. It can't be typed in, and its row can't be deleted, until it's released. While it solves, the focal length itself can be edited.
+- An edit that the solving cell can't make up for is refused.
+- A cell whose effect on the focal length is too small to tell from rounding can't solve.
 - A green index that solves itself takes red and blue along by the same amount. If two indexes in range would do, it takes the nearer.
 - `g` skips a glass that the solving cell can't make up for, and is refused only if no other will do.
 - The sensor starts out following the focus. It stays put if there's no focus within 10 m behind the lens.
 - A new row has the glass of the row above, so it bends nothing until it's edited. It goes halfway to the next row, or up to 2 mm behind the last. If it would cross a surface or cut off rays there, it's a copy of the row above, at a distance of 0.
 - Deleting a row leaves the other surfaces where they were. If it was the stop, the row above becomes the stop, or else the new first row.
+- The program touches no file, since saving is separate work. The table that's printed on leaving is rounded as on the screen.
