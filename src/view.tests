@@ -44,6 +44,34 @@ test "the rays are counted" {
   expect screen_after("").contains("549 sent = 549 arrived + 0 lost")
 }
 
+// Keys that set a cell, starting from the first row's curvature and coming back to it.
+fn set_beam(value: Str) -> Text { "{up}{right}{value}{down}{left}" }
+
+fn set_field(value: Str) -> Text { "{up}{right}{right}{value}{down}{left}{left}" }
+
+fn set_width(row: Int, value: Str) -> Text {
+  "{down.repeat(row - 1)}{right}{value}{left}{up.repeat(row - 1)}"
+}
+
+// The screen with one space between words, so that the spots' sizes can be read in a row.
+fn words_after(keys: Str) -> Text { screen_after(keys).words().list().join(" ") }
+
+test "stopping down the double Gauss loses no ray that the real lens passes" {
+  stopped_down = "nnn" + set_beam("6.2") + set_width(6, "4.1")
+  screen = words_after(stopped_down)
+  expect screen.contains("549 arrived") and screen.contains("score 5.1 µm")
+  expect screen.contains("0.5 µm 5.0 µm 7.4 µm")
+
+  pinhole = words_after(stopped_down + set_beam("1") + set_field("20") + set_width(6, "2"))
+  expect pinhole.contains("549 arrived") and pinhole.contains("score 5.4 µm")
+  expect pinhole.contains("at the edge, blue is 15.4 µm inside red")
+}
+
+test "the triplet loses no ray at 21°" {
+  screen = screen_after(set_field("21"))
+  expect screen.contains("549 arrived") and screen.contains("score 23.6 µm")
+}
+
 test "color fringing is reported" {
   expect screen_after("").contains("blue focuses 80.5 µm before red; at the edge, blue is")
 }
