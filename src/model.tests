@@ -21,51 +21,114 @@ fn index_of(surface: Surface, color: Color) -> F64 {
   if color is :blue { surface.glass.blue } else { surface.glass.green }
 }
 
-// Works from each sphere's center and radius, with every place measured from the first surface.
+// Where a ray meets the near half of the surface whose center is at `vertex`, how far it went to
+// get there, and the normal there. It works from the sphere's center and radius, and ignores the
+// rim.
+fn meeting(surface: Surface, vertex: F64, from: Triple, heading: Triple) -> (Triple, F64, Triple)? {
+  if heading[2] <= 0.0 { return none }
+  var length = (vertex - from[2]) / heading[2], normal: Triple = [0.0, 0.0, 1.0]
+  if surface.curvature != 0.0 {
+    radius = 1.0 / surface.curvature
+    to_center = along([0.0, 0.0, vertex + radius], -1.0, from)
+    nearest = dot(to_center, heading)
+    across = along(to_center, -nearest, heading)
+    clearance = dot(across, across).sqrt() - radius.abs()
+    if clearance > 1e-9 { return none }
+
+    // A ray within 1e-9 mm of a tangent just touches.
+    half_chord = if clearance < -1e-9 {
+      (radius * radius - dot(across, across)).sqrt()
+    } else {
+      0.0
+    }
+
+    length = nearest - half_chord.copysign(radius)
+    normal = along(origin, 1.0 / radius, along(to_center, -length, heading))
+  }
+
+  if normal[2] < -1e-9 * surface.curvature.abs() { return none }
+  (along(from, length, heading), length, normal)
+}
+
+// The part of the heading that runs along the surface is scaled by the ratio of the indexes.
+fn refracted(heading: Triple, normal: Triple, index: F64, next_index: F64) -> Triple? {
+  if next_index == index { return heading }
+  sideways = along(origin, index / next_index, along(heading, -dot(heading, normal), normal))
+  if dot(sideways, sideways) > 1.0 { return none }
+  along(sideways, (1.0 - dot(sideways, sideways)).sqrt(), normal)
+}
+
+// Every place is measured from the first surface.
 fn fate_of(surfaces: [Surface], color: Color, start: Triple, start_heading: Triple) -> Fate {
   var place = start, heading = start_heading, vertex = 0.0, index = 1.0
   for row, surface in surfaces {
     missed: Fate = :lost(row, :missed)
-    if heading[2] <= 0.0 { return missed }
-    var length = (vertex - place[2]) / heading[2], normal: Triple = [0.0, 0.0, 1.0]
-    if surface.curvature != 0.0 {
-      radius = 1.0 / surface.curvature
-      to_center = along([0.0, 0.0, vertex + radius], -1.0, place)
-      nearest = dot(to_center, heading)
-      across = along(to_center, -nearest, heading)
-      clearance = dot(across, across).sqrt() - radius.abs()
-      if clearance > 1e-9 { return missed }
+    (point, length, normal) = meeting(surface, vertex, place, heading) else return missed
+    is_outside = point[0].hypot(point[1]) > surface.width / 2.0 + 1e-9
+    if is_outside or (row > 0 and length < -1e-9) { return missed }
 
-      // A ray within 1e-9 mm of a tangent just touches.
-      half_chord = if clearance < -1e-9 {
-        (radius * radius - dot(across, across)).sqrt()
-      } else {
-        0.0
-      }
-
-      length = nearest - half_chord.copysign(radius)
-      normal = along(origin, 1.0 / radius, along(to_center, -length, heading))
-    }
-
-    place = along(place, length, heading)
-    is_outside = place[0].hypot(place[1]) > surface.width / 2.0 + 1e-9
-    is_on_far_half = normal[2] < -1e-9 * surface.curvature.abs()
-    if is_outside or is_on_far_half or (row > 0 and length < -1e-9) { return missed }
-
-    // The part of the heading that runs along the surface is scaled by the ratio of the indexes.
     next_index = index_of(surface, color)
-    if next_index != index {
-      sideways = along(origin, index / next_index, along(heading, -dot(heading, normal), normal))
-      if dot(sideways, sideways) > 1.0 { return :lost(row, :reflected) }
-      heading = along(sideways, (1.0 - dot(sideways, sideways)).sqrt(), normal)
-    }
-
-    (vertex, index) = (vertex + surface.distance, next_index)
+    heading = refracted(heading, normal, index, next_index) else return :lost(row, :reflected)
+    (place, vertex, index) = (point, vertex + surface.distance, next_index)
   }
 
   if heading[2] <= 0.0 or place[2] > vertex + 1e-9 { return :lost(surfaces.size, :missed) }
   landing = along(place, (vertex - place[2]) / heading[2], heading)
   :arrived(landing[0], landing[1])
+}
+
+// How a ray meets the stop's surface. `slant` is the sine of its angle to the axis as it gets
+// there.
+pub data AtStop { height: F64, slant: F64 }
+
+// Follows a green ray to the stop, as if there were no rims. It comes in at `angle`, in radians,
+// and at this height above the first surface's center.
+pub fn at_stop(lens: Lens, angle: F64, height: F64) -> AtStop? {
+  var place = [0.0, height, 0.0], heading = [0.0, angle.sin(), angle.cos()]
+  var vertex = 0.0, index = 1.0
+  for row, surface in lens.surfaces[..=lens.stop] {
+    (point, length, normal) = try meeting(surface, vertex, place, heading)
+    if row > 0 and length < -1e-9 { return none }
+    if row < lens.stop {
+      heading = try refracted(heading, normal, index, surface.glass.green)
+    }
+
+    (place, vertex, index) = (point, vertex + surface.distance, surface.glass.green)
+  }
+
+  AtStop { height: place[1], slant: heading[1].abs() }
+}
+
+// On which side of the stop's center a ray passes. It's 0 for one that doesn't get there.
+fn side_of_stop(lens: Lens, angle: F64, height: F64) -> F64 {
+  at_stop(lens, angle, height).map(met => (1.0).copysign(met.height)) else 0.0
+}
+
+// The height of the ray that comes in at this angle and goes through the stop's center. Of several,
+// it's the one that slants least there. This tries heights up to 5 m from the axis, and closes in
+// on each place where the rays change sides.
+pub fn height_through_stop(lens: Lens, angle: F64) -> F64? {
+  heights = List.filled_by(1001, at => 5.0 * (F64(at - 500) * 0.0152).sinh())
+  sides = heights.map(height => side_of_stop(lens, angle, height))
+  var found = List<(F64, F64)>()
+  for at in 1..heights.size {
+    var low = heights[at - 1], low_side = sides[at - 1]
+    while low_side != sides[at] {
+      var high = heights[at]
+      for _ in 0..50 {
+        middle = (low + high) / 2.0
+        if side_of_stop(lens, angle, middle) == low_side { low = middle } else { high = middle }
+      }
+
+      if at_stop(lens, angle, high) is some(met) and met.height.abs() <= 1e-6 {
+        found.push((high, met.slant))
+      }
+
+      (low, low_side) = (high, side_of_stop(lens, angle, high))
+    }
+  }
+
+  found.min_by(ray => ray.1).map(ray => ray.0)
 }
 
 // The height and the true slope of a ray near the axis, just behind the last of these surfaces.
