@@ -1,7 +1,7 @@
 # Notes
 
 ## Open questions about the spec
-- **Should a slanting beam be aimed exactly at the stop?** We aim it as if it were near the axis, so a small stop can lose rays that a real lens would pass. The double Gauss at 20°, with a beam of 1 mm and a stop of 2 mm, loses 99. The alternative is to search for the ray through the stop's center.
+None.
 
 ## Rules that must always hold
 1. The rays that arrive and the rays that are lost add up to the rays that were sent.
@@ -12,11 +12,14 @@
 6. An edit that's refused leaves my lens as it was.
 7. The numbers and pictures on the screen are those of the lens in the table.
 8. The blur of the rest is never shown without the number lost, and never decides the verdict.
+9. Wherever a beam can be aimed, its middle green ray goes through the center of the stop.
+10. Making a surface narrower never moves a ray that still arrives, and never improves my score.
 
 ## Other rules
 - The subject is at infinity, surfaces are spherical or flat, and the sensor is flat and has no edge.
 - A row's three indexes are those of the material behind its surface, and its width is a diameter.
-- Three beams are sent, at 0, 0.7 and 1 times the field angle. Each has 61 rays in each color, and is aimed at where the stop seems to be to rays near the axis.
+- Three beams are sent, at 0, 0.7 and 1 times the field angle. Each has 61 rays in each color.
+- If several rays of a beam's direction go through the stop's center, the beam is aimed along the one that slants least as it gets there. That ray only has to meet the stop, and may reflect there or be lost behind it.
 - The focal length and the focus are those of green rays near the axis. A focal length over 10 km counts as none, and the hint calls a radius over 10 km flat.
 - If the last row isn't air, the focal length is still 1 / power, which is shorter than the distance in that glass by its index.
 - Numbers are refused outside these ranges: curvature ±10 per mm, width and beam 0.01 to 10,000 mm, distance ±10,000 mm, index 1 to 10, field 0 to 89°, focal length ±10 km but not 0. There's no limit on rows.

@@ -20,6 +20,10 @@ It wants a terminal of at least 80 by 24, with a font that has braille. A larger
 
 **A first lesson.** Press `n` for a single element, then Down and `s` to let its back face solve itself. Press Up, and then `}` seven times. The lens bends forward, its focal length stays at 99.955 mm, and the blur falls. Keep going, and the blur rises again.
 
+**The aim.** Each slanting beam keeps its direction and its diameter, and is moved across until its middle green ray meets the center of the stop, to within 0.000001 mm. All three colors share that aim. Rims don't count in finding it, so no width moves a beam, but they still cut off the rays that miss them.
+
+If no such ray is found, the beam is aimed at where the stop seems to be to rays near the axis, or at the first surface if the stop is at a focus. Nothing on the screen says so, and the beam may then lose rays at the stop. That happens when no ray can get there, as in the triplet at 35°. In a very strong lens, the search can also overlook a ray that's in a narrow band between lost ones, or that all but grazes a surface.
+
 **The blur score** is the root mean square distance of the rays from the middle green ray of their beam, on the sensor. A lost ray counts as 10 mm, which is also the most that any ray counts. So cutting off a lens's worst rays can't make it look sharper.
 
 ## What's proved

@@ -49,7 +49,7 @@ pub fn of(lens: Lens) -> Analysis {
 
   // The crossings and the fringes are this lens's too.
   claim crossing.are_flagged(lens.surfaces, result.crossings)
-  claim identical(result.fringe, fringe.of(lens))
+  claim identical(result.fringe, fringe.of(lens, beam.aim(lens, :edge)))
 
   beams = [beam.send(lens, :center), beam.send(lens, :middle), beam.send(lens, :edge)]
   shots = beams[0].shots + beams[1].shots + beams[2].shots
@@ -58,7 +58,7 @@ pub fn of(lens: Lens) -> Analysis {
     by_row: List.filled_by(lens.surfaces.size + 1, row => lost_at(shots, row)),
     crossings: crossing.flags(lens.surfaces),
     score: blur.score(beams),
-    fringe: fringe.of(lens),
+    fringe: fringe.of(lens, beams[2].aim),
     beams,
   }
 }

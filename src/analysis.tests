@@ -33,10 +33,9 @@ test "rays that reflect are counted apart from those that miss" {
 }
 
 test "a slanting beam is aimed at the stop" {
-  // The aim is paraxial, so its error grows with the cube of the angle, to 0.23 mm at 20 degrees.
-  lens = Lens { ..catalog.triplet(), field: 2.0 }
-  middle_ray = beam.trail(lens, :edge, :green, beam.middle)
-  expect middle_ray.points[lens.stop].y.abs() < 0.001 and middle_ray.points[0].y < -0.3
+  lens = Lens { ..catalog.triplet(), field: each(2.0, 20.0) }
+  middle_ray = beam.trail(lens, of(lens).beams[2].aim, :green, beam.middle)
+  expect middle_ray.points[lens.stop].y.abs() <= 1e-6 and middle_ray.points[0].y < -0.3
 }
 
 test "a beam that just fills a hemisphere loses nothing on its rim, and a wider one does" {
@@ -59,11 +58,11 @@ fn is_same_fate(fate: Fate, expected: Fate) -> Bool {
 
 fn expect_same_rays(lens: Lens, found: Analysis) {
   for at, share in model.shares {
-    sent = found.beams[at]
-    expect is_same_fate(sent.center, model.shoot(lens, share, :green, 0.0, 0.0))
+    (sent, light) = (found.beams[at], model.aimed(lens, share))
+    expect is_same_fate(sent.center, light.shoot(:green, 0.0, 0.0))
     for color in Color.all {
       shots = sent.shots.filter(shot => shot.color == color)
-      expected = model.fates(lens, share, color)
+      expected = light.fates(color)
       expect shots.size == expected.size
       for place, shot in shots { expect is_same_fate(shot.fate, expected[place]) }
     }
@@ -81,7 +80,8 @@ fn expect_same_fringes(lens: Lens, found: Analysis) {
     expect found.fringe.along_axis is none
   }
 
-  match (model.shoot(lens, 1.0, :red, 0.0, 0.0), model.shoot(lens, 1.0, :blue, 0.0, 0.0)) {
+  edge = model.aimed(lens, 1.0)
+  match (edge.shoot(:red, 0.0, 0.0), edge.shoot(:blue, 0.0, 0.0)) {
     (:arrived(_, red_y), :arrived(_, blue_y)) =>
       expect found.fringe.at_edge is some(shift) and is_close(shift, blue_y.abs() - red_y.abs())
     else => expect found.fringe.at_edge is none

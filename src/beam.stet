@@ -1,5 +1,6 @@
 // The rays that are sent through a lens: a beam from each of three points of the subject.
 import math { tau }
+import ./chief_ray
 import ./lens { Lens }
 import ./paraxial
 import ./ray { Fate, Ray, Trail, Vector }
@@ -42,6 +43,8 @@ pub const rays_in_beam = 183
 
 pub data Beam {
   source: Source,
+  // The ray in the middle of the beam, before it enters the lens. All three colors share it.
+  aim: Ray,
   // The green ray in the middle of the beam, which blur is measured from.
   center: Fate,
   shots: List<Shot>,
@@ -52,58 +55,69 @@ spec fn heads_at(start: Ray, degrees: F64) -> Bool {
   identical(start.heading, Vector { x: 0.0, y: angle.sin(), z: angle.cos() })
 }
 
-// One ray of a beam, before it enters the lens.
-pub fn aim(lens: Lens, source: Source, offset: Offset) -> Ray {
+// The middle ray of a beam, before it enters the lens.
+pub fn aim(lens: Lens, source: Source) -> Ray {
   // The beams come in at 0, 0.7 and 1 times the field angle.
   claim if source is :center { heads_at(result, lens.field * 0.0) }
   claim if source is :middle { heads_at(result, lens.field * 0.7) }
   claim if source is :edge { heads_at(result, lens.field * 1.0) }
 
   angle = (lens.field * source.share).to_radians()
-
-  // If the stop can't be aimed at, the first surface is.
-  depth = paraxial.entrance_pupil(lens.surfaces, lens.stop) else 0.0
-  radius = lens.beam / 2.0
-  Ray {
-    from: Vector { x: offset.x * radius, y: offset.y * radius, z: depth },
-    heading: Vector { x: 0.0, y: angle.sin(), z: angle.cos() },
+  heading = Vector { x: 0.0, y: angle.sin(), z: angle.cos() }
+  if angle > 0.0 and chief_ray.height(lens, angle) is some(y) {
+    return Ray { from: Vector { x: 0.0, y, z: 0.0 }, heading }
   }
+
+  // Any other beam goes to where the stop seems to be from near the axis, or else to the first row.
+  depth = paraxial.entrance_pupil(lens.surfaces, lens.stop) else 0.0
+  Ray { from: Vector { x: 0.0, y: 0.0, z: depth }, heading }
 }
 
-pub fn trail(lens: Lens, source: Source, color: Color, offset: Offset) -> Trail {
-  ray.follow(lens.surfaces, color, aim(lens, source, offset))
+// One ray of the beam that has this aim, before it enters the lens.
+pub fn start(lens: Lens, aimed: Ray, offset: Offset) -> Ray {
+  claim identical(result.heading, aimed.heading)
+
+  radius = lens.beam / 2.0
+  from = Vector { ..aimed.from, x: offset.x * radius, y: aimed.from.y + offset.y * radius }
+  Ray { ..aimed, from }
+}
+
+pub fn trail(lens: Lens, aimed: Ray, color: Color, offset: Offset) -> Trail {
+  ray.follow(lens.surfaces, color, start(lens, aimed, offset))
 }
 
 // The shot is of this color, and its fate is what the tracer says of that ray in this lens.
-spec fn is_shot_of(shot: Shot, lens: Lens, source: Source, color: Color, offset: Offset) -> Bool {
+spec fn is_shot_of(shot: Shot, lens: Lens, aimed: Ray, color: Color, offset: Offset) -> Bool {
   shot.color == color
-    and identical(shot.fate, ray.follow(lens.surfaces, color, aim(lens, source, offset)).fate)
+    and identical(shot.fate, ray.follow(lens.surfaces, color, start(lens, aimed, offset)).fate)
 }
 
 // The beam has each ray of the pattern once in each color, and its center is the middle green one.
 pub spec fn is_traced(sent: Beam, lens: Lens, source: Source) -> Bool {
   sent.source == source
+    and identical(sent.aim, aim(lens, source))
     and identical(
       sent.center,
-      ray.follow(lens.surfaces, :green, aim(lens, source, Offset { x: 0.0, y: 0.0 })).fate,
+      ray.follow(lens.surfaces, :green, start(lens, sent.aim, Offset { x: 0.0, y: 0.0 })).fate,
     )
     and every at in 0..61 {
-      is_shot_of(sent.shots[at], lens, source, :red, pattern[at])
-        and is_shot_of(sent.shots[61 + at], lens, source, :green, pattern[at])
-        and is_shot_of(sent.shots[122 + at], lens, source, :blue, pattern[at])
+      is_shot_of(sent.shots[at], lens, sent.aim, :red, pattern[at])
+        and is_shot_of(sent.shots[61 + at], lens, sent.aim, :green, pattern[at])
+        and is_shot_of(sent.shots[122 + at], lens, sent.aim, :blue, pattern[at])
     }
 }
 
 pub fn send(lens: Lens, source: Source) -> Beam {
   claim is_traced(result, lens, source)
 
+  aimed = aim(lens, source)
   var shots = List<Shot>()
   for color in Color.all {
     shots.append(pattern.map(offset => Shot {
       color,
-      fate: trail(lens, source, color, offset).fate,
+      fate: trail(lens, aimed, color, offset).fate,
     }))
   }
 
-  Beam { source, center: trail(lens, source, :green, middle).fate, shots }
+  Beam { source, aim: aimed, center: trail(lens, aimed, :green, middle).fate, shots }
 }

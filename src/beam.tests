@@ -16,10 +16,10 @@ fn slanted(first: Sketch, rest: [Sketch], choice: (u8, u8)) -> Lens {
 fn expect_through_stop(lens: Lens, source: Source) {
   angle = (lens.field * source.share).to_radians()
   if model.height_through_stop(lens, angle) is none { return }
-  start = aim(lens, source, middle)
-  height = start.from.y - start.from.z * angle.tan()
-  expect start.from.x == 0.0
-  expect model.at_stop(lens, angle, height) is some(met) and met.height.abs() <= 1e-6
+  sent = aim(lens, source)
+  height = sent.from.y - sent.from.z * angle.tan()
+  expect sent.from.x == 0.0
+  expect model.at_stop(lens, angle, height) is :met(y, _) and y.abs() <= 1e-6
 }
 
 test "wherever a beam can be aimed, its middle green ray goes through the stop's center" (

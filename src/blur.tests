@@ -7,7 +7,7 @@ import ./helpers { Sketch, sketched }
 fn beam_with(strays: [Fate]) -> Beam {
   center: Fate = :arrived(1.0, 2.0)
   shots = List.filled_by(rays_in_beam, at => Shot { color: :red, fate: strays.get(at) else center })
-  Beam { source: :center, center, shots }
+  Beam { ..beam.send(catalog.triplet(), :center), center, shots }
 }
 
 test "the score is the root mean square distance from the central ray" {

@@ -77,31 +77,35 @@ fn fate_of(surfaces: [Surface], color: Color, start: Triple, start_heading: Trip
   :arrived(landing[0], landing[1])
 }
 
-// How a ray meets the stop's surface. `slant` is the sine of its angle to the axis as it gets
-// there.
-pub data AtStop { height: F64, slant: F64 }
+// How a ray meets the stop's surface, or the row that loses it. `slant` is the sine of its angle to
+// the axis as it gets there.
+pub type AtStop = met(height: F64, slant: F64) | lost(row: Size)
 
 // Follows a green ray to the stop, as if there were no rims. It comes in at `angle`, in radians,
 // and at this height above the first surface's center.
-pub fn at_stop(lens: Lens, angle: F64, height: F64) -> AtStop? {
+pub fn at_stop(lens: Lens, angle: F64, height: F64) -> AtStop {
   var place = [0.0, height, 0.0], heading = [0.0, angle.sin(), angle.cos()]
   var vertex = 0.0, index = 1.0
   for row, surface in lens.surfaces[..=lens.stop] {
-    (point, length, normal) = try meeting(surface, vertex, place, heading)
-    if row > 0 and length < -1e-9 { return none }
+    (point, length, normal) = meeting(surface, vertex, place, heading) else return :lost(row)
+    if row > 0 and length < -1e-9 { return :lost(row) }
     if row < lens.stop {
-      heading = try refracted(heading, normal, index, surface.glass.green)
+      heading = refracted(heading, normal, index, surface.glass.green) else return :lost(row)
     }
 
     (place, vertex, index) = (point, vertex + surface.distance, surface.glass.green)
   }
 
-  AtStop { height: place[1], slant: heading[1].abs() }
+  :met(place[1], heading[1].abs())
 }
 
-// On which side of the stop's center a ray passes. It's 0 for one that doesn't get there.
-fn side_of_stop(lens: Lens, angle: F64, height: F64) -> F64 {
-  at_stop(lens, angle, height).map(met => (1.0).copysign(met.height)) else 0.0
+type Side = above | below | lost(row: Size)
+
+fn side_of_stop(lens: Lens, angle: F64, height: F64) -> Side {
+  match at_stop(lens, angle, height) {
+    :met(y, _) => if y > 0.0 { :above } else { :below }
+    :lost(row) => :lost(row)
+  }
 }
 
 // The height of the ray that comes in at this angle and goes through the stop's center. Of several,
@@ -120,8 +124,8 @@ pub fn height_through_stop(lens: Lens, angle: F64) -> F64? {
         if side_of_stop(lens, angle, middle) == low_side { low = middle } else { high = middle }
       }
 
-      if at_stop(lens, angle, high) is some(met) and met.height.abs() <= 1e-6 {
-        found.push((high, met.slant))
+      if at_stop(lens, angle, high) is :met(y, slant) and y.abs() <= 1e-6 {
+        found.push((high, slant))
       }
 
       (low, low_side) = (high, side_of_stop(lens, angle, high))
@@ -155,29 +159,37 @@ pub fn focus(surfaces: [Surface], color: Color) -> F64 {
   -height / slope
 }
 
-// What becomes of one ray. `x` and `y` are in radii of the beam, from its middle.
-pub fn shoot(lens: Lens, share: F64, color: Color, x: F64, y: F64) -> Fate {
-  angle = lens.field * share * pi / 180.0
+// A beam on its way into a lens. `height` is that of its middle, above the first surface's center.
+pub data Light { lens: Lens, angle: F64, height: F64 }
 
-  // Find the height on the first surface of the ray that goes on through the center of the stop.
+pub fn aimed(lens: Lens, share: F64) -> Light {
+  angle = lens.field * share * pi / 180.0
+  if angle == 0.0 { return Light { lens, angle, height: 0.0 } }
+  if height_through_stop(lens, angle) is some(height) { return Light { lens, angle, height } }
+
+  // No ray goes through the stop's center, so aim as if the beam were near the axis.
   to_stop = lens.surfaces[..=lens.stop]
   by_slope = near_axis(to_stop, :green, (0.0, angle.tan())).0
   by_height = near_axis(to_stop, :green, (1.0, 0.0)).0
-  aimed = if by_height == 0.0 { 0.0 } else { -by_slope / by_height }
-  start = [x * lens.beam / 2.0, aimed + y * lens.beam / 2.0, 0.0]
-  fate_of(lens.surfaces, color, start, [0.0, angle.sin(), angle.cos()])
+  Light { lens, angle, height: if by_height == 0.0 { 0.0 } else { -by_slope / by_height } }
+}
+
+// What becomes of one ray. `x` and `y` are in radii of the beam, from its middle.
+pub fn Light.shoot(self, color: Color, x: F64, y: F64) -> Fate {
+  start = [x * @lens.beam / 2.0, @height + y * @lens.beam / 2.0, 0.0]
+  fate_of(@lens.surfaces, color, start, [0.0, @angle.sin(), @angle.cos()])
 }
 
 // Each beam's part of the field angle.
 pub const shares = [0.0, 0.7, 1.0]
 
 // A beam's 61 rays of one color: the middle one, and then each ring, clockwise from its top.
-pub fn fates(lens: Lens, share: F64, color: Color) -> List<Fate> {
-  var found: List<Fate> = [shoot(lens, share, color, 0.0, 0.0)]
+pub fn Light.fates(self, color: Color) -> List<Fate> {
+  var found: List<Fate> = [@shoot(color, 0.0, 0.0)]
   for (radius, count) in [(0.25, 6), (0.5, 12), (0.75, 18), (1.0, 24)] {
     for spoke in 0..count {
       turn = 2.0 * pi * F64(spoke) / F64(count)
-      found.push(shoot(lens, share, color, radius * turn.sin(), radius * turn.cos()))
+      found.push(@shoot(color, radius * turn.sin(), radius * turn.cos()))
     }
   }
 
@@ -188,8 +200,9 @@ pub fn fates(lens: Lens, share: F64, color: Color) -> List<Fate> {
 pub fn blur(lens: Lens) -> F64 {
   var total = 0.0
   for share in shares {
-    center = shoot(lens, share, :green, 0.0, 0.0)
-    for fate in Color.all.flat_map(color => fates(lens, share, color)) {
+    light = aimed(lens, share)
+    center = light.shoot(:green, 0.0, 0.0)
+    for fate in Color.all.flat_map(color => light.fates(color)) {
       distance = match (fate, center) {
         (:arrived(x, y), :arrived(center_x, center_y)) => (x - center_x).hypot(y - center_y)
         else => 10.0

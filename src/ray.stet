@@ -77,6 +77,22 @@ pub fn follow(surfaces: [Surface], color: Color, start: Ray) -> Trail {
   Trail { points, heading: ray.heading, fate }
 }
 
+// A surface with no rim, for light of one color. `ratio` is the index before it over the one after.
+pub data Face { curvature: F64, distance: F64, ratio: F64 }
+
+// Follows a ray as `follow` does. Returns how many faces it got through, and the ray as it left the
+// last of those, measured from where the next one's center would be.
+pub fn through(faces: [Face], start: Ray) -> (Size, Ray) {
+  var ray = start
+  for row, face in faces {
+    point = meet(ray, face.curvature, may_go_back: row == 0) else return (row, ray)
+    heading = bend(ray.heading, normal_at(point, face.curvature), face.ratio) else return (row, ray)
+    ray = Ray { from: Vector { ..point, z: point.z - face.distance }, heading }
+  }
+
+  (faces.size, ray)
+}
+
 fn is_within(point: Vector, width: F64) -> Bool {
   (point.x * point.x + point.y * point.y).sqrt() <= width / 2.0 + slack
 }

@@ -1,10 +1,11 @@
 // Draws the lens from the side, to scale, with green rays from the center and the edge.
 import extra/tui { Frame, Style }
 import ./analysis { Analysis }
-import ./beam { Offset, Source }
+import ./beam { Offset }
 import ./crossing { Outline }
 import ./dots { Dots, Point }
 import ./lens { Lens }
+import ./ray { Ray }
 import ./surface { air }
 
 // Where several inks share a cell, the first of them here colors it.
@@ -84,9 +85,9 @@ pub fn draw(edit frame: Frame, lens: Lens, found: Analysis, selected: Size?) {
 
   // A small picture has room for only a few rays.
   heights: List<F64> = if frame.rows < 16 { [-1.0, 0.0, 1.0] } else { [-1.0, -0.5, 0.0, 0.5, 1.0] }
-  for (source, ink) in [(Source.center, Ink.center_ray), (Source.edge, Ink.edge_ray)] {
+  for (aim, ink) in [(found.beams[0].aim, Ink.center_ray), (found.beams[2].aim, Ink.edge_ray)] {
     for height in heights {
-      (path, is_lost) = ray_path(lens, outlines, window, source, height)
+      (path, is_lost) = ray_path(lens, outlines, window, aim, height)
       for at in 1..path.size { picture.line(path[at - 1], path[at], ink.bit()) }
       if is_lost { losses.push(path[path.size - 1]) }
     }
@@ -126,11 +127,11 @@ fn ray_path(
   lens: Lens,
   outlines: [Outline],
   window: Window,
-  source: Source,
+  aim: Ray,
   height: F64,
 ) -> (List<Point>, Bool) {
-  start = beam.aim(lens, source, Offset { x: 0.0, y: height })
-  trail = beam.trail(lens, source, :green, Offset { x: 0.0, y: height })
+  start = beam.start(lens, aim, Offset { x: 0.0, y: height })
+  trail = beam.trail(lens, aim, :green, Offset { x: 0.0, y: height })
   var z = window.left, y = start.from.y + (z - start.from.z) * start.heading.y / start.heading.z
   var path: List<Point> = [window.point(z, y)]
   for row, point in trail.points {

@@ -1,3 +1,4 @@
+import ./beam { Source }
 import ./catalog
 import ./helpers { Sketch, dots_in, face, plain, sketched }
 import ./model
@@ -123,9 +124,9 @@ test "a ray's path goes by way of each surface to where the model lands it" (
   height = each(-1.0, 0.5)
 
   // In this window a dot is a mm, and y counts down from the axis.
-  (path, is_lost) =
-    ray_path(lens, outlines, Window { left: 0.0, top: 0.0, scale: 1.0 }, source, height)
-  fate = model.shoot(lens, share, :green, 0.0, height)
+  window = Window { left: 0.0, top: 0.0, scale: 1.0 }
+  (path, is_lost) = ray_path(lens, outlines, window, beam.aim(lens, source), height)
+  fate = model.aimed(lens, share).shoot(:green, 0.0, height)
   expect is_lost == (fate is :lost(_, _))
   :arrived(_, landing) = fate else return
   expect path.size == outlines.size + 1
@@ -146,8 +147,9 @@ test "a ray's path goes by way of each surface to where the model lands it" (
 test "in a real lens, each corner of a ray's path is at the tracer's height" {
   lens = catalog.triplet()
   window = Window { left: 0.0, top: 0.0, scale: 1.0 }
-  (path, _) = ray_path(lens, crossing.outlines(lens.surfaces), window, :edge, 1.0)
-  points = beam.trail(lens, :edge, :green, Offset { x: 0.0, y: 1.0 }).points
+  aim = beam.aim(lens, :edge)
+  (path, _) = ray_path(lens, crossing.outlines(lens.surfaces), window, aim, 1.0)
+  points = beam.trail(lens, aim, :green, Offset { x: 0.0, y: 1.0 }).points
   expect path[1..7].map(corner => -corner.y) == points.map(point => point.y)
 }
 

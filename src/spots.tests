@@ -63,9 +63,10 @@ test "a round spot is as wide as it's high" {
 
 // The root mean square distance of a beam's rays from its middle green one, in µm.
 fn modeled_size(lens: Lens, share: F64) -> Text {
-  :arrived(_, center) = model.shoot(lens, share, :green, 0.0, 0.0) else panic("it's a sound lens")
+  light = model.aimed(lens, share)
+  :arrived(_, center) = light.shoot(:green, 0.0, 0.0) else panic("it's a sound lens")
   var total = 0.0
-  for fate in Color.all.flat_map(color => model.fates(lens, share, color)) {
+  for fate in Color.all.flat_map(color => light.fates(color)) {
     :arrived(x, y) = fate else panic("it's a sound lens")
     total += x * x + (y - center) * (y - center)
   }
@@ -83,7 +84,8 @@ test "each spot's size is that of a beam at the angle that it's labeled with" {
 test "each spot counts its own lost rays, even if it has no center" {
   // At the second row the beams are 0, 12.3 and 17.6 mm off the axis, and it's 17 mm to the rim.
   lens = Lens { ..window(9.0), surfaces: [face(0.0, 9.0, 100.0), face(0.0, 34.0, 10.0)] }
-  lost = Color.all.sum(color => model.fates(lens, 1.0, color).count(fate => fate is :lost(_, _)))
+  edge = model.aimed(lens, 1.0)
+  lost = Color.all.sum(color => edge.fates(color).count(fate => fate is :lost(_, _)))
   lines = picture_of(lens, (60, 8)).text().lines().map(line => line.words().list().join(" "))
   expect lines[6].ends_with("no center") and lines[7] == "3.136 mm 3.136 mm {lost} lost"
 }
