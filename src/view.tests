@@ -67,6 +67,23 @@ test "stopping down the double Gauss loses no ray that the real lens passes" {
   expect pinhole.contains("at the edge, blue is 15.4 µm inside red")
 }
 
+test "the samples have their known scores, and lose no ray" {
+  (keys, score) = each(("", "21.4"), ("n", "153.1"), ("nn", "25.3"), ("nnn", "26.5"))
+  screen = words_after(keys)
+  expect screen.contains("Blur score {score} µm Color") and screen.contains("549 arrived")
+}
+
+test "the triplet has its known spots and fringe" {
+  expect words_after("").contains("17.4 µm 22.1 µm 24.1 µm")
+  expect words_after("").contains("at the edge, blue is 1.2 µm outside red")
+}
+
+test "beams that can't reach the stop's center are still sent and counted" {
+  screen = screen_after(set_field("50"))
+  expect screen.contains("183 arrived + 366 lost (180 missed, 186 reflected)")
+  expect screen.contains("score 8.165 mm with 366 lost")
+}
+
 test "the triplet loses no ray at 21°" {
   screen = screen_after(set_field("21"))
   expect screen.contains("549 arrived") and screen.contains("score 23.6 µm")
