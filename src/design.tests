@@ -1,6 +1,6 @@
 import ./helpers { Sketch, face, plain, sketched }
 import ./model
-import ./surface { Glass }
+import ./surface { Glass, Surface }
 
 fn triplet() -> Design { Design.new(catalog.triplet()) }
 
@@ -113,13 +113,42 @@ test "a new row crosses nothing and loses no ray where there's little room for i
   }
 }
 
+fn bent_sharply() -> List<Surface> {
+  [
+    Sketch { curvature: 0, width: 0, distance: 0, index: 0, is_air: true },
+    Sketch { curvature: 52, width: 0, distance: 138, index: 240, is_air: false },
+    Sketch { curvature: -22, width: 58, distance: 67, index: 0, is_air: true },
+    Sketch { curvature: -90, width: 98, distance: 0, index: 0, is_air: false },
+  ].map(sketch => sketch.surface())
+}
+
+test "a new row doesn't move a beam" {
+  thin_edged = [face(1.0 / 15.0, 20.0, 7.0, plain), face(0.0, 20.0, 20.0), face(0.0, 40.0, 5.0)]
+  (row, surfaces, beam, field) = each(
+    // The middle ray is outside the rims, where a row halfway would cross the front face.
+    (0, copy thin_edged[..], 10.0, 3.0),
+    // The beam would lose fewer rays if it weren't aimed exactly.
+    (2, bent_sharply(), 4.0, 14.0),
+  )
+  start = Design.new(Lens { surfaces, stop: surfaces.size - 1, beam, field })
+  (before, after) = (analysis.of(start.lens), analysis.of(start.after(:row(row, :add_after)).lens))
+  expect after.tally == before.tally and (after.score - before.score).abs() <= 1
+}
+
 test "a new row changes neither the rays nor the flags of any lens" (
   first: Sketch,
   rest: List<Sketch>,
-  choice: [u8; 3],
+  choice: [u8; 4],
 ) {
   lens = sketched(first, rest)
-  lit = Design.new(Lens { ..lens, beam: 4.0 + F64(choice[1]) / 8.0, field: F64(choice[2] % 60) })
+  stop = Int(choice[3]) % lens.surfaces.size
+  lit = Design.new(Lens {
+    ..lens,
+    stop,
+    beam: 4.0 + F64(choice[1]) / 8.0,
+    field: F64(choice[2] % 60),
+  })
+
   start = lit.after(:toggle_solve(lit.sensor_cell()))
   row = Int(choice[0]) % lens.surfaces.size
   (before, after) = (analysis.of(start.lens), analysis.of(start.after(:row(row, :add_after)).lens))
