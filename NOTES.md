@@ -36,6 +36,6 @@ None.
 - A green index that solves itself takes red and blue along by the same amount. If two indexes in range would do, it takes the nearer.
 - `g` skips a glass that the solving cell can't make up for, and is refused only if no other will do.
 - The sensor starts out following the focus. It stays put if there's no focus within 10 m behind the lens.
-- A new row has the glass of the row above, so it bends nothing until it's edited. It goes halfway to the next row, or up to 2 mm behind the last. If it would cross a surface or cut off rays there, it's a copy of the row above, at a distance of 0.
+- A new row has the glass of the row above, so it bends nothing until it's edited. It goes halfway to the next row, or up to 2 mm behind the last. If it would move a beam, cross a surface or cut off rays there, it's a copy of the row above, at a distance of 0.
 - Deleting a row leaves the other surfaces where they were. If it was the stop, the row above becomes the stop, or else the new first row.
 - The program touches no file, since saving is separate work. The table that's printed on leaving is rounded as on the screen.

@@ -73,6 +73,12 @@ pub fn aim(lens: Lens, source: Source) -> Ray {
   Ray { from: Vector { x: 0.0, y: 0.0, z: depth }, heading }
 }
 
+// Whether another aim in this beam's direction runs along its own, to within a nanometer.
+pub fn Beam.has_aim(self, other: Ray) -> Bool {
+  (rise, run) = (other.from.y - @aim.from.y, other.from.z - @aim.from.z)
+  (rise * @aim.heading.z - run * @aim.heading.y).abs() <= 1e-6
+}
+
 // One ray of the beam that has this aim, before it enters the lens.
 pub fn start(lens: Lens, aimed: Ray, offset: Offset) -> Ray {
   claim identical(result.heading, aimed.heading)

@@ -1,6 +1,7 @@
 // A lens that's being designed, and the edits that can be made to it. An edit returns a new design,
 // so one that's refused can't leave anything half done.
 import ./analysis
+import ./beam
 import ./catalog
 import ./lens { FieldAngle, Lens }
 import ./paraxial
@@ -172,17 +173,20 @@ fn Design.with_row_edited(self, row: Size, change: RowEdit) -> Design {
   settled(lens, hold, @follows_focus)
 }
 
-// A new row changes nothing until it's edited. If it would cross a surface or cut off rays in its
-// usual place, it lies on the row above.
+// A new row changes nothing until it's edited. If it would move a beam, cross a surface or cut off
+// rays in its usual place, it lies on the row above.
 fn with_idle_row(lens: Lens, row: Size) -> Lens {
   require row < lens.surfaces.size
   claim result.surfaces.size == lens.surfaces.size + 1
 
   spaced = lens.with_row_after(row)
   found = analysis.of(spaced)
+  moves_beam = found.beams.any(sent => not sent.has_aim(beam.aim(lens, sent.source)))
   lost = found.tally.lost()
   cuts_off_rays = lost > 0 and lost > analysis.of(lens).tally.lost()
-  if cuts_off_rays or found.crossings[row + 1] is not none { return lens.with_row_repeated(row) }
+  if moves_beam or cuts_off_rays or found.crossings[row + 1] is not none {
+    return lens.with_row_repeated(row)
+  }
 
   spaced
 }
