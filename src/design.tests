@@ -135,6 +135,16 @@ test "a new row doesn't move a beam" {
   expect after.tally == before.tally and (after.score - before.score).abs() <= 1
 }
 
+test "a new row doesn't lose a ray that leaves the lens almost sideways" {
+  surfaces = [
+    Sketch { curvature: 125, width: 0, distance: 27, index: 241, is_air: false },
+    Sketch { curvature: 42, width: 0, distance: 65, index: 87, is_air: false },
+    Sketch { curvature: 104, width: 0, distance: 0, index: 0, is_air: true },
+  ].map(sketch => sketch.surface())
+  start = Design.new(Lens { surfaces, stop: 2, beam: 10.5, field: 50.0 })
+  expect analysis.of(start.after(:row(2, :add_after)).lens).tally == analysis.of(start.lens).tally
+}
+
 test "a new row changes neither the rays nor the flags of any lens" (
   first: Sketch,
   rest: List<Sketch>,
