@@ -94,3 +94,12 @@ test "a ray that arrives has a real place, in any lens" (surfaces: List<Surface>
     expect x.is_finite() and y.is_finite()
   }
 }
+
+test "a ray that starts on a surface meets it there, however steep" (curve: u8, height: u8) {
+  (curvature, y) = (F64(Int(curve) + 30) / 3000.0, -F64(Int(height) + 30) / 30.0)
+  from = Vector { x: 0.0, y, z: curvature * y * y / (1.0 + (1.0 - (curvature * y).powi(2)).sqrt()) }
+  start = Ray { ..ray_at(0.0, 90.0 - (10.0).powi(each(-6..2))), from }
+  expect meet(start, curvature, may_go_back: false) is some(point)
+    and point.y.is_near(from.y, 1e-9)
+    and point.z.is_near(from.z, 1e-9)
+}
