@@ -102,11 +102,12 @@ fn is_within(point: Vector, width: F64) -> Bool {
 fn meet(ray: Ray, curvature: F64, may_go_back: Bool) -> Vector? {
   if not (ray.heading.z > 0.0) { return none }
 
-  // Working from the plane z = 0 keeps the precision of a ray that starts far away.
-  to_plane = -ray.from.z / ray.heading.z
-  near = ray.at(to_plane)
-  offset = curvature * (near.x * near.x + near.y * near.y)
-  approach = ray.heading.z - curvature * (near.x * ray.heading.x + near.y * ray.heading.y)
+  // Working from where the ray is nearest the origin keeps the precision of one that starts far
+  // away, and of one that goes almost sideways.
+  to_near = -ray.from.dot(ray.heading)
+  near = ray.at(to_near)
+  offset = curvature * near.dot(near) - 2.0 * near.z
+  approach = ray.heading.z - curvature * near.dot(ray.heading)
   discriminant = approach * approach - curvature * offset
 
   // A ray that's within the slack of a tangent just touches, as one on a hemisphere's rim does.
@@ -123,7 +124,7 @@ fn meet(ray: Ray, curvature: F64, may_go_back: Bool) -> Vector? {
   }
 
   point = near.plus(ray.heading.scaled(to_sphere))
-  is_ahead = may_go_back or to_plane + to_sphere >= -slack
+  is_ahead = may_go_back or to_near + to_sphere >= -slack
   is_on_near_half = curvature * point.z <= 1.0 + margin
   if is_ahead and is_on_near_half and point.dot(point).is_finite() { point } else { none }
 }
