@@ -148,6 +148,13 @@ test "the blur line says what the last edit did" {
   expect screen.contains("more lost") and not screen.contains("better")
 }
 
+test "a verdict between two scores that read alike gives their difference" {
+  thicker = "{right}{right}]"
+  expect screen_after(thicker).contains("Blur   score 21.4 µm  ▲ worse by 0.031 µm")
+  expect screen_after("{thicker}u").contains("Blur   score 21.4 µm  ▼ better by 0.031 µm")
+  expect screen_after("{thicker}u{down}]").contains("Blur   score 22.1 µm  ▲ worse, was 21.4 µm")
+}
+
 test "s fixes the focal length, and marks the cell that keeps it" {
   screen = screen_after("s{down}}}")
   expect screen.contains("Focal length 50.019 mm fixed") and screen.contains("1 = 0.047")
