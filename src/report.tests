@@ -5,7 +5,10 @@ import ./surface { Glass }
 
 // What follows this title in the report, on a screen that's wide enough for nothing to wrap.
 fn line_of(lens: Lens, title: Str, before: blur.Reading? = none) -> Text {
-  found = analysis.of(lens)
+  line_with(lens, analysis.of(lens), title, before)
+}
+
+fn line_with(lens: Lens, found: Analysis, title: Str, before: blur.Reading?) -> Text {
   var session = ui.Session.new((200, 5))
   frame =
     session.render((edit provider) => with ui.View = edit provider { show(lens, found, before) })
@@ -37,6 +40,34 @@ test "the Blur line gives the verdict, and the score before" {
   )
   before = blur.Reading { score, lost: 0 }
   expect line_of(window(8.0), "Blur", before) == "score 3.136 mm  {verdict}"
+}
+
+// A figure on the screen, in nanometers.
+fn read_length(number: Str, unit: Str) -> Int {
+  value = number.to_float() else panic("{number} isn't a number")
+  (value * if unit == "mm" { 1e6 } else { 1e3 }).round().to_int() else panic("it's finite")
+}
+
+test "the figures beside a verdict bear it out" (offset: u8, change: i8) {
+  // The unit changes at 1 mm, where 1000.0 µm and 1.000 mm read alike too.
+  score = each(2000, 21_400, 999_850, 6_273_400) + Int(offset)
+  earlier = score + Int(change) * each(1, 9)
+  found = Analysis { ..analysis.of(window(8.0)), score }
+  line = line_with(window(8.0), found, "Blur", blur.Reading { score: earlier, lost: 0 })
+  words = line.words().list()
+  if score == earlier {
+    expect words[3..] == ["unchanged"]
+    return
+  }
+
+  expect words[4].starts_with(if score < earlier { "better" } else { "worse" })
+  (now, figure) = (read_length(words[1], words[2]), read_length(words[6], words[7]))
+  if words[5] == "was" {
+    expect (now - figure).sign() == (score - earlier).sign()
+  } else {
+    expect words[5] == "by" and words[7] == "µm" and figure == (score - earlier).abs()
+    expect (earlier - now).abs() <= if earlier < 1_000_000 { 50 } else { 500 }
+  }
 }
 
 test "a lower score with more rays lost isn't called better" {
