@@ -28,6 +28,7 @@ None.
 - A surface that's wider than its sphere ends at its hemisphere. A ray on a rim gets through, even one that only touches a hemisphere.
 - If a beam's middle green ray is lost, all of that beam's rays count as 10 mm in the score.
 - The size under a spot covers only the rays that arrived, so it's red, with the number lost, if any were.
+- If the verdict is "better" or "worse" and the two scores would read alike, their difference is given in place of "was …", in µm with three decimals. 1000.0 µm and 1.000 mm read alike.
 - While any ray is lost, the Blur line gives the blur of the rest, just after the number lost. It's the root mean square over the rays that the sizes under the spots cover, so it has no cap of 10 mm. It's left out if there are no such rays.
 - A Blur line that's too long drops the figure after the verdict, and if that isn't enough, the blur of the rest. It always keeps the score, the number lost and the verdict.
 - One cell at a time keeps the focal length. It can't be typed in, and its row can't be deleted, until it's released. While it solves, the focal length itself can be edited.

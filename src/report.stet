@@ -55,14 +55,22 @@ fn blur_runs(now: blur.Reading, before: blur.Reading?) -> List<Run> {
 
   earlier = before else return runs
   was = score_text(earlier.score)
+  change = change_text(earlier.score, now.score)
   runs.push(match blur.trend(earlier, now) {
-    :better => Run { text: "  ▼ better, was {was}", style: Style { color: :green } }
+    :better => Run { text: "  ▼ better{change}", style: Style { color: :green } }
     :same => Run { text: "  unchanged", style: Style { dim: true } }
-    :worse => Run { text: "  ▲ worse, was {was}", style: warning }
+    :worse => Run { text: "  ▲ worse{change}", style: warning }
     :loses_rays => Run { text: "  ▲ {now.lost - earlier.lost} more lost, was {was}", style: alarm }
   })
 
   runs
+}
+
+// What follows "better" or "worse". Beside two scores that read alike, those look like a mistake.
+fn change_text(earlier: Int, now: Int) -> Text {
+  figures = [earlier, now].map(score => score_text(score).replace("1000.0 µm", "1.000 mm"))
+  if figures[0] != figures[1] { return ", was {score_text(earlier)}" }
+  " by {fixed(F64((now - earlier).abs()) / 1000.0, 3)} µm"
 }
 
 fn fringe_text(fringe: Fringe) -> Text {
