@@ -163,6 +163,14 @@ test "s fixes the focal length, and marks the cell that keeps it" {
   expect screen_after("s]").contains("Refused: that cell solves itself")
 }
 
+test "s on the focal length says how to fix it, or how to release it" {
+  expect screen_after("{up}s")
+    .contains("To fix this, press s on a curvature, a distance or a green index.")
+  screen = screen_after("{down}s{up}{up}s")
+  expect screen.contains("This is fixed. To release it, press s on the cell marked = in row 2.")
+  expect screen.contains("50.019 mm fixed") and screen.contains("2 =-0.002295")
+}
+
 test "a glass that's solved back to what it was has its name again" {
   keys = "{right.repeat(4)}s{down}{left.repeat(4)}]["
   expect screen_after(keys).contains("1.6173 =1.6204  1.6276  SK16")
