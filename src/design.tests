@@ -65,6 +65,32 @@ test "edits that would break the fixed focal length are refused" {
   expect held.after(:set(:surface(4, :green), 1.0)) fails :cannot_hold(_)
 }
 
+test "a cell that's said not to change the focal length doesn't" (
+  first: Sketch,
+  rest: List<Sketch>,
+  choice: u8,
+) {
+  var current = Design.new(sketched(first, rest))
+  if each(false, true) {
+    current = current.after(:toggle_solve(:surface(0, :curvature))) catch _ { return }
+  }
+
+  row = Int(choice) % current.lens.surfaces.size
+  settings: List<Cell> = [:focal_length, :beam, :field]
+  for cell in settings + Column.all.map(column => Cell.surface(row, column)) {
+    _ = current.after(:toggle_solve(cell)) catch reason {
+      if reason is :no_effect { expect_no_effect(current, cell) }
+      continue
+    }
+  }
+}
+
+// Whether a cell solves itself or not, editing this one leaves the focal length as it was.
+fn expect_no_effect(current: Design, cell: Cell) {
+  edited = current.after(:nudge(cell, 10)) catch _ { return }
+  expect model.power(edited.lens.surfaces).is_near(model.power(current.lens.surfaces), 1e-12)
+}
+
 test "the sensor follows the focus until it's released" {
   sensor = triplet().sensor_cell()
   bend: Edit = :nudge(:surface(0, :curvature), 10)
