@@ -32,6 +32,7 @@ None.
 - While any ray is lost, the Blur line gives the blur of the rest, just after the number lost. It's the root mean square over the rays that the sizes under the spots cover, so it has no cap of 10 mm. It's left out if there are no such rays.
 - A Blur line that's too long drops the figure after the verdict, and if that isn't enough, the blur of the rest. It always keeps the score, the number lost and the verdict.
 - One cell at a time keeps the focal length. It can't be typed in, and its row can't be deleted, until it's released. While it solves, the focal length itself can be edited.
+- `s` on the focal length changes nothing. It says how to fix the focal length, or which row's cell releases it.
 - An edit that the solving cell can't make up for is refused.
 - A cell whose effect on the focal length is too small to tell from rounding can't solve.
 - A green index that solves itself takes red and blue along by the same amount. If two indexes in range would do, it takes the nearer.

@@ -31,6 +31,8 @@ pub type Refusal =
   | row_is_solving
   // The cell that was asked to solve doesn't change the focal length.
   | no_effect
+  // The focal length was asked to solve, though it's what another cell solves for.
+  | is_focal_length(Hold?)
   // The solving cell can't make up for the edit.
   | cannot_hold(Hold)
 
@@ -146,6 +148,7 @@ fn Design.with_value(self, cell: Cell, value: F64) -> Design {
 fn Design.with_solve_toggled(self, cell: Cell) -> Design {
   if cell == @sensor_cell() { return settled(@lens, @hold, not @follows_focus) }
   if @is_solving(cell) { return settled(@lens, none, @follows_focus) }
+  if cell is :focal_length { fail Refusal.is_focal_length(@hold) }
   :surface(row, column) = cell else fail Refusal.no_effect
   focal_length = @value(:focal_length) else fail Refusal.no_focal_length
   settled(@lens, Hold { row, column, focal_length }, @follows_focus) catch :cannot_hold(_) {

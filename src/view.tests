@@ -166,6 +166,7 @@ test "s fixes the focal length, and marks the cell that keeps it" {
 test "s on the focal length says how to fix it, or how to release it" {
   expect screen_after("{up}s")
     .contains("To fix this, press s on a curvature, a distance or a green index.")
+  expect screen_after("{up}s") == screen_after(up)
   screen = screen_after("{down}s{up}{up}s")
   expect screen.contains("This is fixed. To release it, press s on the cell marked = in row 2.")
   expect screen.contains("50.019 mm fixed") and screen.contains("2 =-0.002295")

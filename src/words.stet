@@ -3,6 +3,8 @@ import ./design { Cell, Design, Refusal }
 import ./paraxial
 import ./sheet { fixed }
 
+const how_to_fix = "To fix this, press s on a curvature, a distance or a green index."
+
 pub fn hint(current: Design, cell: Cell) -> Text {
   if cell == current.sensor_cell() {
     if current.follows_focus {
@@ -16,7 +18,7 @@ pub fn hint(current: Design, cell: Cell) -> Text {
   match cell {
     :focal_length if current.hold is not none =>
       "This is fixed. Change it, and the cell that's marked = will follow."
-    :focal_length => "To fix this, press s on a curvature, a distance or a green index."
+    :focal_length => how_to_fix
     :beam => "The diameter of the light that's sent in, in mm. A wider beam is brighter."
     :field => "The angle of the light from the edge of the picture, in degrees."
     :surface(row, :curvature) => {
@@ -43,6 +45,9 @@ pub fn refusal(reason: Refusal) -> Text {
     :row_is_solving => "Refused: a cell in this row solves itself. Press s on it to release it."
     :no_focal_length => "This lens has no focal length to fix."
     :no_effect => "That cell can't solve, since it doesn't change the focal length."
+    :is_focal_length(none) => how_to_fix
+    :is_focal_length(some(hold)) =>
+      "This is fixed. To release it, press s on the cell marked = in row {hold.row + 1}."
     :cannot_hold(hold) => {
       length = fixed(hold.focal_length, 3)
       "Refused: the solving cell in row {hold.row + 1} couldn't keep {length} mm."
