@@ -24,7 +24,7 @@ It wants a terminal of at least 80 by 24, with a font that has braille. A larger
 
 If no such ray is found, the beam is aimed at where the stop seems to be to rays near the axis, or at the first surface if the stop is at a focus. Nothing on the screen says so, and the beam may then lose rays at the stop. That happens when no ray can get there, as in the triplet at 35°. In a very strong lens, the search can also overlook a ray that's in a narrow band between lost ones, or that all but grazes a surface.
 
-**The blur score** is the root mean square distance of the rays from the middle green ray of their beam, on the sensor. A lost ray counts as 10 mm, which is also the most that any ray counts. So cutting off a lens's worst rays can't make it look sharper.
+**The blur score** is the root mean square distance of the rays from the middle green ray of their beam, on the sensor. A lost ray counts as 10 mm, which is also the most that any ray counts. So cutting off a lens's worst rays can't make it look sharper. While any ray is lost, the Blur line also gives the blur of the rest, over the same rays as the sizes under the spots. That never decides whether an edit is called better or worse.
 
 ## What's proved
 The proofs stop at the results that are stored after an edit. Turning a key into an edit, and putting the results on the screen, are only tested.

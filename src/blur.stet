@@ -17,6 +17,21 @@ pub fn offset(fate: Fate, center: Fate) -> (F64, F64)? {
   (x - center_x, y - center_y)
 }
 
+// How far each ray that arrived is from the central one, in mm.
+pub fn distances(beam: Beam) -> List<F64> {
+  beam.shots.filter_map(shot => offset(shot.fate, beam.center).map(((x, y)) => x.hypot(y)))
+}
+
+// The root mean square of those distances, in these beams together. It leaves lost rays out, so it
+// must be shown with their count, and is no part of a Reading. It's none if there are no distances.
+pub fn spot_size(beams: [Beam]) -> F64? {
+  lengths = beams.flat_map(beam => distances(beam))
+  if lengths.is_empty() { return none }
+  var total = 0.0
+  for length in lengths { total += length * length }
+  (total / F64(lengths.size)).sqrt()
+}
+
 fn charge(fate: Fate, center: Fate) -> Nanometers {
   claim if fate is :lost(_, _) or center is :lost(_, _) { result == worst }
 

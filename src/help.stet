@@ -18,6 +18,7 @@ const page = """
 
   The blur score is how far rays land from the middle ray of their beam, as
   a root mean square. A lost ray counts as 10 mm, the most that any can.
+  While rays are lost, "rest" is the blur of those that the spots show.
 
   In the side view, green rays go to the center of the picture and yellow
   ones to its edge. A ray is lost at an x, and red surfaces cross.

@@ -214,3 +214,19 @@ pub fn blur(lens: Lens) -> F64 {
 
   (total / 549.0).sqrt()
 }
+
+// The blur of the rays that arrive, in the beams whose middle green ray does, in mm.
+pub fn rest(lens: Lens) -> F64? {
+  var total = 0.0, count = 0
+  for share in shares {
+    light = aimed(lens, share)
+    :arrived(center_x, center_y) = light.shoot(:green, 0.0, 0.0) else continue
+    for fate in Color.all.flat_map(color => light.fates(color)) {
+      :arrived(x, y) = fate else continue
+      total += (x - center_x).powi(2) + (y - center_y).powi(2)
+      count += 1
+    }
+  }
+
+  if count > 0 { (total / F64(count)).sqrt() } else { none }
+}

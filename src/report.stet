@@ -9,19 +9,21 @@ import ./paraxial
 import ./sheet { first_that_fits, fixed, small_length }
 import ./tally { Tally }
 
+const title_width = 7
+
 const alarm = Style { color: :red, bold: true }
 const warning = Style { color: :yellow }
 
-pub fn show(lens: Lens, found: Analysis, before: blur.Reading?) {
+pub fn show(lens: Lens, found: Analysis, before: blur.Reading?, columns: Size) {
   line("Focus", focus_runs(lens))
-  line("Blur", blur_runs(found.reading(), before))
+  line("Blur", blur_runs(found, before, room: columns - title_width))
   line("Color", [Run { text: fringe_text(found.fringe) }])
   line("Rays", ray_runs(found.tally))
   if crossing_text(found.crossings) is some(text) { line("Fault", [Run { text, style: alarm }]) }
 }
 
 fn line(title: Str, take runs: List<Run>) {
-  runs.insert(0, Run { text: title.pad_end(7), style: Style { bold: true } })
+  runs.insert(0, Run { text: title.pad_end(title_width), style: Style { bold: true } })
   ui.styled_text(runs)
 }
 
@@ -47,23 +49,42 @@ fn focus_runs(lens: Lens) -> List<Run> {
 
 fn score_text(nanometers: Int) -> Text { small_length(F64(nanometers) / 1e6) }
 
-fn blur_runs(now: blur.Reading, before: blur.Reading?) -> List<Run> {
-  var runs: List<Run> = [Run { text: "score {score_text(now.score)}" }]
+// If the line is too long, the figure after the verdict goes first, and then the blur of the rest.
+fn blur_runs(found: Analysis, before: blur.Reading?, room: Int) -> List<Run> {
+  now = found.reading()
+  var score: List<Run> = [Run { text: "score {score_text(now.score)}" }], rest = List<Run>()
   if now.lost > 0 {
-    runs.push(Run { text: " with {now.lost} lost", style: alarm })
+    score.push(Run { text: " with {now.lost} lost", style: alarm })
+    if blur.spot_size(found.beams) is some(size) {
+      rest.push(Run { text: ", rest {small_length(size)}" })
+    }
   }
 
-  earlier = before else return runs
-  was = score_text(earlier.score)
-  change = change_text(earlier.score, now.score)
-  runs.push(match blur.trend(earlier, now) {
-    :better => Run { text: "  ▼ better{change}", style: Style { color: :green } }
-    :same => Run { text: "  unchanged", style: Style { dim: true } }
-    :worse => Run { text: "  ▲ worse{change}", style: warning }
-    :loses_rays => Run { text: "  ▲ {now.lost - earlier.lost} more lost, was {was}", style: alarm }
-  })
+  var verdict = List<Run>(), figure = List<Run>()
+  if before is some(earlier) {
+    (said, text) = verdict_on(earlier, now)
+    (verdict, figure) = ([said], [Run { ..said, text }])
+  }
 
-  runs
+  for runs in [score + rest + verdict + figure, score + rest + verdict, score + verdict + figure] {
+    if tui.row_width(runs) <= room { return runs }
+  }
+
+  score + verdict
+}
+
+// Returns the verdict, and the figure that follows it.
+fn verdict_on(earlier: blur.Reading, now: blur.Reading) -> (Run, Text) {
+  change = change_text(earlier.score, now.score)
+  match blur.trend(earlier, now) {
+    :better => (Run { text: "  ▼ better", style: Style { color: :green } }, change)
+    :same => (Run { text: "  unchanged", style: Style { dim: true } }, "")
+    :worse => (Run { text: "  ▲ worse", style: warning }, change)
+    :loses_rays => (
+      Run { text: "  ▲ {now.lost - earlier.lost} more lost", style: alarm },
+      ", was {score_text(earlier.score)}",
+    )
+  }
 }
 
 // What follows "better" or "worse". Beside two scores that read alike, those look like a mistake.

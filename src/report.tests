@@ -1,5 +1,5 @@
 import ./catalog { bk7 }
-import ./helpers { face, plain }
+import ./helpers { Sketch, face, plain, sketched }
 import ./model
 import ./surface { Glass }
 
@@ -8,10 +8,18 @@ fn line_of(lens: Lens, title: Str, before: blur.Reading? = none) -> Text {
   line_with(lens, analysis.of(lens), title, before)
 }
 
-fn line_with(lens: Lens, found: Analysis, title: Str, before: blur.Reading?) -> Text {
-  var session = ui.Session.new((200, 5))
-  frame =
-    session.render((edit provider) => with ui.View = edit provider { show(lens, found, before) })
+fn line_with(
+  lens: Lens,
+  found: Analysis,
+  title: Str,
+  before: blur.Reading?,
+  columns: Size = 200,
+) -> Text {
+  var session = ui.Session.new((columns, 12))
+  frame = session.render((edit provider) => with ui.View = edit provider {
+    show(lens, found, before, columns)
+  })
+
   for line in frame.text().lines() {
     if line.strip_prefix(title) is some(rest) { return rest.trim() }
   }
@@ -71,10 +79,56 @@ test "the figures beside a verdict bear it out" (offset: u8, change: i8) {
 }
 
 test "a lower score with more rays lost isn't called better" {
-  // The outer ring is lost: √((13.5 × 4² + 24 × 10²) / 61) = 6.549.
+  // The outer ring is lost: √((13.5 × 4² + 24 × 10²) / 61) = 6.549, and √(13.5 × 4² / 37) = 2.416.
   before = blur.Reading { score: 9_000_000, lost: 16 }
   expect line_of(window(8.0, width: 7.0), "Blur", before)
-    == "score 6.549 mm with 216 lost  ▲ 200 more lost, was 9.000 mm"
+    == "score 6.549 mm with 216 lost, rest 2.416 mm  ▲ 200 more lost, was 9.000 mm"
+}
+
+test "a Blur line that's too long drops the figure after the verdict, and then the rest" {
+  (columns, text) = each(
+    (80, "score 6.549 mm with 216 lost, rest 2.416 mm  ▲ 20 more lost, was 9.000 mm"),
+    (79, "score 6.549 mm with 216 lost, rest 2.416 mm  ▲ 20 more lost"),
+    (65, "score 6.549 mm with 216 lost  ▲ 20 more lost, was 9.000 mm"),
+    (64, "score 6.549 mm with 216 lost  ▲ 20 more lost"),
+  )
+  lens = window(8.0, width: 7.0)
+  before = blur.Reading { score: 9_000_000, lost: 196 }
+  expect line_with(lens, analysis.of(lens), "Blur", before, columns) == text
+}
+
+test "the blur of the rest has no cap, and is left out if no spot has a size" {
+  // The rings that get through are at 12, 24 and 36 mm: √(13.5 × 48² / 37) = 28.994.
+  expect line_of(window(96.0, width: 80.0), "Blur").ends_with("216 lost, rest 28.994 mm")
+  expect line_of(Lens { ..window(8.0), surfaces: [face(0.0, 50.0, -1.0)] }, "Blur")
+    == "score 10.000 mm with 549 lost"
+}
+
+test "the Blur line at 80 columns has whole figures, and the rest only with the number lost" (
+  first: Sketch,
+  others: List<Sketch>,
+  light: (u8, u8),
+  earlier: (blur.Nanometers, u8),
+) {
+  var lens = sketched(first, others)
+  (lens.beam, lens.field) = (10.0 + F64(light.0) / 4.0, F64(light.1 % 40))
+  lens.surfaces[lens.surfaces.size - 1].distance = each(50.0, 10_000.0)
+  found = analysis.of(lens)
+  lost = found.tally.lost()
+  before = blur.Reading { score: earlier.0, lost: Int(earlier.1) }
+  (wide, narrow) = (line_of(lens, "Blur", before), line_with(lens, found, "Blur", before, 80))
+  expect narrow == wide or narrow == wide.cut_text(", was").0 or narrow == wide.cut_text(" by").0
+  expect narrow.contains("with {lost} lost") == (lost > 0)
+
+  (_, after) = narrow.cut_text(" lost, rest ")
+  expect narrow.contains("rest") == (after is not none)
+  match (after?.words().list(), model.rest(lens)) {
+    (some(words), some(size)) => {
+      shown = F64(read_length(words[0], words[1])) / 1e6
+      expect shown.is_near(size, size * 1e-6 + if words[1] == "mm" { 0.000501 } else { 0.0000501 })
+    }
+    (words, size) => expect words is none and (lost == 0 or size is none)
+  }
 }
 
 // The outer ring of 24 rays misses the first row. The next ring, of 18, reflects at the second.

@@ -14,17 +14,12 @@ const mixes: [tui.Color; 8] = [:usual, :red, :green, :yellow, :blue, :magenta, :
 
 fn ink_of(color: Color) -> u8 { u8(1 << Int(color)) }
 
-// How far each ray that arrived is from the central one, in mm.
-fn distances(beam: Beam) -> List<F64> {
-  beam.shots.filter_map(shot => blur.offset(shot.fate, beam.center).map(((x, y)) => x.hypot(y)))
-}
-
 // The mm that one plot spans. It goes up by 1, 2 and 5, so that it holds still while a cell is
 // nudged and the spots can be seen to grow or shrink.
 pub fn span(beams: [Beam]) -> F64 {
   var widest = 0.0, decade = 0.001
   for beam in beams {
-    for distance in distances(beam) { widest = max(widest, 2.0 * distance) }
+    for distance in blur.distances(beam) { widest = max(widest, 2.0 * distance) }
   }
 
   loop {
@@ -82,7 +77,7 @@ fn label(edit plot: Frame, beam: Beam, degrees: F64) {
   lost = tally.of(beam.shots).lost()
   alarm = Style { color: :red, bold: true }
   room = plot.columns - 1  // This keeps it apart from the next spot's.
-  size = match root_mean_square(distances(beam)) {
+  size = match blur.spot_size([beam]) {
     some(length) => first_that_fits([small_length(length), "{fixed(length, 0)} mm", "…"], room)
     none => "no center"
   }
@@ -95,11 +90,4 @@ fn label(edit plot: Frame, beam: Beam, degrees: F64) {
 
 fn centered(edit plot: Frame, row: Int, text: Str, style: Style) {
   plot.put(max(plot.columns - text.char_count(), 0) / 2, row, text, style)
-}
-
-fn root_mean_square(lengths: [F64]) -> F64? {
-  if lengths.is_empty() { return none }
-  var total = 0.0
-  for length in lengths { total += length * length }
-  (total / F64(lengths.size)).sqrt()
 }

@@ -98,7 +98,7 @@ test "a size that's shown is the spot's, with its unit, however narrow the plot"
   var lens = sketched(first, rest)
   lens.surfaces[lens.surfaces.size - 1].distance = each(50.0, 10_000.0)
   beam = analysis.of(lens).beams[0]
-  size = root_mean_square(distances(beam)) else return
+  size = blur.spot_size([beam]) else return
   var plot = Frame.new((columns % 16, 4))
   label(edit plot, beam, 0.0)
 

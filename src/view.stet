@@ -22,7 +22,7 @@ pub fn show(edit app: App) {
   ui.with_size((columns, rows) => {
     grid.show(app, columns, room: max(rows / 3 - 2, 1))
     ui.with_size((width, height) => pictures(app, width, height))
-    report.show(app.now.design.lens, app.now.analysis, app.before)
+    report.show(app.now.design.lens, app.now.analysis, app.before, columns)
     status_line(app)
     ui.label(key_line, Style { dim: true })
   })

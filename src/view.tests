@@ -81,12 +81,30 @@ test "the triplet has its known spots and fringe" {
 test "beams that can't reach the stop's center are still sent and counted" {
   screen = screen_after(set_field("50"))
   expect screen.contains("183 arrived + 366 lost (180 missed, 186 reflected)")
-  expect screen.contains("score 8.165 mm with 366 lost")
+  expect screen.contains("score 8.165 mm with 366 lost, rest 17.4 µm")
 }
 
 test "the triplet loses no ray at 21°" {
   screen = screen_after(set_field("21"))
   expect screen.contains("549 arrived") and screen.contains("score 23.6 µm")
+}
+
+test "while rays are lost, the Blur line gives the blur of the rest" {
+  keys = set_width(4, "6")
+  expect screen_after(keys)
+    .contains("Blur   score 6.273 mm with 216 lost, rest 17.2 µm  ▲ 216 more lost, was 21.4 µm")
+  expect words_after(keys).contains("9.2 µm 16.1 µm 23.3 µm")
+  expect words_after(keys).contains("at the edge, blue is 1.2 µm outside red")
+}
+
+test "a beam that has lost its middle ray is no part of the rest" {
+  expect screen_after(set_width(1, "6")).contains("score 8.901 mm with 396 lost, rest 9.5 µm")
+}
+
+test "the verdict goes by the score, even if the rest got worse" {
+  // Widening the stop lets the worst rays through again.
+  expect screen_after(set_width(4, "4") + set_width(4, "6"))
+    .contains("216 lost, rest 17.2 µm  ▼ better, was 8.298 mm")
 }
 
 test "color fringing is reported" {
@@ -291,6 +309,7 @@ test "the rules hold on the screen, whatever is typed" (steps: List<Step>) {
     lost = found.beams.sum(beam => beam.shots.count(shot => shot.fate is :lost(_, _)))
     expect screen.contains("549 sent = {549 - lost} arrived + {lost} lost")
     expect screen.contains("with {lost} lost") == (lost > 0)
+    expect screen.contains(" rest ") == screen.contains("with {lost} lost, rest ")
     if lost > before.now.analysis.tally.lost() { expect not screen.contains("better") }
     expect screen.contains("Fault") == found.crossings.any(partner => partner is not none)
     expect not screen.contains("NaN") and not screen.contains("inf")
