@@ -29,11 +29,12 @@ If no such ray is found, the beam is aimed at where the stop seems to be to rays
 ## What's proved
 The proofs stop at the results that are stored after an edit. Turning a key into an edit, and putting the results on the screen, are only tested.
 
-- Each of the 549 rays has the fate that the tracer gave it in the table's lens, in its own color, at 0, 0.7 or 1 times the field angle. Blur is measured from each beam's middle green ray. Where in the beam a ray starts, and aiming it at the stop, are only tested.
+- Each of the 549 rays has the fate that the tracer gave it in the table's lens, in its own color, at 0, 0.7 or 1 times the field angle. Blur is measured from each beam's middle green ray. A beam's three colors share one aim. Where in the beam a ray starts is only tested.
+- The search for the ray through the stop's center gives the same answer whatever the rows' widths are. That the fallback aim ignores them too is only tested, and so is that narrowing a row moves no ray that still arrives.
 - The rays that are counted as arriving and as lost add up to those 549. Each lost ray is counted as the miss or the reflection that the tracer said it was, in the total and at its row.
 - A ray arrives only if the tracer found a point for it on every surface, within that surface's width. It's said to reflect only on its way into a lower index. Finding the point, bending the ray and noticing every reflection are only tested.
 - If some rays are lost and the rest land where they did, the blur score doesn't fall. The size of the score is only tested.
-- The verdict is never "better" if more rays are lost than before. It goes by how many are lost, and not by which. After an edit that changes the design, an undo or a redo, "before" is the lens that it replaced.
+- The verdict is never "better" if more rays are lost than before. It goes by the score and by how many are lost, and not by which, or by the blur of the rest. After an edit that changes the design, an undo or a redo, "before" is the lens that it replaced.
 - Every pair of the table's surfaces, and each with the sensor, is compared at the place, curve and width that the table gives. Both are flagged if they're found to cross, and no others are. The geometry of that comparison is only tested.
 - The stored results are always those of the current lens. An edit that's refused leaves a complaint, and changes neither them, the lens nor the undo history.
 - While no focal length is fixed, a row's cell that isn't solving takes any number in its range. The ranges themselves are only tested, and so is that the other cells stay as they were.
@@ -43,10 +44,12 @@ The proofs stop at the results that are stored after an edit. Turning a key into
 ## What's checked on every edit
 That the lens has the focal length that you fixed, to a part in ten million. The edit is refused otherwise, and it's proved that no design is kept without meeting that tolerance. Working out a focal length is only tested, and so is that the solver finds an answer and takes the nearer of two.
 
+That a ray which the search offers meets the stop within 0.000001 mm of its center. It's traced in from the front, without rims, and it's proved that the search offers none that fails this. That tracing is only tested, and so is that the search finds a ray where there is one, and that the beam is then sent along it.
+
 ## What's only tested
-- Every ray, the blur score, the fringes and the focal length are compared with a plain model of the optics (src/model.tests), on the samples and on generated lenses of a camera's size. Rays are also compared with a tracer that works with angles, and focal lengths with the lensmaker's equation and with published lenses.
+- Every ray, the aim, the blur score, the blur of the rest, the fringes and the focal length are compared with a plain model of the optics (src/model.tests), on the samples and on generated lenses of a camera's size. Rays are also compared with a tracer that works with angles, and focal lengths with the lensmaker's equation and with published lenses.
 - Crossings are compared with a search over heights, for both missing and false flags.
-- The table and the report are checked against examples that were worked out by hand, and are read back off the screen after random keys. At 80 columns, the table is compared with a wide one, so that no figure is cut short. The printed table has examples.
+- The table and the report are checked against examples that were worked out by hand, and are read back off the screen after random keys. At 80 columns, the table is compared with a wide one, so that no figure is cut short. The Blur line is read back too, for the figures beside its verdict, and for a rest that comes only with the number lost. The printed table has examples.
 - The side view and the spots are measured, dot by dot, against where the rays land in simple lenses.
 - In generated lenses, a new row changes neither the rays nor the flags, and `g` reaches every glass that the solving cell can make up for.
 - Undo and redo are compared with a plain list of designs.

@@ -6,12 +6,13 @@
 import math { pi }
 import ./lens { Lens }
 import ./ray { Face, Ray, Vector }
+import ./surface { Surface }
 
 // How near the stop's center the ray has to come, in mm.
 const tolerance = 1e-6
 
 // The range of slants is halved at least 6 times, to 1.4°. Where rays begin to be lost it's halved
-// up to 30 times, as rounding blurs that edge, and around an answer until only rounding is left.
+// up to 30 times, and around an answer, until only rounding is left.
 const fewest_halvings = 6
 const halvings_at_edge = 30
 const most_halvings = 60
@@ -19,25 +20,47 @@ const most_halvings = 60
 // Most searches take about 100 rays. This ends one in a lens that scatters them chaotically.
 const most_rays = 2000
 
+// The ray gets to the last face, within 0.000001 mm of its center. This doesn't call the search's
+// own check, which could then be loosened unnoticed.
+spec fn is_centered(faces: [Face], angle: F64, y: F64) -> Bool {
+  heading = Vector { x: 0.0, y: angle.sin(), z: angle.cos() }
+  (passed, met) = ray.through(faces, Ray { from: Vector { x: 0.0, y, z: 0.0 }, heading })
+  passed == faces.size and met.from.y.hypot(met.from.z) <= 0.000001
+}
+
 // Returns how far above the first surface's center a ray at this angle, in radians, has to come in.
 // Of several such rays, it takes the one that slants least at the stop.
 pub fn height(lens: Lens, angle: F64) -> F64? {
+  claim if result is some(y) { is_centered(faces_to_stop(lens), angle, y) }
+
   inward = faces_to_stop(lens)
   var search = Search { outward: mirrored(inward), inward, angle }
   search.between(search.probe(0.0), search.probe(pi / 2.0), halvings: 0)
 }
 
-// The ray only has to meet the stop, so that face bends nothing and has nothing behind it.
-fn faces_to_stop(lens: Lens) -> List<Face> {
-  var faces = List<Face>(), index = 1.0
-  for surface in lens.surfaces[..lens.stop] {
-    ratio = index / surface.glass.green
-    faces.push(Face { curvature: surface.curvature, distance: surface.distance, ratio })
-    index = surface.glass.green
+pub proof fn no_width_moves_it(lens: Lens, other: Lens, angle: F64) {
+  require lens.stop == other.stop, lens.surfaces.size == other.surfaces.size
+  require every row, surface in lens.surfaces {
+    identical(other.surfaces[row], Surface { ..surface, width: other.surfaces[row].width })
   }
 
-  faces.push(Face { curvature: lens.surfaces[lens.stop].curvature, distance: 0.0, ratio: 1.0 })
-  faces
+  claim identical(height(lens, angle), height(other, angle))
+
+  prove identical(faces_to_stop(lens), faces_to_stop(other))
+}
+
+// The ray only has to meet the stop, so that face bends nothing and has nothing behind it.
+fn faces_to_stop(lens: Lens) -> List<Face> {
+  List.filled_by(lens.stop + 1, row => {
+    surface = lens.surfaces[row]
+    if row == lens.stop {
+      return Face { curvature: surface.curvature, distance: 0.0, ratio: 1.0 }
+    }
+
+    index = if row > 0 { lens.surfaces[row - 1].glass.green } else { 1.0 }
+    ratio = index / surface.glass.green
+    Face { curvature: surface.curvature, distance: surface.distance, ratio }
+  })
 }
 
 // The same faces, as a ray that goes the other way meets them.
@@ -75,6 +98,9 @@ fn Search.probe(self, slant: F64) -> Probe {
 }
 
 fn Search.between(edit self, low: Probe, high: Probe, halvings: Int) -> F64? {
+  claim identical(self, Search { ..old self, rays_left: @rays_left })
+  claim if result is some(y) { is_centered(@inward, @angle, y) }
+
   if halvings == most_halvings {
     exit = try low.exit
     return if meets_center(@inward, @angle, exit.height) { exit.height } else { none }
