@@ -11,9 +11,10 @@ import ./surface { Surface }
 // How near the stop's center the ray has to come, in mm.
 const tolerance = 1e-6
 
-// The range of slants is halved at least 6 times, to 1.4°. Where rays begin to be lost it's halved
-// up to 30 times, and around an answer, until only rounding is left.
+// The range of slants is halved at least 6 times, to 1.4°. It's halved more between rays that are
+// lost at different faces, more again beside one that gets out, and most around an answer.
 const fewest_halvings = 6
+const halvings_among_lost = 14
 const halvings_at_edge = 30
 const most_halvings = 60
 
@@ -117,8 +118,13 @@ fn may_hold_answer(low: Probe, middle: Probe, high: Probe, halvings: Int) -> Boo
   if halvings < fewest_halvings { return true }
 
   // The last rays to get through a face can leave it at any angle, and then get through the rest.
-  (some(a), some(b), some(c)) = (low.exit, middle.exit, high.exit)
-    else return halvings < halvings_at_edge and not (low.passed == middle.passed == high.passed)
+  (some(a), some(b), some(c)) = (low.exit, middle.exit, high.exit) else {
+    if [low, middle, high].any(probe => probe.exit is not none) {
+      return halvings < halvings_at_edge
+    }
+
+    return halvings < halvings_among_lost and not (low.passed == middle.passed == high.passed)
+  }
 
   // A curve can reach 0 and turn back between its samples, if it bends enough.
   bulge = (b.excess - (a.excess + c.excess) / 2.0).abs()
