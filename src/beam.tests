@@ -3,7 +3,7 @@ import ./catalog
 import ./helpers { Sketch, face, plain, sketched }
 import ./lens { FieldAngle }
 import ./model
-import ./surface { Surface }
+import ./surface { Glass, Surface }
 
 // A lens of a camera's size, with any row as its stop and a field of up to 64°.
 fn slanted(first: Sketch, rest: [Sketch], choice: (u8, u8)) -> Lens {
@@ -56,6 +56,14 @@ test "a beam is aimed exactly where an aim from near the axis is no guide" {
     ([face(0.0, 40.0, 5.0, plain), face(0.05, 40.0, 0.0), face(-0.05, 40.0, 5.0)], 20.0),
   )
   lens = stopped_last(surfaces, field)
+  points = trail(lens, aim(lens, :edge), :green, middle).points
+  expect points.get(lens.stop) is some(point) and point.y.abs() <= 1e-6
+}
+
+test "a beam is aimed even if its middle ray all but grazes the first face" {
+  dense = Glass { red: 1.815, green: 1.818, blue: 1.825 }
+  surfaces = [face(0.056, 40.0, 10.8, dense), face(-0.002, 40.0, 12.5), face(0.0, 40.0, 0.5)]
+  lens = stopped_last(surfaces, 33.75)
   points = trail(lens, aim(lens, :edge), :green, middle).points
   expect points.get(lens.stop) is some(point) and point.y.abs() <= 1e-6
 }
