@@ -11,11 +11,10 @@ import ./surface { Surface }
 // How near the stop's center the ray has to come, in mm.
 const tolerance = 1e-6
 
-// The range of slants is halved at least 6 times, to 1.4°. It's halved more between rays that are
-// lost at different faces, more again beside one that gets out, and most around an answer.
+// The range of slants is halved at least 6 times, to 1.4°, and more between rays that are lost at
+// different faces. Around an answer, or the last ray to get out, it goes on until rounding ends it.
 const fewest_halvings = 6
 const halvings_among_lost = 14
-const halvings_at_edge = 30
 const most_halvings = 60
 
 // Most searches take about 100 rays. This ends one in a lens that scatters them chaotically.
@@ -119,10 +118,7 @@ fn may_hold_answer(low: Probe, middle: Probe, high: Probe, halvings: Int) -> Boo
 
   // The last rays to get through a face can leave it at any angle, and then get through the rest.
   (some(a), some(b), some(c)) = (low.exit, middle.exit, high.exit) else {
-    if [low, middle, high].any(probe => probe.exit is not none) {
-      return halvings < halvings_at_edge
-    }
-
+    if [low, middle, high].any(probe => probe.exit is not none) { return true }
     return halvings < halvings_among_lost and not (low.passed == middle.passed == high.passed)
   }
 
