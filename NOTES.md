@@ -14,6 +14,11 @@ None.
 8. The blur of the rest is never shown without the number lost, and never decides the verdict.
 9. Wherever a beam can be aimed, its middle green ray goes through the center of the stop.
 10. Making a surface narrower never moves a ray that still arrives, and never improves my score.
+11. What I save opens as exactly the same lens, with the same cells solving and the same figures.
+12. A save that fails or is canceled leaves every file as it was. A refused file leaves my lens as it was.
+13. A lens from a file keeps every rule that an edited one does.
+14. A file is replaced only after I press `y`, unless it's the current file and nothing else has changed it.
+15. No verdict compares across `n` or `o`, even after undo or redo.
 
 ## Other rules
 - The subject is at infinity, surfaces are spherical or flat, and the sensor is flat and has no edge.
@@ -22,7 +27,7 @@ None.
 - If several rays of a beam's direction go through the stop's center, the beam is aimed along the one that slants least as it gets there. That ray only has to meet the stop, and may reflect there or be lost behind it.
 - The focal length and the focus are those of green rays near the axis. A focal length over 10 km counts as none, and the hint calls a radius over 10 km flat.
 - If the last row isn't air, the focal length is still 1 / power, which is shorter than the distance in that glass by its index.
-- Numbers are refused outside these ranges: curvature ±10 per mm, width and beam 0.01 to 10,000 mm, distance ±10,000 mm, index 1 to 10, field 0 to 89°, focal length ±10 km but not 0. There's no limit on rows.
+- Numbers are refused outside these ranges: curvature ±10 per mm, width and beam 0.01 to 10,000 mm, distance ±10,000 mm, index 1 to 10, field 0 to 89°, focal length ±10 km but not 0. Only a file has a limit on rows.
 - Surfaces may be made to cross, even by a negative distance. They're flagged and not refused, and so is a surface that crosses the sensor. Surfaces that only touch don't cross.
 - A ray that would have to go backward to reach the next surface or the sensor is lost, as a miss.
 - A surface that's wider than its sphere ends at its hemisphere. A ray on a rim gets through, even one that only touches a hemisphere.
@@ -40,4 +45,16 @@ None.
 - The sensor starts out following the focus. It stays put if there's no focus within 10 m behind the lens.
 - A new row has the glass of the row above, so it bends nothing until it's edited. It goes halfway to the next row, or up to 2 mm behind the last. If it would move a beam, cross a surface or cut off rays there, it's a copy of the row above, at a distance of 0.
 - Deleting a row leaves the other surfaces where they were. If it was the stop, the row above becomes the stop, or else the new first row.
-- The program touches no file, since saving is separate work. The table that's printed on leaving is rounded as on the screen.
+- The table that's printed on leaving is rounded as on the screen.
+- `n` and `o` are each one step of undo, even if they bring the lens that was already there.
+- A file's 1 MB is 1,000,000 bytes. A link to a plain file counts as that file, and saving keeps the link.
+- `beam`, `field`, `focal` and `stop` are in lower case. A comment has a line to itself, may be indented, and may be in any encoding. A byte order mark is skipped.
+- `=` goes directly before a number, and never before a glass's name. So a glass whose green index solves is saved as three indexes.
+- `=` on the last distance is accepted even if there's no focus to follow. The sensor then stays where it's written.
+- If something comes once too often, the line at fault is the later one. If a cell can't solve or can't deliver the length, it's that cell's line.
+- A file's name is taken as typed, from the folder that the program was started in, so `~` is no shorthand. The offered name is edited at its end. Enter does nothing while the name is empty.
+- The comments that are saved are those that the current file had when it was opened, under whatever name it's saved. Line ends are saved as LF.
+- The current file is the same under any spelling of its name, and counts as unchanged while it has the same bytes. Only a plain file is ever replaced.
+- If the disk fails only after the new file has taken its place, the lens counts as saved, with a warning that the disk may not keep it.
+- "unsaved" goes by the exact numbers and by which cells solve, so a difference that's too small for the table to show counts.
+- After "Not saved", any key but `q` does what it usually does, and the next `q` warns again. Saving doesn't quit.
