@@ -17,11 +17,18 @@ fn traced(take current: Design) -> Frozen<Version> {
   Frozen.of(Version { analysis: analysis.of(current.lens), design: current })
 }
 
+// A design that undo or redo goes back to.
+type Step {
+  design: Frozen<Design>,
+  // Whether getting there changes to another lens altogether, and isn't just an edit.
+  starts_over: Bool,
+}
+
 pub type App {
   pub readonly now: Frozen<Version>,
   // What undo and redo go back to, the nearest last.
-  past: List<Frozen<Design>> = [],
-  future: List<Frozen<Design>> = [],
+  past: List<Step> = [],
+  future: List<Step> = [],
   // The blur of the lens that was on the screen before this one.
   pub readonly before: blur.Reading? = none,
   pub readonly cursor: Cell = :surface(0, :curvature),
@@ -67,26 +74,33 @@ pub fn App.apply(edit self, change: Edit) -> Bool {
     return false
   }
 
-  if next != @now.design {
-    @past.push(Frozen.of(@now.design))
-    @future.clear()
-    @switch_to(next)
-  }
-
+  if next != @now.design { @advance_to(next, starts_over: false) }
   true
 }
 
-fn App.switch_to(edit self, take next: Design) {
-  @before = @now.analysis.reading()
+fn App.advance_to(edit self, take next: Design, starts_over: Bool) {
+  @past.push(Step { design: Frozen.of(@now.design), starts_over })
+  @future.clear()
+  @switch_to(next, starts_over)
+}
+
+fn App.switch_to(edit self, take next: Design, starts_over: Bool) {
+  // Another lens's blur is no guide to this one's.
+  @before = if starts_over { none } else { @now.analysis.reading() }
   @now = traced(next)
   if @cursor is :surface(row, column) {
     @cursor = :surface(min(row, @now.design.lens.surfaces.size - 1), column)
   }
 }
 
+spec fn App.has_taken(self, step: Step, from: Version) -> Bool {
+  identical(@now.design, step.design)
+    and if step.starts_over { @before is none } else { @compares_with(from) }
+}
+
 pub fn App.undo(edit self) {
   claim if (old @past).last() is some(earlier) {
-    identical(@now.design, earlier) and @compares_with(old @now)
+    @has_taken(earlier, old @now) and @future.last()?.starts_over == earlier.starts_over
   }
 
   earlier = @past.pop() else {
@@ -94,13 +108,13 @@ pub fn App.undo(edit self) {
     return
   }
 
-  @future.push(Frozen.of(@now.design))
-  @switch_to(earlier)
+  @future.push(Step { ..earlier, design: Frozen.of(@now.design) })
+  @switch_to(earlier.design, earlier.starts_over)
 }
 
 pub fn App.redo(edit self) {
   claim if (old @future).last() is some(later) {
-    identical(@now.design, later) and @compares_with(old @now)
+    @has_taken(later, old @now) and @past.last()?.starts_over == later.starts_over
   }
 
   later = @future.pop() else {
@@ -108,8 +122,8 @@ pub fn App.redo(edit self) {
     return
   }
 
-  @past.push(Frozen.of(@now.design))
-  @switch_to(later)
+  @past.push(Step { ..later, design: Frozen.of(@now.design) })
+  @switch_to(later.design, later.starts_over)
 }
 
 pub fn App.nudge(edit self, steps: Int) { _ = @apply(:nudge(@cursor, steps)) }
@@ -128,10 +142,20 @@ pub fn App.edit_row(edit self, change: RowEdit) {
   if @apply(:row(row, change)) and change is :add_after { @move(:down) }
 }
 
+// It took one step, which undo will take back, and there's no verdict across it.
+spec fn App.has_started_over(self, earlier: App) -> Bool {
+  @before is none
+    and @past.size == earlier.past.size + 1
+    and @past.last() is some(step)
+    and step.starts_over
+    and identical(step.design, earlier.now.design)
+}
+
 pub fn App.next_sample(edit self) {
+  claim @has_started_over(old self)
+
   @sample = @sample.next()
-  _ = @apply(:start_over(@sample))
-  @before = none  // Another lens's blur is no guide to this one's.
+  @advance_to(Design.new(@sample.lens()), starts_over: true)
   @notice = :remark(@sample.about)
 }
 

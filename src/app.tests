@@ -44,3 +44,27 @@ test "a sample isn't compared with the lens before it" {
   app.next_sample()
   expect app.before is none
 }
+
+test "nor is it after undo or redo, though the edits on either side still are" {
+  var app = App.new()
+  app.nudge(1)
+  app.next_sample()
+  app.nudge(1)
+  for has_verdict in [true, false, true] {
+    app.undo()
+    expect (app.before is not none) == has_verdict
+  }
+
+  for has_verdict in [true, false, true] {
+    app.redo()
+    expect (app.before is not none) == has_verdict
+  }
+}
+
+test "a sample is a step of undo even if it's the lens that was there" {
+  var app = App.new()
+  for _ in 0..3 { app.next_sample() }
+  for _ in 0..3 { app.undo() }
+  app.next_sample()
+  expect app.now.design == App.new().now.design and app.past.size == 1 and app.future.is_empty()
+}

@@ -11,12 +11,7 @@ import ./surface { Column, Distance, Width }
 // The first three are above the table.
 pub type Cell = focal_length | beam | field | surface(row: Size, column: Column)
 
-pub type Edit =
-  | set(Cell, F64)
-  | nudge(Cell, steps: Int)
-  | toggle_solve(Cell)
-  | row(Size, RowEdit)
-  | start_over(catalog.Sample)
+pub type Edit = set(Cell, F64) | nudge(Cell, steps: Int) | toggle_solve(Cell) | row(Size, RowEdit)
 
 pub type RowEdit = add_after | remove | next_glass | make_stop
 
@@ -76,9 +71,9 @@ pub fn Design.value(self, cell: Cell) -> F64? {
 }
 
 pub fn Design.after(self, change: Edit) -> Design {
-  // The fixed focal length changes only if the user edits it, releases the cell or starts over.
+  // The fixed focal length changes only if the user edits it or releases the cell.
   claim if succeeds and @hold is some(before) {
-    change is :set(:focal_length, _) | :nudge(:focal_length, _) | :start_over(_)
+    change is :set(:focal_length, _) | :nudge(:focal_length, _)
       or (change is :toggle_solve(cell) and cell == :surface(before.row, before.column))
       or (result.hold is some(now) and identical(now.focal_length, before.focal_length))
   }
@@ -111,7 +106,6 @@ pub fn Design.after(self, change: Edit) -> Design {
     }
     :toggle_solve(cell) => @with_solve_toggled(cell)
     :row(row, row_edit) => @with_row_edited(row, row_edit)
-    :start_over(sample) => Design.new(sample.lens())
   }
 }
 
