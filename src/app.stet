@@ -5,6 +5,7 @@ import ./catalog
 import ./design { Cell, Design, Edit, RowEdit }
 import ./surface { Column }
 import ./words
+import ./sheet
 
 // A design, with what its rays showed.
 pub type Version { pub readonly design: Design, pub readonly analysis: Analysis }
@@ -195,20 +196,10 @@ pub fn App.cancel_typing(edit self) { @typed.clear() }
 // A number that's refused stays, to be corrected.
 pub fn App.enter(edit self) {
   if @typed.is_empty() { return }
-  value = parse_number(@typed) else {
+  value = sheet.parse_number(@typed) else {
     @notice = :complaint("That isn't a number.")
     return
   }
 
   if @apply(:set(@cursor, value)) { @typed.clear() }
 }
-
-// Accepts a fraction too, since lenses are usually published with radii and not curvatures.
-fn parse_number(text: Str) -> F64? {
-  (top, bottom) = text.cut('/')
-  value = (try top.trim().to_float()) / (try (bottom else "1").trim().to_float())
-  if value.is_finite() { value } else { none }
-}
-
-expect parse_number("-.5") == -0.5 and parse_number("1/-50") == -0.02
-expect parse_number(each("-", "1,5", "1/0", "1/", "1/2/3", "1e999")) is none

@@ -31,6 +31,10 @@ pub fn material_of(glass: Glass) -> Material? {
   none
 }
 
+pub fn material_named(name: Str) -> Material? {
+  Material.all.first_where(material => material.title.equals_no_case_ascii(name))
+}
+
 // Every other material, in order from the next one. After a made-up glass comes the first real one.
 pub fn glasses_after(glass: Glass) -> List<Glass> {
   glasses = Material.all.map(material => material.glass)

@@ -49,9 +49,22 @@ pub type Design {
       and (length - hold.focal_length).abs() <= hold.focal_length.abs() * 1e-7
   }
 
-pub fn Design.new(take lens: Lens) -> Design {
-  Design { lens: focused(lens), hold: none, follows_focus: true }
+pub fn Design.new(take lens: Lens, follows_focus: Bool = true) -> Design {
+  Design { lens: if follows_focus { focused(lens) } else { lens }, hold: none, follows_focus }
 }
+
+// A design whose solving cells are chosen already. They're solved as they are after an edit.
+pub fn Design.holding(take lens: Lens, hold: Hold, follows_focus: Bool) -> Design {
+  require hold.row < lens.surfaces.size
+
+  _ = solve.cell(lens.surfaces, hold.row, hold.column, hold.focal_length) catch failure {
+    fail if failure is :no_effect { Refusal.no_effect } else { Refusal.cannot_hold(hold) }
+  }
+
+  settled(lens, hold, follows_focus)
+}
+
+pub fn can_be_fixed(focal_length: F64) -> Bool { 0.0 < focal_length.abs() <= paraxial.longest }
 
 pub fn Design.sensor_cell(self) -> Cell { :surface(@lens.surfaces.size - 1, :distance) }
 
@@ -126,7 +139,7 @@ fn Design.with_value(self, cell: Cell, value: F64) -> Design {
   match cell {
     :focal_length => {
       held = @hold else fail Refusal.nothing_solves
-      if not (0.0 < value.abs() <= paraxial.longest) { fail refusal }
+      if not can_be_fixed(value) { fail refusal }
       hold = Hold { ..held, focal_length: value }
     }
     :beam => lens.beam = Width.of(value) else fail refusal

@@ -6,6 +6,17 @@ import ./surface { Curvature, Distance, Glass, Index, Surface, Width, air }
 // A glass that bends every color alike.
 pub const plain = Glass { red: 1.5, green: 1.5, blue: 1.5 }
 
+pub const doublet = """
+  # Cemented doublet
+  beam 20
+  field 3
+  focal 80
+  stop 1/62.8 25 4 BK7
+  1/-45.7 25 2.5 1.6666 1.6727 1.6875
+  =1/-128.2 25 =97 air
+
+  """
+
 pub fn face(curvature: Curvature, width: Width, distance: Distance, glass: Glass = air) -> Surface {
   Surface { curvature, width, distance, glass }
 }

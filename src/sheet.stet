@@ -58,3 +58,13 @@ pub fn printout(lens: Lens) -> Text {
 
 expect fixed(-0.001, 2) == "0.00" and fixed(-0.006, 2) == "-0.01"
 expect small_length(0.01234) == "12.3 µm" and small_length(2.5) == "2.500 mm"
+
+// Accepts a fraction too, since lenses are usually published with radii and not curvatures.
+pub fn parse_number(text: Str) -> F64? {
+  (top, bottom) = text.cut('/')
+  value = (try top.trim().to_float()) / (try (bottom else "1").trim().to_float())
+  if value.is_finite() { value } else { none }
+}
+
+expect parse_number("-.5") == -0.5 and parse_number("1/-50") == -0.02
+expect parse_number(each("-", "1,5", "1/0", "1/", "1/2/3", "1e999")) is none

@@ -1,0 +1,166 @@
+// The text of a lens's file, which README.md describes. This module doesn't touch the disk.
+import ./catalog
+import ./design { Cell, Design, Hold }
+import ./lens { FieldAngle, Lens }
+import ./paraxial
+import ./sheet
+import ./surface { Column, Surface, Width }
+
+pub const max_bytes = 1_000_000
+pub const max_rows = 2000
+
+// Each comment ends with a line feed. They're kept as bytes, since they may be in any encoding.
+pub data Contents { design: Design, comments: List<u8> }
+
+// Why a file is refused. Lines are counted from 1.
+pub data Fault { line: Int? = none, problem: Problem }
+
+pub type Problem =
+  | too_large
+  | too_many_rows
+  | no_rows
+  | not_a_row
+  | not_one_number(Keyword)
+  | not_a_number(Text)
+  | out_of_range(Cell)
+  | unknown_glass(Text)
+  | repeated(Keyword)
+  | missing(Keyword)
+  // `focal` is given, with no cell to keep it.
+  | nothing_solves
+  | second_solving_cell
+  | no_focal_length
+  | no_effect(Column)
+  | cannot_hold(Hold)
+
+pub type Keyword = beam | field | focal | stop
+
+// A cell that's marked with =.
+type Mark { line: Int, row: Size, column: Column }
+
+type Focal { line: Int, length: F64 }
+
+// What the lines so far have said.
+type Draft {
+  surfaces: List<Surface> = [],
+  stop: Size? = none,
+  beam: Width? = none,
+  field: FieldAngle? = none,
+  focal: Focal? = none,
+  marks: List<Mark> = [],
+}
+
+const separators = ascii_set(" \t")
+
+pub fn read(bytes: [u8]) -> Contents {
+  if bytes.size > max_bytes { fail Fault { problem: :too_large } }
+  var draft = Draft {}, comments = List<u8>()
+  for at, whole in (bytes.strip_prefix("\u{feff}") else bytes).split('\n').list() {
+    line = whole.trim_end_chars("\r")
+    if line.trim_chars(separators).starts_with("#") {
+      comments.extend(line)
+      comments.push('\n')
+      continue
+    }
+
+    text = line.utf8_lossy()
+    words = text.split_in(separators).filter(word => not word.is_empty())
+    draft.add_line(at + 1, words) catch problem { fail Fault { line: at + 1, problem } }
+  }
+
+  Contents { design: draft.finished(), comments }
+}
+
+fn Draft.add_line(edit self, line: Int, words: [Str]) {
+  first = words.first() else return
+  keyword = Keyword.from_name(first) else return @add_row(line, words)
+  if @has(keyword) { fail Problem.repeated(keyword) }
+  match keyword {
+    :beam => @beam = Width.of(setting(keyword, words)) else fail Problem.out_of_range(:beam)
+    :field => @field = FieldAngle.of(setting(keyword, words)) else fail Problem.out_of_range(:field)
+    :focal => {
+      length = setting(keyword, words)
+      if not design.can_be_fixed(length) { fail Problem.out_of_range(:focal_length) }
+      @focal = Focal { line, length }
+    }
+    :stop => {
+      @stop = @surfaces.size
+      @add_row(line, words[1..])
+    }
+  }
+}
+
+fn Draft.has(self, keyword: Keyword) -> Bool {
+  match keyword {
+    :beam => @beam is not none
+    :field => @field is not none
+    :focal => @focal is not none
+    :stop => @stop is not none
+  }
+}
+
+fn setting(keyword: Keyword, words: [Str]) -> F64 {
+  [_, word] = words else fail Problem.not_one_number(keyword)
+  sheet.parse_number(word) else fail Problem.not_a_number(word)
+}
+
+fn Draft.add_row(edit self, line: Int, words: [Str]) {
+  row = @surfaces.size
+  if row == max_rows { fail Problem.too_many_rows }
+  var surface = Surface { curvature: 0.0, width: 1.0, distance: 0.0 }
+  numbers = match words {
+    [_, _, _, name] => {
+      surface.glass = catalog.material_named(name)?.glass else fail Problem.unknown_glass(name)
+      words[..3]
+    }
+    [_, _, _, _, _, _] => words
+    else => fail Problem.not_a_row
+  }
+
+  for at, word in numbers {
+    column = Column.all[at]
+    if word.starts_with("=") { @marks.push(Mark { line, row, column }) }
+    value = sheet.parse_number(word.trim_prefix("=")) else fail Problem.not_a_number(word)
+    surface =
+      surface.with_value(column, value) else fail Problem.out_of_range(:surface(row, column))
+  }
+
+  @surfaces.push(surface)
+}
+
+fn Draft.lens(self) -> Lens {
+  if @surfaces.is_empty() { fail Fault { problem: :no_rows } }
+  Lens {
+    surfaces: @surfaces,
+    beam: @beam else fail Fault { problem: :missing(:beam) },
+    field: @field else fail Fault { problem: :missing(:field) },
+    stop: @stop else fail Fault { problem: :missing(:stop) },
+  }
+}
+
+// The last distance follows the focus if it's marked, and one other cell may keep the focal length.
+fn Draft.finished(self) -> Design {
+  lens = @lens()
+  last = lens.surfaces.size - 1
+  keepers = @marks.filter(mark => not (mark.row == last and mark.column is :distance))
+  follows_focus = keepers.size < @marks.size
+  if keepers.get(1) is some(extra) {
+    fail Fault { line: extra.line, problem: :second_solving_cell }
+  }
+
+  Mark { line, row, column } = keepers.first() else {
+    if @focal is some(focal) { fail Fault { line: focal.line, problem: :nothing_solves } }
+    return Design.new(lens, follows_focus)
+  }
+
+  focal_length = @focal?.length
+    else paraxial.focal_length(lens.surfaces)
+    else fail Fault { line, problem: :no_focal_length }
+  hold = Hold { row, column, focal_length }
+  Design.holding(lens, hold, follows_focus) catch reason {
+    fail Fault {
+      line,
+      problem: if reason is :no_effect { :no_effect(column) } else { :cannot_hold(hold) },
+    }
+  }
+}
