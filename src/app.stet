@@ -5,6 +5,7 @@ import ./catalog
 import ./design { Cell, Design, Edit, RowEdit }
 import ./surface { Column }
 import ./words
+import ./disk { File }
 import ./sheet
 
 // A design, with what its rays showed.
@@ -32,6 +33,8 @@ pub type App {
   future: List<Step> = [],
   // The blur of the lens that was on the screen before this one.
   pub readonly before: blur.Reading? = none,
+  // The current file.
+  pub readonly file: Frozen<File>? = none,
   pub readonly cursor: Cell = :surface(0, :curvature),
   // A number that's still being typed.
   pub readonly typed: Text = "",
@@ -49,6 +52,10 @@ pub type Direction = up | down | left | right
 const settings: [Cell; 3] = [:focal_length, :beam, :field]
 
 pub fn App.new() -> App { App { now: traced(Design.new(catalog.triplet())) } }
+
+pub fn App.of_file(take file: File) -> App {
+  App { now: traced(file.contents.design), file: Frozen.of(file) }
+}
 
 spec fn App.compares_with(self, earlier: Version) -> Bool {
   @before is some(reading)
@@ -88,6 +95,7 @@ fn App.advance_to(edit self, take next: Design, starts_over: Bool) {
 fn App.switch_to(edit self, take next: Design, starts_over: Bool) {
   // Another lens's blur is no guide to this one's.
   @before = if starts_over { none } else { @now.analysis.reading() }
+  if starts_over { @file = none }
   @now = traced(next)
   if @cursor is :surface(row, column) {
     @cursor = :surface(min(row, @now.design.lens.surfaces.size - 1), column)

@@ -1,17 +1,24 @@
-// lens
+// lens [FILE]
 //
 // An optical design table that fills the terminal.
 import cli
 import io
 import screen_io { ScreenIo }
+import system { unquoted_line }
 import terminal
 import extra/term_ui as ui
 import ./app { App }
+import ./disk
 import ./sheet
 import ./view
+import ./words
 
 // Design a lens in a table, with one row for each glass surface.
-data Options is cli.Cli {}
+data Options {
+  file: cli.File?,  // the lens to start with
+}
+
+Options is cli.Cli { file as "FILE" }
 
 // How long the program has to finish after a signal such as SIGTERM.
 const time_to_stop = 5s
@@ -33,8 +40,14 @@ fn run_on_screen(edit app: App) -> ui.Ending {
 }
 
 fn main() -> u8 {
-  _ = cli.read<Options>("lens") catch e { return cli.report(e) }
+  options = cli.read<Options>("lens") catch e { return cli.report(e) }
   var app = App.new()
+  if options.file?.text() is some(name) {
+    app = App.of_file(disk.open(name) catch failure {
+      return io.report(1, "lens: {unquoted_line(name)}: {unquoted_line(words.failure(failure))}")
+    })
+  }
+
   ending = run_on_screen(edit app) catch e {
     return io.report(1, "lens: can't use the terminal: {e}")
   }

@@ -1,9 +1,11 @@
 // These tests run the real main on a fake terminal. Time is simulated, so waiting takes no time.
 import sockets { FakeSignals }
-import system { FakeEnv, FakeLog, FakeStdin, FakeStdout }
+import system { FakeDisk, FakeEnv, FakeLog, FakeStdin, FakeStdout }
 import unix { FakeTerminal }
+import ./helpers { doublet }
 
 with Env = FakeEnv.new(),
+  Fs, Disk, FileInfo, FileControl = FakeDisk.new(),
   Log = FakeLog.new(),
   Signals = FakeSignals.new(),
   Stdin = FakeStdin { input: [], stays_open: true },
@@ -43,4 +45,26 @@ test "the edited table is printed at the end" {
   expect main() == 0
   expect Stdout.out.contains("Beam 10.00 mm, field 20.0°\n")
   expect Stdout.out.contains("     1   0.050000  19.00     3.259  1.6173  1.6204  1.6276  SK16\n")
+}
+
+test "it starts with the lens in the file that's named" {
+  run_as_written()
+  Fs.write_file("lenses/doublet.lens", doublet)
+  Env.arguments = ["lenses/doublet.lens"]
+  Stdin.after(1s, "q")
+  expect main() == 0
+  expect Stdout.out.contains("     3  -0.011648  25.00    77.679  1.0000  1.0000  1.0000  air\n")
+}
+
+test "a file that's refused ends it with the reason, before anything is drawn" {
+  run_as_written()
+  Fs.write_file("lenses/bad.lens", doublet.replace("25 2.5", "0 2.5"))
+  (name, reason) = each(
+    ("lenses/bad.lens", "line 6: the width has to be from 0.01 to 10,000 mm"),
+    ("lenses/missing.lens", "no such file or folder"),
+    ("lenses", "it's a folder"),
+    ("/dev/null", "it isn't a plain file"),
+  )
+  Env.arguments = [name]
+  expect main() == 1 and Log.lines == ["lens: {name}: {reason}"] and Stdout.out.is_empty()
 }

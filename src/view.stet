@@ -31,9 +31,11 @@ pub fn show(edit app: App) {
 fn pictures(app: App, columns: Size, rows: Size) {
   lens = app.now.design.lens
   ui.row(height: :fill, () => {
-    ui.panel("Side view", width: :fill, () => ui.canvas((edit frame) => {
-      side_view.draw(edit frame, lens, app.now.analysis, app.cursor_row())
-    }))
+    ui.with_size((width, _) => {
+      ui.panel(side_view_title(app, width), height: :fill, () => ui.canvas((edit frame) => {
+        side_view.draw(edit frame, lens, app.now.analysis, app.cursor_row())
+      }))
+    })
 
     // On a tall screen the spots are stacked, which leaves more width for the side view.
     if columns >= 70 {
@@ -44,6 +46,13 @@ fn pictures(app: App, columns: Size, rows: Size) {
       })
     }
   })
+}
+
+// The current file is named here, where it takes no room from the table or the pictures.
+fn side_view_title(app: App, columns: Size) -> Text {
+  file = app.file else return "Side view"
+  room = columns - tui.display_width("╭─ Side view of  ─╮")
+  "Side view of {words.shortened(file.name, room)}"
 }
 
 fn status_line(app: App) {

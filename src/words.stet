@@ -1,7 +1,13 @@
-// What the bottom line tells the user about a cell, or about an edit that was refused.
+// What the bottom line tells the user about a cell, a refused edit or a file.
+import printf
+import unicode
+import ./catalog
 import ./design { Cell, Design, Refusal }
+import ./disk
+import ./lens_file { Problem }
 import ./paraxial
 import ./sheet { fixed }
+import ./surface { Column }
 
 const how_to_fix = "To fix this, press s on a curvature, a distance or a green index."
 
@@ -64,4 +70,65 @@ fn range(cell: Cell) -> Str {
     :surface(_, :distance) => "from -10,000 to 10,000 mm"
     :surface(_, :red | :green | :blue) => "from 1 to 10"
   }
+}
+
+// Keeps the end, which for a path is the file's own name.
+pub fn shortened(name: Str, columns: Int) -> Text {
+  unicode.truncate_start(printf.replace_control_chars(name), columns)
+}
+
+// Why a file can't be used, to follow its name.
+pub fn failure(reason: disk.Failure) -> Text {
+  match reason {
+    :system(:is_folder) => "it's a folder"
+    :system(:not_file) => "it isn't a plain file"
+    :system(error) => "{error}"
+    :text(fault) if fault.line is some(line) => "line {line}: {problem_text(fault.problem)}"
+    :text(fault) => problem_text(fault.problem)
+  }
+}
+
+fn problem_text(problem: Problem) -> Text {
+  match problem {
+    :too_large => "a lens's file can have at most 1 MB"
+    :too_many_rows => "a lens's file can have at most {lens_file.max_rows.with_commas()} rows"
+    :no_rows => "it has no rows"
+    :not_a_row => "expected beam, field, focal, or a row of curvature, width, distance and glass"
+    :not_one_number(keyword) => "{keyword.name} takes one number"
+    :not_a_number(word) => "{quoted(word)} isn't a number"
+    :out_of_range(cell) => "the {name_of(cell)} has to be {range(cell)}"
+    :unknown_glass(word) => {
+      names = catalog.Material.all.map(material => Text(material.title)).join(", ")
+      "{quoted(word)} isn't a glass. Give three indexes, or one of {names}"
+    }
+    :repeated(:stop) => "only one row can begin with stop"
+    :repeated(keyword) => "{keyword.name} is given twice"
+    :missing(:stop) => "no row begins with stop"
+    :missing(keyword) => "{keyword.name} is missing"
+    :nothing_solves => "focal needs a cell that's marked = to keep it"
+    :second_solving_cell => "only one cell can be marked = to keep the focal length"
+    :no_focal_length => "the lens has no focal length for the marked cell to keep"
+    :no_effect(column) =>
+      "the {column_name(column)} can't solve, since it doesn't change the focal length"
+    :cannot_hold(hold) =>
+      "the {column_name(hold.column)} can't give a focal length of {hold.focal_length} mm"
+  }
+}
+
+// A word from a file may be very long, or hold codes that the terminal would obey.
+fn quoted(word: Str) -> Text {
+  "\"{unicode.truncate(printf.replace_control_chars(word.first_bytes(80)), 20)}\""
+}
+
+fn name_of(cell: Cell) -> Text {
+  match cell {
+    :focal_length => "focal length"
+    :beam => "beam"
+    :field => "field"
+    :surface(_, column) => column_name(column)
+  }
+}
+
+fn column_name(column: Column) -> Text {
+  if column is :red | :green | :blue { "{column.name} index" } else { column.name }
 }
