@@ -36,8 +36,9 @@ pub type App {
   // The current file.
   pub readonly file: Frozen<File>? = none,
   pub readonly cursor: Cell = :surface(0, :curvature),
-  // A number that's still being typed.
+  // A number that's still being typed, or the name that's been asked for.
   pub readonly typed: Text = "",
+  pub readonly question: Question? = none,
   // What to tell the user about the last key.
   pub readonly notice: Notice? = none,
   pub is_help_open: Bool = false,
@@ -46,6 +47,8 @@ pub type App {
   claim if @cursor is :surface(row, _) { row < @now.design.lens.surfaces.size }
 
 pub type Notice = complaint(Text) | remark(Text)
+
+pub type Question = name_to_open
 
 pub type Direction = up | down | left | right
 
@@ -167,6 +170,20 @@ pub fn App.next_sample(edit self) {
   @advance_to(Design.new(@sample.lens()), starts_over: true)
   @notice = :remark(@sample.about)
 }
+
+pub fn App.open(edit self, take file: File) {
+  claim @has_started_over(old self) and identical(@now.design, (old file).contents.design)
+
+  @advance_to(file.contents.design, starts_over: true)
+  @notice = :remark("Opened {words.file_name(file.name)}.")
+  @file = Frozen.of(file)
+}
+
+pub fn App.ask(edit self, question: Question) { @question = question }
+
+pub fn App.close_question(edit self) { (@question, @typed) = (none, "") }
+
+pub fn App.complain(edit self, take text: Text) { @notice = :complaint(text) }
 
 pub fn App.clear_notice(edit self) { @notice = none }
 

@@ -16,6 +16,10 @@ with Fs, Disk, FileInfo, FileControl = folder_with_doublet()
 
 type Program { app: App, session: ui.Session = ui.Session.new((80, 24)) }
 
+const escape = "\x1b"
+
+fn start() -> Program { Program { app: App.new() } }
+
 fn start_with(name: Str) -> Program { Program { app: App.of_file(disk.open(name)) } }
 
 // Returns the screen.
@@ -73,4 +77,85 @@ test "a long name keeps its end" {
 test "a sample has no file" {
   var program = start_with("doublet.lens")
   expect not program.press("n").contains("doublet.lens")
+}
+
+fn bottom_line(screen: Str) -> Text { screen.lines()[23].trim() }
+
+// With one space between words, so that a message that's wrapped can be found.
+fn joined(screen: Str) -> Text { screen.words().list().join(" ") }
+
+test "o asks for a name, in which letters are no commands, and Esc cancels" {
+  var program = start()
+  before = program.press("")
+  expect bottom_line(program.press("o\r")) == "Open: _"
+  expect bottom_line(program.press("quad 2?]é\x7f\x08\x1b[B\x1b[200~.lens\n\x1b[201~"))
+    == "Open: quad 2?.lens_"
+  expect bottom_line(program.press("x".repeat(100))) == "Open: …{"x".repeat(72)}_"
+  expect program.press(escape) == before and not program.session.has_quit()
+}
+
+test "o is one step of undo, and no verdict compares across it" {
+  var program = start()
+  expect blur_line(program.press("odoublet.lens\r")) == "score 128.8 µm"
+  expect program.press("\x1b[B").contains("Side view of doublet.lens")
+  for (keys, score) in [("u", "21.4"), ("U", "128.8"), ("n", "153.1"), ("u", "128.8")] {
+    screen = program.press(keys)
+    expect blur_line(screen) == "score {score} µm" and not screen.contains("doublet.lens")
+  }
+}
+
+test "opening the lens that's already there is a step too" {
+  var program = start_with("doublet.lens")
+  screen = program.press("odoublet.lens\ru")
+  expect not screen.contains("nothing to undo") and not screen.contains("doublet.lens")
+}
+
+test "the cursor stays in the table when a shorter lens is opened" {
+  var program = start()
+  _ = program.press("\x1b[B".repeat(5) + "odoublet.lens\r")
+  expect program.app.cursor == :surface(2, :curvature)
+}
+
+fn expect_refused(name: Str, reason: Str) {
+  var program = start()
+  expect joined(program.press("o{name}\r")).contains("Can't open {name}: {reason}")
+  expect program.press("u").contains("nothing to undo") and program.app.now == start().app.now
+  expect program.app.file is none
+}
+
+test "a file that breaks a rule is refused with its reason, and the lens stays" {
+  (before, after, reason) = each(
+    ("BK7", "BK9", "line 5: \"BK9\" isn't a glass. Give three indexes, or one of air, BK7,"),
+    ("25 2.5", "0 2.5", "line 6: the width has to be from 0.01 to 10,000 mm."),
+    ("1/-45.7", "=1/-45.7", "line 7: only one cell can be marked = to keep the focal length."),
+    ("=1/-128.2 25", "1/-128.2 =25", "line 7: the width can't solve"),
+    ("focal 80", "focal 0.01", "line 7: the curvature can't give a focal length of 0.01 mm."),
+    ("stop ", "", "no row begins with stop."),
+    ("=1/-128.2", "1/-128.2", "line 4: focal needs a cell that's marked = to keep it."),
+    (
+      "beam 20",
+      "beam \x1b{"9".repeat(999)}",
+      "line 2: \"\u{fffd}{"9".repeat(18)}…\" isn't a number.",
+    ),
+  )
+  Fs.write_file("bad.lens", doublet.replace(before, after))
+  expect_refused("bad.lens", reason)
+}
+
+test "so is anything but a plain file with a lens of at most 1 MB" {
+  Fs.write_file("lenses/empty.lens", "")
+  Fs.write_file("large.lens", doublet + "\n".repeat(1_000_001 - doublet.size))
+  Fs.denied = ["doublet.lens"]
+  expect_refused("missing.lens", "no such file or folder.")
+  expect_refused("lenses/empty.lens", "it has no rows.")
+  expect_refused("lenses", "it's a folder.")
+  expect_refused("/dev/null", "it isn't a plain file.")
+  expect_refused("large.lens", "a lens's file can have at most 1 MB.")
+  expect_refused("doublet.lens", "access is denied.")
+}
+
+test "a refused file leaves the current one current, and what can be redone" {
+  var program = start_with("doublet.lens")
+  expect program.press("}uomissing.lens\r").contains("Side view of doublet.lens")
+  expect blur_line(program.press("U")).starts_with("score 114.7 µm")
 }

@@ -2,6 +2,7 @@
 import extra/term_ui as ui
 import extra/tui { Event, Key }
 import ./app { App }
+import ./files
 
 // Returns false for an event that's left to the library, such as Ctrl-C.
 pub fn handle(edit app: App, event: Event) -> Bool {
@@ -9,6 +10,7 @@ pub fn handle(edit app: App, event: Event) -> Bool {
     // Some terminals send Backspace as Ctrl-H.
     :key(:char('h'), :ctrl) => return handle(edit app, :key(:backspace, :plain))
     :key(_, :plain) | :paste(_) if app.is_help_open => app.is_help_open = false
+    :key(key, :plain) if app.question is not none => edit_name(edit app, key)
     :key(key, :plain) => {
       app.clear_notice()
       press(edit app, key)
@@ -37,6 +39,16 @@ fn press(edit app: App, key: Key) {
   }
 }
 
+fn edit_name(edit app: App, key: Key) {
+  match key {
+    :enter => files.accept_name(edit app)
+    :backspace => app.backspace()
+    :escape => app.close_question()
+    :char(char) => app.type_text("{char}")
+    else => {}
+  }
+}
+
 fn command(edit app: App, char: Char) {
   match char {
     '[' => app.nudge(-1)
@@ -49,6 +61,7 @@ fn command(edit app: App, char: Char) {
     'g' => app.edit_row(:next_glass)
     't' => app.edit_row(:make_stop)
     'n' => app.next_sample()
+    'o' => app.ask(:name_to_open)
     'u' => app.undo()
     'U' => app.redo()
     '?' => app.is_help_open = true

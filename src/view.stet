@@ -1,7 +1,7 @@
 // Lays out the screen.
 import extra/term_ui as ui
 import extra/tui { Run, Style }
-import ./app { App }
+import ./app { App, Question }
 import ./grid
 import ./help
 import ./keys
@@ -23,6 +23,7 @@ pub fn show(edit app: App) {
     grid.show(app, columns, room: max(rows / 3 - 2, 1))
     ui.with_size((width, height) => pictures(app, width, height))
     report.show(app.now.design.lens, app.now.analysis, app.before, columns)
+    if app.question is some(question) { return ask(question, app.typed, columns) }
     status_line(app)
     ui.label(key_line, Style { dim: true })
   })
@@ -53,6 +54,17 @@ fn side_view_title(app: App, columns: Size) -> Text {
   file = app.file else return "Side view"
   room = columns - tui.display_width("╭─ Side view of  ─╮")
   "Side view of {words.shortened(file.name, room)}"
+}
+
+// It takes the place of the list of keys too, since letters are no commands meanwhile.
+fn ask(question: Question, typed: Str, columns: Size) {
+  (how, before, name, after) = match question {
+    :name_to_open => ("Type a file's name. Enter opens it, Esc cancels.", "Open: ", typed, "_")
+  }
+
+  ui.label(how, advice)
+  room = columns - before.size - after.size
+  ui.label("{before}{words.shortened(name, room)}{after}", Style { bold: true })
 }
 
 fn status_line(app: App) {

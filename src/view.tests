@@ -1,4 +1,5 @@
 // A Session runs the view with no terminal.
+import system { FakeDisk }
 import extra/tui { Frame }
 import ./analysis { Analysis }
 import ./design { Cell, Edit }
@@ -8,6 +9,8 @@ import ./paraxial
 import ./ray { Loss }
 import ./sheet { fixed }
 import ./surface { Column }
+
+with Fs, Disk, FileInfo, FileControl = FakeDisk.new()
 
 const up = "\x1b[A"
 const down = "\x1b[B"

@@ -77,10 +77,12 @@ pub fn shortened(name: Str, columns: Int) -> Text {
   unicode.truncate_start(printf.replace_control_chars(name), columns)
 }
 
+// For a message, whose reason has to fit too.
+pub fn file_name(name: Str) -> Text { shortened(name, 30) }
+
 // Why a file can't be used, to follow its name.
 pub fn failure(reason: disk.Failure) -> Text {
   match reason {
-    :system(:is_folder) => "it's a folder"
     :system(:not_file) => "it isn't a plain file"
     :system(error) => "{error}"
     :text(fault) if fault.line is some(line) => "line {line}: {problem_text(fault.problem)}"
