@@ -32,6 +32,8 @@ pub type Problem =
   | no_focal_length
   | no_effect(Column)
   | cannot_hold(Hold)
+  // What would be written reads back as another lens.
+  | not_exact
 
 pub type Keyword = beam | field | focal | stop
 
@@ -163,4 +165,43 @@ fn Draft.finished(self) -> Design {
       problem: if reason is :no_effect { :no_effect(column) } else { :cannot_hold(hold) },
     }
   }
+}
+
+// Fails, with no line at fault, unless the text would open as the same lens.
+pub fn write(contents: Contents) -> List<u8> {
+  claim if succeeds { read(result) returns again and again == contents }
+
+  bytes = concat([contents.comments, text_of(contents.design)])
+  again = read(bytes) catch fault { fail Fault { problem: fault.problem } }
+  if again != contents { fail Fault { problem: :not_exact } }
+  bytes
+}
+
+// A number prints in the fewest digits that read back as that number.
+fn text_of(current: Design) -> Text {
+  var text = "beam {current.lens.beam}\nfield {current.lens.field}\n"
+  if current.hold is some(hold) { text.add("focal {hold.focal_length}\n") }
+  for row in 0..current.lens.surfaces.size {
+    if row == current.lens.stop { text.add("stop ") }
+    text.add("{row_words(current, row).join(" ")}\n")
+  }
+
+  text
+}
+
+fn row_words(current: Design, row: Size) -> List<Text> {
+  surface = current.lens.surfaces[row]
+  numbers = Column.all.map(column => {
+    mark = if current.is_solving(:surface(row, column)) { "=" } else { "" }
+    "{mark}{surface.get(column)}"
+  })
+
+  // The table also names a glass that's only close to a real one, and a name can't take a mark.
+  if catalog.material_of(surface.glass) is some(material)
+      and material.glass == surface.glass
+      and not current.is_solving(:surface(row, :green)) {
+    return numbers[..3] + [Text(material.title)]
+  }
+
+  numbers
 }

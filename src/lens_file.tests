@@ -1,4 +1,6 @@
-import ./helpers { doublet }
+import ./analysis
+import ./design { Edit, RowEdit }
+import ./helpers { Sketch, doublet, face, sketched }
 import ./surface { Glass, air }
 
 fn design_of(text: Str) -> Design { read(text).design }
@@ -102,4 +104,115 @@ test "a file may have 2,000 rows and 1 MB, and no more" {
   largest = doublet + "#".repeat(1_000_000 - doublet.size)
   expect design_of(largest) == design_of(doublet)
   expect read("{largest}#") fails Fault { line: none, problem: :too_large }
+}
+
+fn written(current: Design) -> Text {
+  write(Contents { design: current, comments: [] }).utf8_lossy()
+}
+
+test "the comments come first, then the settings and the rows, in the fewest digits" {
+  text = "0.50 25.0 4 1.5143 1.5168 1.5224\n# One\nfield 0.1\nstop -1/8 25 1e-7 1.5 1.5 1.53\nbeam 20\n#2"
+  expect write(read(text)).utf8_lossy()
+    == "# One\n#2\nbeam 20\nfield 0.1\n0.5 25 4 BK7\nstop -0.125 25 1e-7 1.5 1.5 1.53\n"
+}
+
+test "a fixed focal length is written, and the solving cells are marked" {
+  expect written(design_of("beam 1\nfield 0\nstop =0.25 2 =0 2 2 2"))
+    == "beam 1\nfield 0\nfocal 4\nstop =0.25 2 =8 2 2 2\n"
+}
+
+test "a glass isn't named if it's only close to a real one, or if its green index solves" {
+  close = "beam 1\nfield 0\nstop 0.25 2 5 1.5143 1.516800000001 1.5224\n"
+  expect written(design_of(close)) == close
+  solving =
+    design_of("beam 1\nfield 0\nstop 0.25 2 5 BK7").after(:toggle_solve(:surface(0, :green)))
+  expect written(solving).ends_with("stop 0.25 2 5 1.5143 =1.5168 1.5224\n")
+}
+
+test "a lens that wouldn't open again isn't written" {
+  surfaces = List.filled(2001, face(0.0, 20.0, 1.0))
+  expect written(Design.new(Lens { surfaces, stop: 0, beam: 5.0, field: 0.0 })) fails Fault {
+    line: none,
+    problem: :too_many_rows,
+  }
+
+  // Written out, its fractions take more room.
+  full = read(doublet + "#".repeat(1_000_000 - doublet.size))
+  expect write(full) fails Fault { line: none, problem: :too_large }
+}
+
+type Change = set(Column, F64) | nudge(Column, i8) | solve(Column) | focal(F64) | row(RowEdit)
+type Changes = List<(u8, Change)> where it.size <= 12
+
+fn edited(start: Design, changes: Changes) -> Design {
+  var current = start
+  for (choice, change) in changes {
+    row = Int(choice) % current.lens.surfaces.size
+    made: Edit = match change {
+      :set(column, value) => :set(:surface(row, column), value)
+      :nudge(column, steps) => :nudge(:surface(row, column), steps)
+      :solve(column) => :toggle_solve(:surface(row, column))
+      :focal(length) => :set(:focal_length, length)
+      :row(row_edit) => :row(row, row_edit)
+    }
+
+    current = current.after(made) catch _ { continue }
+  }
+
+  current
+}
+
+// This goes around write's own check.
+fn expect_round_trip(current: Design) {
+  again = design_of(text_of(current))
+  expect again == current and written(again) == text_of(current)
+  expect analysis.of(again.lens) == analysis.of(current.lens)
+}
+
+test "whatever edits made a lens, it opens as the same one, with the same figures" (
+  first: Sketch,
+  rest: List<Sketch>,
+  solving: (u8, Column),
+  changes: Changes,
+) {
+  held = edited(Design.new(sketched(first, rest)), [(solving.0, :solve(solving.1))])
+  expect_round_trip(edited(held, changes))
+}
+
+test "so does each sample, whichever cell solves" {
+  sample = Design.new(each(catalog.Sample.all).lens())
+  row = u8(each(0..sample.lens.surfaces.size))
+  column = each(Column.curvature, :distance, :green)
+  expect_round_trip(edited(sample, [(row, :solve(column)), (row + 1, :nudge(:curvature, 10))]))
+}
+
+test "minus zero is written as 0, which changes no figure" {
+  sample = Design.new(each(catalog.Sample.all).lens())
+  cell = each(Cell.field, :surface(1, :curvature), :surface(0, :distance))
+  current = sample.after(:set(cell, -0.0))
+  expect not written(current).words().has("-0")
+  expect_round_trip(current)
+}
+
+const stray_words = [
+  "", "=", "#", "\n", "\r", "stop", "focal", "air", "SF6", "0", "=0", "=1", "=10", "-10", "10000",
+  "=-10000", "1e-300", "1/0", "1e7", "é",
+]
+
+test "a damaged file is refused at one of its lines, or else opens and can be saved" (
+  damage: List<(u8, u8)>,
+) {
+  var words = doublet.replace("\n", " \n ").split(' ').map(word => Text(word))
+  for (at, choice) in damage.first_items(4) {
+    words[Int(at) % words.size] = stray_words[choice % stray_words.size]
+  }
+
+  text = words.join(" ")
+  opened = read(text) catch fault {
+    if fault.line is some(line) { expect not text.lines()[line - 1].is_blank() }
+    return
+  }
+
+  expect read(write(opened)) == opened
+  expect_round_trip(opened.design)
 }

@@ -114,6 +114,7 @@ fn problem_text(problem: Problem) -> Text {
       "the {column_name(column)} can't solve, since it doesn't change the focal length"
     :cannot_hold(hold) =>
       "the {column_name(hold.column)} can't give a focal length of {hold.focal_length} mm"
+    :not_exact => "it wouldn't open as the same lens"
   }
 }
 
