@@ -48,7 +48,7 @@ pub type App {
 
 pub type Notice = complaint(Text) | remark(Text)
 
-pub type Question = name_to_open
+pub type Question = name_to_open | name_to_save | may_replace(name: Text, disk.Obstacle)
 
 pub type Direction = up | down | left | right
 
@@ -179,9 +179,22 @@ pub fn App.open(edit self, take file: File) {
   @file = Frozen.of(file)
 }
 
-pub fn App.ask(edit self, question: Question) { @question = question }
+pub fn App.note_saved(edit self, take file: File) {
+  // Saving changes neither the lens nor the undo history.
+  claim identical(self, App { ..old self, file: @file, notice: @notice })
+
+  @notice = :remark("Saved {words.file_name(file.name)}.")
+  @file = Frozen.of(file)
+}
+
+pub fn App.ask(edit self, take question: Question) {
+  @typed = if question is :name_to_save { @file?.name else "" } else { "" }
+  @question = question
+}
 
 pub fn App.close_question(edit self) { (@question, @typed) = (none, "") }
+
+pub fn App.remark(edit self, take text: Text) { @notice = :remark(text) }
 
 pub fn App.complain(edit self, take text: Text) { @notice = :complaint(text) }
 

@@ -1,26 +1,28 @@
-// Opens a lens's file. No other module touches the disk.
+// Opens and saves a lens's file. No other module touches the disk.
+import file_changes { Snapshot }
 import io
 import system { FsError }
+import ./design { Design }
 import ./lens_file { Contents, Fault }
 
-// A file as it was when this program opened it.
-pub type File { pub readonly name: Text, pub readonly contents: Contents }
+// A file as it was when this program last opened or saved it.
+pub type File { pub readonly name: Text, pub readonly contents: Contents, bytes: List<u8> }
 
 pub type Failure = system(FsError) | text(Fault)
 
 // Names come only from the user, who may keep a lens anywhere.
 fn path_of(name: Str) -> Path { system.any_path(name) }
 
-// Returns false if there's nothing there. Reading a pipe or a device might never end.
-fn has_plain_file(path: Path) -> Bool {
-  found = io.stat(path) else return false
+// Returns none if there's nothing there. A pipe or a device can't keep a lens, and may never end.
+fn plain_file_at(path: Path) -> io.Stat? {
+  found = try io.stat(path)
   if found.kind is :folder { fail io.error(path, :is_folder) }
   if found.kind is not :file { fail io.error(path, :not_file) }
-  true
+  found
 }
 
 fn read(path: Path) -> List<u8> {
-  if not has_plain_file(path) { fail io.error(path, :missing) }
+  if plain_file_at(path) is none { fail io.error(path, :missing) }
   io.read(path, max_bytes: lens_file.max_bytes)
 }
 
@@ -32,5 +34,61 @@ pub fn open(name: Str) -> File {
     fail Failure.system(e.reason)
   }
 
-  File { name, contents: lens_file.read(bytes) catch fault { fail Failure.text(fault) } }
+  contents = lens_file.read(bytes) catch fault { fail Failure.text(fault) }
+  File { name, contents, bytes }
+}
+
+pub type Outcome =
+  | saved(File)
+  // The new file took the old one's place, and only then did the disk fail.
+  | saved_unsafely(File, FsError)
+  // Nothing was written, since it would have replaced a file that the user has to be asked about.
+  | withheld(Obstacle)
+
+pub type Obstacle = another_file | changed_outside
+
+// The comments are those of the `current` file. A failure leaves every file as it was.
+pub fn save(name: Str, lens: Design, current: Frozen<File>?, may_replace: Bool) -> Outcome {
+  contents = Contents { design: lens, comments: current?.contents.comments else [] }
+  bytes = lens_file.write(contents) catch fault { fail Failure.text(fault) }
+  put(File { name, contents, bytes }, current, may_replace) catch e {
+    fail Failure.system(e.reason)
+  }
+}
+
+fn put(take file: File, current: Frozen<File>?, may_replace: Bool) -> Outcome {
+  path = path_of(file.name)
+  before = plain_file_at(path)
+  {
+    if may_replace {
+      io.save(path, file.bytes)
+    } else if before is none {
+      io.save_new(path, file.bytes) catch io.Error { reason: :exists, .. } {
+        return :withheld(:another_file)
+      }
+    } else if current is some(known) and is_same_place(path_of(known.name), path) {
+      Snapshot { bytes: known.bytes }.replace_if_unchanged(
+        path, file.bytes,
+      ) catch io.Error { reason: :changed, .. } {
+        return :withheld(:changed_outside)
+      }
+    } else {
+      return :withheld(:another_file)
+    }
+  } catch e {
+    if has_landed(path, before, file.bytes) { return :saved_unsafely(file, e.reason) }
+    fail e
+  }
+
+  :saved(file)
+}
+
+// If that can't be told, the user is asked.
+fn is_same_place(first: Path, second: Path) -> Bool {
+  (io.real_path(first) == io.real_path(second)) catch _ { false }
+}
+
+// A save ends by syncing the folder, so it can fail with the new file already in place.
+fn has_landed(path: Path, before: io.Stat?, bytes: [u8]) -> Bool {
+  (io.stat(path) != before and read(path) == bytes) catch _ { false }
 }

@@ -16,6 +16,9 @@ with Fs, Disk, FileInfo, FileControl = folder_with_doublet()
 
 type Program { app: App, session: ui.Session = ui.Session.new((80, 24)) }
 
+const up = "\x1b[A"
+const down = "\x1b[B"
+const right = "\x1b[C"
 const escape = "\x1b"
 
 fn start() -> Program { Program { app: App.new() } }
@@ -97,7 +100,7 @@ test "o asks for a name, in which letters are no commands, and Esc cancels" {
 test "o is one step of undo, and no verdict compares across it" {
   var program = start()
   expect blur_line(program.press("odoublet.lens\r")) == "score 128.8 µm"
-  expect program.press("\x1b[B").contains("Side view of doublet.lens")
+  expect program.press(down).contains("Side view of doublet.lens")
   for (keys, score) in [("u", "21.4"), ("U", "128.8"), ("n", "153.1"), ("u", "128.8")] {
     screen = program.press(keys)
     expect blur_line(screen) == "score {score} µm" and not screen.contains("doublet.lens")
@@ -112,7 +115,7 @@ test "opening the lens that's already there is a step too" {
 
 test "the cursor stays in the table when a shorter lens is opened" {
   var program = start()
-  _ = program.press("\x1b[B".repeat(5) + "odoublet.lens\r")
+  _ = program.press(down.repeat(5) + "odoublet.lens\r")
   expect program.app.cursor == :surface(2, :curvature)
 }
 
@@ -158,4 +161,142 @@ test "a refused file leaves the current one current, and what can be redone" {
   var program = start_with("doublet.lens")
   expect program.press("}uomissing.lens\r").contains("Side view of doublet.lens")
   expect blur_line(program.press("U")).starts_with("score 114.7 µm")
+}
+
+// Keys that erase the name that's offered, and save under this one.
+fn save_as(name: Str) -> Text { "w{"\x7f".repeat(20)}{name}\r" }
+
+fn text_in(name: Str) -> Text {
+  (Fs.files.get(name) else panic("{name} is missing")).utf8_lossy()
+}
+
+test "w saves the exact numbers, and that file becomes the current one" {
+  var program = start()
+  _ = program.press("n{down}{right}{right}s97.5\r{up}{right.repeat(3)}1.53\r")
+  expect bottom_line(program.press("w")) == "Save as: _"
+  expect program.press("quad 2.lens\r").contains("Saved quad 2.lens.")
+  expect text_in("quad 2.lens")
+    == "beam 20\nfield 3\nstop 0.009744 25 4 1.5143 1.5168 1.53\n-0.009744 25 97.5 air\n"
+  expect bottom_line(program.press("w")) == "Save as: quad 2.lens_"
+}
+
+// Without what's said about the last key.
+fn lens_on(screen: Str) -> List<Text> {
+  screen.lines()[..22].map(line => Text(line.cut_text("  ▲").0.trim_end()))
+}
+
+test "a saved lens opens as it was, and is saved again as the same bytes" {
+  var program = start()
+  expect blur_line(program.press("{down}s{up}}")).starts_with("score 29.7 µm")
+  saved = program.press(save_as("a.lens"))
+
+  var later = start_with("a.lens")
+  opened = later.press("")
+  expect lens_on(opened) == lens_on(saved) and opened.contains("50.019 mm fixed")
+  _ = later.press(save_as("b.lens"))
+  expect text_in("b.lens") == text_in("a.lens")
+  expect blur_line(later.press("\{")).starts_with("score 21.4 µm")
+}
+
+test "saving leaves the verdict, undo and redo as they were" {
+  var program = start()
+  verdict = blur_line(program.press("}}u"))
+  expect blur_line(program.press(save_as("a.lens"))) == verdict
+  expect program.press("U").contains("0.047426") and program.press("uu").contains("0.045426")
+  screen = program.press("u")
+  expect screen.contains("nothing to undo") and screen.contains("Side view of a.lens")
+}
+
+test "the current file's comments go along to a new name, but not past n" {
+  var program = start_with("doublet.lens")
+  _ = program.press(save_as("copy.lens") + "nu")
+  expect text_in("copy.lens").starts_with("# Cemented doublet\nbeam 20\n")
+  expect bottom_line(program.press("w")) == "Save as: _"
+  _ = program.press("bare.lens\r")
+  expect text_in("bare.lens").starts_with("beam 20\n") and text_in("doublet.lens") == doublet
+}
+
+test "another file is replaced only after y, and any other key does nothing but cancel" {
+  var program = start()
+  edited = program.press("]")
+  expect bottom_line(program.press(save_as("doublet.lens")))
+    == "doublet.lens exists. Press y to replace it."
+  screen = program.press(each("n", "Y", "q", "\r", escape, down, "\x01", "\x1b[200~y\x1b[201~"))
+  expect screen.contains("Canceled.") and lens_on(screen) == lens_on(edited)
+  _ = program.press("y")
+  expect text_in("doublet.lens") == doublet and not program.session.has_quit()
+
+  _ = program.press(save_as("doublet.lens") + "y")
+  expect text_in("doublet.lens").starts_with("beam 10\nfield 20\n0.045526 19 3.259 SK16\n")
+}
+
+test "the current file is replaced without asking, until something else changes it" {
+  var program = start_with("doublet.lens")
+  for _ in 0..2 { expect program.press("}w\r").contains("Saved doublet.lens.") }
+  expect text_in("doublet.lens").starts_with("# Cemented doublet\n")
+
+  saved = text_in("doublet.lens")
+  changed = each("{saved}# More\n", saved.replace("field 3", "field 4"))
+  Fs.write_file("doublet.lens", changed)
+  for answer in ["n", "y"] {
+    expect bottom_line(program.press("}w\r"))
+      == "doublet.lens has changed on disk. Press y to replace it."
+    expect text_in("doublet.lens") == changed
+    _ = program.press(answer)
+  }
+
+  expect disk.open("doublet.lens").contents.design == program.app.now.design
+}
+
+test "of two programs that have one file open, the second to save is asked" {
+  var first = start_with("doublet.lens"), second = start_with("doublet.lens")
+  expect first.press("}w\r").contains("Saved") and second.press("]w\r").contains("has changed")
+}
+
+test "the current file is known by any spelling, and a copy of it isn't taken for it" {
+  Fs.write_file("copy.lens", doublet)
+  var program = start_with("doublet.lens")
+  expect program.press("}" + save_as("copy.lens")).contains("copy.lens exists.")
+  expect program.press(escape + save_as("./doublet.lens")).contains("Saved ./doublet.lens.")
+}
+
+test "a save that fails says why, and leaves the files and the current name as they were" {
+  Fs.write_file("lenses/other.lens", doublet)
+  var program = start_with("doublet.lens")
+  (name, answer, reason) = each(
+    ("nowhere/a.lens", "", "no such file or folder"),
+    ("lenses", "", "it's a folder"),
+    ("/dev/null", "", "it isn't a plain file"),
+    ("new.lens", "", "the disk is full"),
+    ("doublet.lens", "", "the disk is full"),
+    ("lenses/other.lens", "y", "the disk is full"),
+  )
+  before = copy Fs.files
+  if reason == "the disk is full" { Fs.free_bytes = 10 }
+  screen = program.press("}" + save_as(name) + answer)
+  expect screen.contains("Can't save {name}: {reason}.") and Fs.files == before
+  expect screen.contains("Side view of doublet.lens")
+}
+
+test "wherever the disk fails, the files are as they were unless it says that it wrote one" {
+  Fs.write_file("other.lens", doublet)
+  var program = start_with("doublet.lens")
+  (name, answer) = each(("new.lens", ""), ("doublet.lens", ""), ("other.lens", "y"))
+  before = copy Fs.files
+  Fs.failing_changes = [each(0..10)]
+  screen = program.press("}" + save_as(name) + answer)
+  if screen.contains("Can't save") {
+    expect Fs.files == before
+  } else {
+    expect screen.contains("Saved") or screen.contains("but the disk may not keep it")
+    expect disk.open(name).contents.design == program.app.now.design
+  }
+}
+
+test "a lens that wouldn't open again isn't saved" {
+  full = doublet + "#".repeat(1_000_000 - doublet.size)
+  Fs.write_file("full.lens", full)
+  var program = start_with("full.lens")
+  expect program.press("w\r").contains("Can't save full.lens: a lens's file can have at most 1 MB.")
+  expect text_in("full.lens") == full
 }

@@ -7,6 +7,9 @@ import ./files
 // Returns false for an event that's left to the library, such as Ctrl-C.
 pub fn handle(edit app: App, event: Event) -> Bool {
   match event {
+    :key(:char('c'), :ctrl) => return false
+    :key(_, _) | :paste(_) if app.question is some(:may_replace(name, _)) =>
+      files.answer_replacing(edit app, name, is_yes: event is :key(:char('y'), :plain))
     // Some terminals send Backspace as Ctrl-H.
     :key(:char('h'), :ctrl) => return handle(edit app, :key(:backspace, :plain))
     :key(_, :plain) | :paste(_) if app.is_help_open => app.is_help_open = false
@@ -62,6 +65,7 @@ fn command(edit app: App, char: Char) {
     't' => app.edit_row(:make_stop)
     'n' => app.next_sample()
     'o' => app.ask(:name_to_open)
+    'w' => app.ask(:name_to_save)
     'u' => app.undo()
     'U' => app.redo()
     '?' => app.is_help_open = true

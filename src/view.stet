@@ -60,6 +60,11 @@ fn side_view_title(app: App, columns: Size) -> Text {
 fn ask(question: Question, typed: Str, columns: Size) {
   (how, before, name, after) = match question {
     :name_to_open => ("Type a file's name. Enter opens it, Esc cancels.", "Open: ", typed, "_")
+    :name_to_save => ("Type a file's name. Enter saves it, Esc cancels.", "Save as: ", typed, "_")
+    :may_replace(taken, obstacle) => {
+      state = if obstacle is :changed_outside { "has changed on disk" } else { "exists" }
+      ("Any key but y cancels.", "", taken[..], " {state}. Press y to replace it.")
+    }
   }
 
   ui.label(how, advice)
