@@ -46,7 +46,8 @@ pub type App {
 }
   claim if @cursor is :surface(row, _) { row < @now.design.lens.surfaces.size }
 
-pub type Notice = complaint(Text) | remark(Text)
+// While `not_saved` is shown, q quits.
+pub type Notice = complaint(Text) | remark(Text) | not_saved
 
 pub type Question = name_to_open | name_to_save | may_replace(name: Text, disk.Obstacle)
 
@@ -185,6 +186,20 @@ pub fn App.note_saved(edit self, take file: File) {
 
   @notice = :remark("Saved {words.file_name(file.name)}.")
   @file = Frozen.of(file)
+}
+
+pub fn App.is_unsaved(self) -> Bool {
+  if @file is some(file) { return @now.design != file.contents.design }
+  catalog.Sample.all.all(sample => @now.design != Design.new(sample.lens()))
+}
+
+// Returns false, and warns, the first time that quitting would lose the lens.
+pub fn App.confirm_quit(edit self) -> Bool {
+  claim result == (not (old self).is_unsaved() or old @notice is some(:not_saved))
+
+  if @notice is some(:not_saved) or not @is_unsaved() { return true }
+  @notice = :not_saved
+  false
 }
 
 pub fn App.ask(edit self, take question: Question) {

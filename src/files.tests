@@ -2,6 +2,8 @@
 import system { FakeDisk }
 import extra/term_ui as ui
 import ./app { App }
+import ./catalog
+import ./design { Design }
 import ./disk
 import ./helpers { doublet }
 import ./view
@@ -51,7 +53,9 @@ test "a file's lens is shown solved, with its name, and goes on solving" {
 
   bent = program.press("}")
   expect bent.contains("3 =-0.010873") and blur_line(bent).starts_with("score 114.7 µm")
-  expect program.press("uu").contains("nothing to undo")
+  expect bent.contains("doublet.lens (unsaved)") and not screen.contains("unsaved")
+  expect not program.press("u").contains("unsaved")
+  expect program.press("u").contains("nothing to undo")
 }
 
 test "a file needs no focal and no solving cell, and its surfaces may cross" {
@@ -75,6 +79,7 @@ test "a long name keeps its end" {
   var program = start_with(name)
   screen = program.press("")
   expect screen.contains("Side view of …") and screen.contains("/doublet.lens ─")
+  expect program.press("]").contains("/doublet.lens (unsaved) ─")
 }
 
 test "a sample has no file" {
@@ -104,6 +109,7 @@ test "o is one step of undo, and no verdict compares across it" {
   for (keys, score) in [("u", "21.4"), ("U", "128.8"), ("n", "153.1"), ("u", "128.8")] {
     screen = program.press(keys)
     expect blur_line(screen) == "score {score} µm" and not screen.contains("doublet.lens")
+    expect screen.contains("unsaved") == (score == "128.8")
   }
 }
 
@@ -178,6 +184,8 @@ test "w saves the exact numbers, and that file becomes the current one" {
   expect text_in("quad 2.lens")
     == "beam 20\nfield 3\nstop 0.009744 25 4 1.5143 1.5168 1.53\n-0.009744 25 97.5 air\n"
   expect bottom_line(program.press("w")) == "Save as: quad 2.lens_"
+  _ = program.press("{escape}q")
+  expect program.session.has_quit()
 }
 
 // Without what's said about the last key.
@@ -275,7 +283,7 @@ test "a save that fails says why, and leaves the files and the current name as t
   if reason == "the disk is full" { Fs.free_bytes = 10 }
   screen = program.press("}" + save_as(name) + answer)
   expect screen.contains("Can't save {name}: {reason}.") and Fs.files == before
-  expect screen.contains("Side view of doublet.lens")
+  expect screen.contains("Side view of doublet.lens (unsaved)")
 }
 
 test "wherever the disk fails, the files are as they were unless it says that it wrote one" {
@@ -299,4 +307,116 @@ test "a lens that wouldn't open again isn't saved" {
   var program = start_with("full.lens")
   expect program.press("w\r").contains("Can't save full.lens: a lens's file can have at most 1 MB.")
   expect text_in("full.lens") == full
+}
+
+test "with no current file, a lens is unsaved unless it's a sample" {
+  var program = start()
+  for keys in ["", "][", "n", "n", "n", "u", "ss"] {
+    expect not program.press(keys).contains("unsaved")
+  }
+
+  expect program.press(each("]", "s", "{down}t", "{down}{down}{right}{right}s")).contains("unsaved")
+}
+
+test "with a current file, even a sample is unsaved if the file holds another lens" {
+  var program = start()
+  expect not program.press("]" + save_as("a.lens")).contains("unsaved")
+  expect program.press("u").contains("a.lens (unsaved)")
+  expect not program.press("U").contains("unsaved")
+}
+
+const warning = "Not saved. Press q again to quit, or w to save."
+
+test "q warns of an unsaved lens, and quits only if it's pressed again at once" {
+  var program = start()
+  expect program.press("]q").contains(warning)
+  between = each(down, "]", "w{escape}", "? ", "1q{escape}")
+  expect not program.press(between).contains(warning)
+  expect program.press("q").contains(warning) and not program.session.has_quit()
+  _ = program.press("q")
+  expect program.session.has_quit()
+}
+
+test "after the warning, the lens stays unsaved until a save works" {
+  var program = start()
+  failed = program.press("]qwnowhere/a.lens\r")
+  expect failed.contains("Can't save") and failed.contains("unsaved")
+  expect program.press("wdoublet.lens\rn").contains("unsaved")
+    and text_in("doublet.lens") == doublet
+  expect not program.press("wdoublet.lens\ry").contains("unsaved")
+  expect not text_in("doublet.lens").contains("#") and not program.session.has_quit()
+}
+
+type Action = bend | sample | undo | redo | open(Name) | save(Name, is_yes: Bool) | tamper(Name)
+type Name = first | second
+type Actions = List<Action> where it.size <= 10
+
+test "files, names and warnings follow a plain model, whatever is done" (actions: Actions) {
+  Fs.write_file("first", doublet)
+  var program = start()
+
+  // Lenses are numbered, so that undo and redo can be seen to cross from one to another.
+  var history: List<(Int, Design)> = [(0, program.app.now.design)], at = 0
+  var current: (Name, Text, Design)? = none
+  for step, action in actions {
+    (number, lens) = copy history[at]
+    var files = copy Fs.files, is_step = false, starts_over = false
+    match action {
+      :bend | :sample => {
+        _ = program.press(if action is :bend { "]" } else { "n" })
+        (is_step, starts_over) = (true, action is :sample)
+        if starts_over { current = none }
+      }
+      :undo | :redo => {
+        _ = program.press(if action is :undo { "u" } else { "U" })
+        at = (at + if action is :undo { -1 } else { 1 }).clamp(0, history.size - 1)
+        if history[at].0 != number { current = none }
+      }
+      :open(name) => {
+        _ = program.press("o{name.name}\r")
+        if files.has(name.name) {
+          current = (name, text_in(name.name), disk.open(name.name).contents.design)
+          (is_step, starts_over) = (true, true)
+        }
+      }
+      :save(name, is_yes) => {
+        must_ask = files.has(name.name)
+          and not (current is some((known, text, _))
+            and known == name
+            and text == text_in(name.name))
+        expect program.press(save_as(name.name)).contains("Press y") == must_ask
+        if must_ask {
+          _ = program.press(if is_yes { "y" } else { "n" })
+        }
+
+        if is_yes or not must_ask {
+          expect disk.open(name.name).contents.design == lens
+          current = (name, text_in(name.name), lens)
+          files[name.name] = Fs.files[name.name]
+        }
+      }
+      :tamper(name) => {
+        files[name.name] = concat([doublet, "# {step}"])
+        Fs.write_file(name.name, files[name.name])
+      }
+    }
+
+    now = program.app.now.design
+    if is_step {
+      history.truncate(at + 1)
+      history.push((if starts_over { step + 1 } else { number }, now))
+      at += 1
+    }
+
+    expect now == history[at].1 and Fs.files == files
+    if history[at].0 != number { expect program.app.before is none }
+    screen = program.press("")
+    if current is some((name, _, kept)) {
+      expect screen.contains("Side view of {name.name}")
+        and screen.contains("unsaved") == (now != kept)
+    } else {
+      is_sample = catalog.Sample.all.any(sample => now == Design.new(sample.lens()))
+      expect not screen.contains("Side view of") and screen.contains("unsaved") == not is_sample
+    }
+  }
 }

@@ -14,6 +14,7 @@ pub fn handle(edit app: App, event: Event) -> Bool {
     :key(:char('h'), :ctrl) => return handle(edit app, :key(:backspace, :plain))
     :key(_, :plain) | :paste(_) if app.is_help_open => app.is_help_open = false
     :key(key, :plain) if app.question is not none => edit_name(edit app, key)
+    :key(:char('q'), :plain) if app.typed.is_empty() => if app.confirm_quit() { ui.quit() }
     :key(key, :plain) => {
       app.clear_notice()
       press(edit app, key)
@@ -69,7 +70,6 @@ fn command(edit app: App, char: Char) {
     'u' => app.undo()
     'U' => app.redo()
     '?' => app.is_help_open = true
-    'q' => ui.quit()
     else => {}
   }
 }

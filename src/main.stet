@@ -52,7 +52,7 @@ fn main() -> u8 {
     return io.report(1, "lens: can't use the terminal: {e}")
   }
 
-  // Nothing is saved, so the lens is left in the terminal, however the program ended.
+  // The lens may not have been saved, so it's left in the terminal, however the program ended.
   Console.print(sheet.printout(app.now.design.lens))
   match ending {
     :quit => 0

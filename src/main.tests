@@ -41,7 +41,7 @@ test "it says so if there's no terminal" {
 test "the edited table is printed at the end" {
   run_as_written()
   Stdin.after(1s, "1/20\r")
-  Stdin.after(2s, "q")
+  Stdin.after(2s, "qq")
   expect main() == 0
   expect Stdout.out.contains("Beam 10.00 mm, field 20.0°\n")
   expect Stdout.out.contains("     1   0.050000  19.00     3.259  1.6173  1.6204  1.6276  SK16\n")
@@ -67,4 +67,13 @@ test "a file that's refused ends it with the reason, before anything is drawn" {
   )
   Env.arguments = [name]
   expect main() == 1 and Log.lines == ["lens: {name}: {reason}"] and Stdout.out.is_empty()
+}
+
+test "Ctrl-C quits at once whatever is being asked, and prints the table that wasn't saved" {
+  run_as_written()
+  Fs.write_file("doublet.lens", doublet)
+  Stdin.after(1s, "1/20\r{each("", "q", "o", "wnew.lens", "wdoublet.lens\r")}")
+  Stdin.after(2s, "\x03")
+  expect main() == 130 and Stdout.out.contains("     1   0.050000  19.00     3.259")
+  expect Fs.files.size == 1 and Fs.files["doublet.lens"] == doublet.bytes
 }

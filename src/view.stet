@@ -12,6 +12,7 @@ import ./spots
 import ./words
 
 const advice = Style { color: :cyan }
+const alarm = Style { color: :red, bold: true }
 
 const key_line = "0-9 type  [ ] nudge  s solve  g glass  n next lens  u undo  ? help  q quit"
 
@@ -51,9 +52,10 @@ fn pictures(app: App, columns: Size, rows: Size) {
 
 // The current file is named here, where it takes no room from the table or the pictures.
 fn side_view_title(app: App, columns: Size) -> Text {
-  file = app.file else return "Side view"
-  room = columns - tui.display_width("╭─ Side view of  ─╮")
-  "Side view of {words.shortened(file.name, room)}"
+  mark = if app.is_unsaved() { " (unsaved)" } else { "" }
+  file = app.file else return "Side view{mark}"
+  room = columns - tui.display_width("╭─ Side view of {mark} ─╮")
+  "Side view of {words.shortened(file.name, room)}{mark}"
 }
 
 // It takes the place of the list of keys too, since letters are no commands meanwhile.
@@ -79,7 +81,11 @@ fn status_line(app: App) {
   }
 
   runs.push(match app.notice {
-    some(:complaint(text)) => Run { text, style: Style { color: :red, bold: true } }
+    some(:complaint(text)) => Run { text, style: alarm }
+    some(:not_saved) => Run {
+      text: "Not saved. Press q again to quit, or w to save.",
+      style: alarm,
+    }
     some(:remark(text)) => Run { text, style: advice }
     none if not app.typed.is_empty() => Run { text: "Enter sets it, Esc cancels.", style: advice }
     none => Run { text: words.hint(app.now.design, app.cursor), style: advice }

@@ -31,7 +31,7 @@ wait_for("Help")
 
 # A hundred edits, each of which solves a cell and traces every ray through every row.
 started = time.monotonic()
-os.write(terminal, b" " + b"g" * 100 + b"q")
+os.write(terminal, b" " + b"g" * 100 + b"qq")
 printout = wait_for(f"{ROWS}  -0.054362")
 print(f"{(time.monotonic() - started) * 10:.1f} ms for each edit of {ROWS} rows")
 assert "panic" not in printout

@@ -33,6 +33,8 @@ fn main() {
   terminal.add("s\x1b[A60\r".bytes)
   wait_for(terminal, edit screen, "focal length 60.000 mm")
   terminal.add("q".bytes)
+  wait_for(terminal, edit screen, "Not saved.")
+  terminal.add("q".bytes)
 
   // Read to the end, since it can't end while the terminal's buffer is full.
   while tasks.limit_waits(10s, () => terminal.next()) is not none {}
