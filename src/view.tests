@@ -228,6 +228,7 @@ test "n goes through the sample lenses, and undo brings the user's own lens back
 
 test "the help fits a small terminal, and the key that closes it does nothing else" {
   expect screen_after("?").contains("so any tint is a color fringe.")
+  expect screen_after("?", (80, each(24, 28, 29))).contains("q has to be pressed twice.")
   expect screen_after("?d") == screen_after("")
 }
 
