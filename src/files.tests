@@ -78,8 +78,14 @@ test "a long name keeps its end" {
   Fs.write_file(name, doublet)
   var program = start_with(name)
   screen = program.press("")
-  expect screen.contains("Side view of …") and screen.contains("/doublet.lens ─")
+  expect screen.contains("╭ …") and screen.contains("/doublet.lens ─")
   expect program.press("]").contains("/doublet.lens (unsaved) ─")
+}
+
+test "a name is shortened only after the rest of the title has made way" {
+  Fs.write_file("lenses/cemented doublet 2.lens", doublet)
+  var program = start_with("lenses/cemented doublet 2.lens")
+  expect program.press("]").contains("╭ lenses/cemented doublet 2.lens (unsaved) ─")
 }
 
 test "a sample has no file" {

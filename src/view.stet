@@ -54,8 +54,10 @@ fn pictures(app: App, columns: Size, rows: Size) {
 fn side_view_title(app: App, columns: Size) -> Text {
   mark = if app.is_unsaved() { " (unsaved)" } else { "" }
   file = app.file else return "Side view{mark}"
-  room = columns - tui.display_width("╭─ Side view of {mark} ─╮")
-  "Side view of {words.shortened(file.name, room)}{mark}"
+  room = columns - tui.display_width("╭ {mark} ─╮")
+  name = words.shortened(file.name, room)
+  whole = "Side view of {name}"
+  "{if tui.display_width(whole) <= room { whole } else { name }}{mark}"
 }
 
 // It takes the place of the list of keys too, since letters are no commands meanwhile.
