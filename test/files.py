@@ -1,0 +1,94 @@
+#!/usr/bin/env python3
+"""Opens and saves real files in the real program: links, a pipe, and the largest lenses."""
+import fcntl
+import os
+import pty
+import select
+import struct
+import subprocess
+import tempfile
+import termios
+import time
+from pathlib import Path
+
+PROGRAM = os.path.abspath(os.environ["PROGRAM"])
+SINGLET = "beam 20\nfield 3\nstop 0.01 25 4 BK7\n-0.01 25 97 air\n"
+
+
+def run(name, keys):
+    """Types the keys, which have to end the program, and returns all that it drew and printed."""
+    pid, terminal = pty.fork()
+    if pid == 0:
+        os.execv(PROGRAM, ["lens", name])
+    fcntl.ioctl(terminal, termios.TIOCSWINSZ, struct.pack("HHHH", 24, 80, 0, 0))
+    output = b""
+    while True:
+        assert select.select([terminal], [], [], 60)[0], f"{name} hung after {output[-500:]}"
+        try:
+            chunk = os.read(terminal, 1 << 16)
+        except OSError:  # This is how Linux says that the program has closed the terminal.
+            break
+        if not chunk:
+            break
+        output += chunk
+        if keys and b"Curvature" in output:
+            os.write(terminal, keys.encode())
+            keys = ""
+    os.close(terminal)
+    assert os.waitpid(pid, 0)[1] == 0 and b"panic" not in output, output[-2000:]
+    return output.decode(errors="replace")
+
+
+def save_as(name):
+    return "w" + "\x7f" * 20 + name + "\r"
+
+
+def check_pipe():
+    os.mkfifo("pipe")
+    refused = subprocess.run([PROGRAM, "pipe"], capture_output=True, text=True, timeout=60)
+    assert (refused.returncode, refused.stdout) == (1, "")
+    assert refused.stderr == "lens: pipe: it isn't a plain file\n"
+    Path("singlet.lens").write_text(SINGLET)
+    run("singlet.lens", "opipe\r" + save_as("pipe") + "yq")
+    assert Path("pipe").is_fifo()
+
+
+def check_link():
+    """The link and the file's permissions stay, and both names are the current file."""
+    real = Path("real.lens")
+    real.write_text(SINGLET)
+    real.chmod(0o640)
+    os.symlink(real, "link.lens")
+    run("link.lens", "]w\r]" + save_as(str(real.absolute())) + "q")
+    assert real.read_text() == SINGLET.replace("stop 0.01", "stop 0.0102")
+    assert Path("link.lens").is_symlink() and real.stat().st_mode & 0o777 == 0o640
+
+
+def check_largest():
+    """Each file has 2,000 rows and 1 MB, and is written as the program would write it."""
+    for head, row in [
+        ("field 3\nfocal 100\nstop =0.01 25 4 BK7\n", "0 25 0.01 BK7\n"),
+        ("field 89\nstop 0 10000 0 air\n", "10 10000 10000 1 10 1\n-10 0.01 -10000 air\n"),
+        ("field 40\nstop 5e-324 10000 5e-324 air\n", "0.0001 10000 -10000 SF6\n0 10000 10000 air\n"),
+    ]:
+        rows = row * (1998 // row.count("\n"))
+        text = f"beam 20\n{head}{rows}0 25 50 air\n"
+        room = 1_000_000 - len(text) - 30  # A solved cell takes more digits.
+        Path("large.lens").write_text("#\n" * (room // 2) + text + "\n" * (30 + room % 2))
+        assert os.path.getsize("large.lens") == 1_000_000
+
+        started = time.monotonic()
+        assert " 2000  " in run("large.lens", save_as("first.lens") + "y]uq")
+        print(f"{time.monotonic() - started:.1f} s to open, save, edit and undo 2,000 rows")
+        run("first.lens", save_as("second.lens") + "y" + "a" + save_as("longer.lens") + "qq")
+        assert Path("first.lens").read_bytes() == Path("second.lens").read_bytes()
+        assert Path("first.lens").read_text().endswith(f"{rows}0 25 50 air\n")
+        assert not Path("longer.lens").exists()
+
+
+with tempfile.TemporaryDirectory() as folder:
+    os.chdir(folder)
+    check_pipe()
+    check_link()
+    check_largest()
+    assert not [name for name in os.listdir() if name.startswith(".")], "a hidden file was left"
