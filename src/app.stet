@@ -108,7 +108,7 @@ fn App.switch_to(edit self, take next: Design, starts_over: Bool) {
 
 spec fn App.has_taken(self, step: Step, from: Version) -> Bool {
   identical(@now.design, step.design)
-    and if step.starts_over { @before is none } else { @compares_with(from) }
+    and if step.starts_over { @before is none and @file is none } else { @compares_with(from) }
 }
 
 pub fn App.undo(edit self) {
@@ -165,7 +165,7 @@ spec fn App.has_started_over(self, earlier: App) -> Bool {
 }
 
 pub fn App.next_sample(edit self) {
-  claim @has_started_over(old self)
+  claim @has_started_over(old self) and @file is none
 
   @sample = @sample.next()
   @advance_to(Design.new(@sample.lens()), starts_over: true)
@@ -180,10 +180,12 @@ pub fn App.open(edit self, take file: File) {
   @file = Frozen.of(file)
 }
 
-pub fn App.note_saved(edit self, take file: File) {
-  // Saving changes neither the lens nor the undo history.
-  claim identical(self, App { ..old self, file: @file, notice: @notice })
+// The lens, its verdict and the undo history are the same.
+pub spec fn App.has_same_work_as(self, other: App) -> Bool {
+  identical((@now, @before, @past, @future), (other.now, other.before, other.past, other.future))
+}
 
+pub fn App.note_saved(edit self, take file: File) {
   @notice = :remark("Saved {words.file_name(file.name)}.")
   @file = Frozen.of(file)
 }

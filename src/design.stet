@@ -56,6 +56,9 @@ pub fn Design.new(take lens: Lens, follows_focus: Bool = true) -> Design {
 // A design whose solving cells are chosen already. They're solved as they are after an edit.
 pub fn Design.holding(take lens: Lens, hold: Hold, follows_focus: Bool) -> Design {
   require hold.row < lens.surfaces.size
+  claim if succeeds {
+    identical(result.hold, some(hold)) and result.follows_focus == follows_focus
+  }
 
   _ = solve.cell(lens.surfaces, hold.row, hold.column, hold.focal_length) catch failure {
     fail if failure is :no_effect { Refusal.no_effect } else { Refusal.cannot_hold(hold) }

@@ -49,6 +49,12 @@ pub type Obstacle = another_file | changed_outside
 
 // The comments are those of the `current` file. A failure leaves every file as it was.
 pub fn save(name: Str, lens: Design, current: Frozen<File>?, may_replace: Bool) -> Outcome {
+  // All that's ever written is text that has been read back as this lens.
+  claim never uses files except [put]
+  claim before put(file, _, allowed) {
+    allowed == may_replace and lens_file.read(file.bytes) returns again and again.design == lens
+  }
+
   contents = Contents { design: lens, comments: current?.contents.comments else [] }
   bytes = lens_file.write(contents) catch fault { fail Failure.text(fault) }
   put(File { name, contents, bytes }, current, may_replace) catch e {
@@ -57,6 +63,14 @@ pub fn save(name: Str, lens: Design, current: Frozen<File>?, may_replace: Bool) 
 }
 
 fn put(take file: File, current: Frozen<File>?, may_replace: Bool) -> Outcome {
+  // Unless `may_replace`, it only makes a new file, or replaces one with the current file's bytes.
+  claim never uses files except [files.read, io.save, io.save_new, Snapshot.replace_if_unchanged]
+  claim before io.save(_, bytes, _) { may_replace and bytes == (old file).bytes }
+  claim before io.save_new(_, bytes, _) { bytes == (old file).bytes }
+  claim before Snapshot.replace_if_unchanged(expected, _, bytes, _) {
+    current is some(known) and expected.bytes == known.bytes and bytes == (old file).bytes
+  }
+
   path = path_of(file.name)
   before = plain_file_at(path)
   {

@@ -22,6 +22,12 @@ pub fn answer_replacing(edit app: App, name: Str, is_yes: Bool) {
 }
 
 fn open(edit app: App, name: Str) {
+  // A file that's refused leaves a complaint, and the lens, its history and its file as they were.
+  claim disk.open returned _
+    or (app.has_same_work_as(old app)
+      and identical(app.file, old app.file)
+      and app.notice is some(:complaint(_)))
+
   file = disk.open(name) catch failure {
     return app.complain("Can't open {words.file_name(name)}: {words.failure(failure)}.")
   }
@@ -30,6 +36,9 @@ fn open(edit app: App, name: Str) {
 }
 
 fn save(edit app: App, name: Str, may_replace: Bool) {
+  // However it goes, neither the lens nor the undo history changes.
+  claim app.has_same_work_as(old app)
+
   outcome = disk.save(name, app.now.design, app.file, may_replace) catch failure {
     return app.complain("Can't save {words.file_name(name)}: {words.failure(failure)}.")
   }
