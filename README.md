@@ -2,9 +2,9 @@
 An optical design table for the terminal, with one row for each glass surface. After each edit it traces 549 rays, draws a side view and three spots, and reports the focal length, the blur and the color fringing.
 
     stet build
-    tmp/main
+    tmp/main [FILE]
 
-It wants a terminal of at least 80 by 24, with a font that has braille. A larger one draws finer pictures. Nothing is saved, but the table is printed when you leave.
+It wants a terminal of at least 80 by 24, with a font that has braille. A larger one draws finer pictures. The table is printed when you leave, whether or not the lens is saved.
 
 | Key | What it does |
 |-|-|
@@ -16,7 +16,8 @@ It wants a terminal of at least 80 by 24, with a font that has braille. A larger
 | `a`, `d` | Add or delete a row |
 | `u`, `U` | Undo or redo |
 | `n` | Load the next sample lens |
-| `?`, `q` | Show the help, or quit |
+| `o`, `w` | Open a file, or save to one. Type its name, then Enter. Esc cancels |
+| `?`, `q` | Show the help, or quit. If the lens is unsaved, `q` has to be pressed twice. Ctrl-C quits at once |
 
 **A first lesson.** Press `n` for a single element, then Down and `s` to let its back face solve itself. Press Up, and then `}` seven times. The lens bends forward, its focal length stays at 99.955 mm, and the blur falls. Keep going, and the blur rises again.
 
@@ -26,6 +27,26 @@ If no such ray is found, the beam is aimed at where the stop seems to be to rays
 
 **The blur score** is the root mean square distance of the rays from the middle green ray of their beam, on the sensor. A lost ray counts as 10 mm, which is also the most that any ray counts. So cutting off a lens's worst rays can't make it look sharper. While any ray is lost, the Blur line also gives the blur of the rest, over the same rays as the sizes under the spots. That never decides whether an edit is called better or worse.
 
+## Files
+    # Cemented doublet
+    beam 20
+    field 3
+    focal 80
+    stop 1/62.8 25 4 BK7
+    1/-45.7 25 2.5 1.6666 1.6727 1.6875
+    =1/-128.2 25 =97 air
+
+- A row gives the curvature, the width, the distance, and then the red, green and blue indexes or a glass's name, in upper or lower case: air, BK7, SK2, SK16, F5, F2, SF5 or SF6. Exactly one row begins with `stop`.
+- `beam` and `field` come once each, and `focal` at most once, anywhere. Numbers have the forms and ranges of typed ones.
+- `=` marks a cell that solves itself, as `s` does, and opening solves it. `focal` is the length to keep. Without it, that's the length of the lens as written.
+- Spaces or tabs separate words. Blank lines and Windows line ends are allowed, and a line that begins with `#` is a comment.
+
+**Opening.** `lens FILE` starts with that lens, and `o` opens one as a step of undo, like `n`. No verdict compares across either. A file is refused whole if it breaks a rule above, has `focal` with no cell to keep it, or marks a cell that can't solve or can't deliver the length. So is anything but a plain file of at most 1 MB and 2,000 rows. The message gives the reason and any line at fault, and `lens FILE` prints it on standard error and exits with 1. Crossed surfaces and lost rays are no reason to refuse.
+
+**Saving.** `w` offers the current file's name. It writes that file's comments, and then the settings and the rows, with exact numbers, and a glass's name wherever that's exact. A file that exists is replaced only after you press `y`, unless it's the current file and nothing else has changed it. A lens that wouldn't open again, such as one of 2,001 rows, isn't saved.
+
+**The current file** is the one that was last opened or saved, and the side view's title names it. `n` leaves none current, and so does undoing or redoing `n` or `o`. The title says "unsaved" while the lens differs from the one that was last opened or saved there or, with no current file, from every sample.
+
 ## What's proved
 The proofs stop at the results that are stored after an edit. Turning a key into an edit, and putting the results on the screen, are only tested.
 
@@ -34,17 +55,23 @@ The proofs stop at the results that are stored after an edit. Turning a key into
 - The rays that are counted as arriving and as lost add up to those 549. Each lost ray is counted as the miss or the reflection that the tracer said it was, in the total and at its row.
 - A ray arrives only if the tracer found a point for it on every surface, within that surface's width. It's said to reflect only on its way into a lower index. Finding the point, bending the ray and noticing every reflection are only tested.
 - If some rays are lost and the rest land where they did, the blur score doesn't fall. The size of the score is only tested.
-- The verdict is never "better" if more rays are lost than before. It goes by the score and by how many are lost, and not by which, or by the blur of the rest. After an edit that changes the design, an undo or a redo, "before" is the lens that it replaced.
+- The verdict is never "better" if more rays are lost than before. It goes by the score and by how many are lost, and not by which, or by the blur of the rest. After an edit that changes the design, or its undo or redo, "before" is the lens that it replaced. After a sample is loaded or a file is opened, or that's undone or redone, there's no verdict.
 - Every pair of the table's surfaces, and each with the sensor, is compared at the place, curve and width that the table gives. Both are flagged if they're found to cross, and no others are. The geometry of that comparison is only tested.
 - The stored results are always those of the current lens. An edit that's refused leaves a complaint, and changes neither them, the lens nor the undo history.
 - While no focal length is fixed, a row's cell that isn't solving takes any number in its range. The ranges themselves are only tested, and so is that the other cells stay as they were.
-- The focal length that gets fixed is the one that the lens had, or that you typed. It changes only if you edit it, release the cell, load a sample, undo or redo.
+- The focal length that gets fixed is the one that the lens had, or that you typed. It changes only if you edit it, release the cell, load a sample, open a file, undo or redo.
 - The solver's answer for a curvature or a distance changes nothing else in that row, and its answer for an index changes only the row's glass. Putting that answer in the table is only tested. The sensor may then move, if it follows the focus.
+- Opening a file writes nothing. One that's refused leaves a complaint, and changes neither the lens, the undo history nor which file is current. Which files are refused, and what lens the others give, is only tested.
+- Saving changes neither the lens, its verdict nor the undo history, whether or not it works.
+- Unless it's told that it may replace a file, a save only asks the standard library to make a new one, or to replace one that still has the current file's bytes. That only `y` tells it so is only tested, and so is that the name is the current file's.
+- Quitting by `q` is put off exactly when the lens counts as unsaved and the warning isn't already up. What counts as unsaved is only tested.
 
-## What's checked on every edit
-That the lens has the focal length that you fixed, to a part in ten million. The edit is refused otherwise, and it's proved that no design is kept without meeting that tolerance. Working out a focal length is only tested, and so is that the solver finds an answer and takes the nearer of two.
+## What's checked on every edit or save
+That the lens has the focal length that you fixed, to a part in ten million. The edit or the file is refused otherwise, and it's proved that no design is kept without meeting that tolerance. Working out a focal length is only tested, and so is that the solver finds an answer and takes the nearer of two.
 
 That a ray which the search offers meets the stop within 0.000001 mm of its center. It's traced in from the front, without rims, and it's proved that the search offers none that fails this. That tracing is only tested, and so is that the search finds a ray where there is one, and that the beam is then sent along it.
+
+That the text to be saved reads back as the same lens, with the same cells solving. The save is refused otherwise, and it's proved that no other text is written. That the check passes for any lens within a file's limits is only tested, and so is that the figures are then the same.
 
 ## What's only tested
 - Every ray, the aim, the blur score, the blur of the rest, the fringes and the focal length are compared with a plain model of the optics (src/model.tests), on the samples and on generated lenses of a camera's size. Rays are also compared with a tracer that works with angles, and focal lengths with the lensmaker's equation and with published lenses.
@@ -52,5 +79,6 @@ That a ray which the search offers meets the stop within 0.000001 mm of its cent
 - The table and the report are checked against examples that were worked out by hand, and are read back off the screen after random keys. At 80 columns, the table is compared with a wide one, so that no figure is cut short. The Blur line is read back too, for the figures beside its verdict, and for a rest that comes only with the number lost. The printed table has examples.
 - The side view and the spots are measured, dot by dot, against where the rays land in simple lenses.
 - In generated lenses, a new row changes neither the rays nor the flags, and `g` reaches every glass that the solving cell can make up for.
-- Undo and redo are compared with a plain list of designs.
-- Scripts in test/ type into the built program, up to a lens of 500 rows.
+- Undo and redo are compared with a plain list of designs. The current file, "unsaved" and the question before a file is replaced are compared with a plain model, after random keys and changes from outside.
+- A save that's canceled or fails leaves every file as it was. That's tried on a simulated disk that's full, or that fails at each step in turn.
+- Scripts in test/ type into the built program, up to a lens of 500 rows, and have it open and save files of 2,000 rows and 1 MB.
