@@ -59,13 +59,13 @@ pub fn read(bytes: [u8]) -> Contents {
   var draft = Draft {}, comments = List<u8>()
   for at, whole in (bytes.strip_prefix("\u{feff}") else bytes).split('\n').list() {
     line = whole.trim_end_chars("\r")
-    if line.trim_chars(separators).starts_with("#") {
+    if line.trim().starts_with("#") {
       comments.extend(line)
       comments.push('\n')
       continue
     }
 
-    text = line.utf8_lossy()
+    text = line.trim().utf8_lossy()
     words = text.split_in(separators).filter(word => not word.is_empty())
     draft.add_line(at + 1, words) catch problem { fail Fault { line: at + 1, problem } }
   }

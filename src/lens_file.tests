@@ -39,6 +39,10 @@ test "spacing, line ends, the order of the settings and a glass's case don't mat
   expect design_of(text) == design_of(doublet)
 }
 
+test "a line that only looks blank, with a stray carriage return, is blank" {
+  expect design_of(doublet.replace("beam 20", " \r  \nbeam 20")) == design_of(doublet)
+}
+
 test "comments are kept in order, in any encoding, without their Windows line ends" {
   bytes = concat([doublet, " # 5 ", [0xb5], "m\r\n#last"])
   expect read(bytes).comments == concat(["# Cemented doublet\n # 5 ", [0xb5], "m\n#last\n"])
