@@ -50,51 +50,48 @@ pub type Obstacle = another_file | changed_outside
 // The comments are those of the `current` file. A failure leaves every file as it was.
 pub fn save(name: Str, lens: Design, current: Frozen<File>?, may_replace: Bool) -> Outcome {
   // All that's ever written is text that has been read back as this lens.
-  claim never uses files except [put]
-  claim before put(file, _, allowed) {
-    allowed == may_replace and lens_file.read(file.bytes) returns again and again.design == lens
+  claim never uses files except [files.read, put]
+  claim before put(_, text, _, allowed) {
+    allowed == may_replace and lens_file.read(text) returns again and again.design == lens
   }
 
   contents = Contents { design: lens, comments: current?.contents.comments else [] }
   bytes = lens_file.write(contents) catch fault { fail Failure.text(fault) }
-  put(File { name, contents, bytes }, current, may_replace) catch e {
+  path = path_of(name)
+  before = plain_file_at(path) catch e { fail Failure.system(e.reason) }
+  file = File { name, contents, bytes }
+  obstacle = put(path, file.bytes, current, may_replace) catch e {
+    if has_landed(path, before, file.bytes) { return :saved_unsafely(file, e.reason) }
     fail Failure.system(e.reason)
   }
+
+  if obstacle is some(found) { :withheld(found) } else { :saved(file) }
 }
 
-fn put(take file: File, current: Frozen<File>?, may_replace: Bool) -> Outcome {
+// Returns none once the text is written.
+fn put(path: Path, text: [u8], current: Frozen<File>?, may_replace: Bool) -> Obstacle? {
   // Unless `may_replace`, it only makes a new file, or replaces one with the current file's bytes.
   claim never uses files except [files.read, io.save, io.save_new, Snapshot.replace_if_unchanged]
-  claim before io.save(_, bytes, _) { may_replace and bytes == (old file).bytes }
-  claim before io.save_new(_, bytes, _) { bytes == (old file).bytes }
+  claim before io.save(_, bytes, _) { may_replace and bytes == text }
+  claim before io.save_new(_, bytes, _) { bytes == text }
   claim before Snapshot.replace_if_unchanged(expected, _, bytes, _) {
-    current is some(known) and expected.bytes == known.bytes and bytes == (old file).bytes
+    current is some(known) and expected.bytes == known.bytes and bytes == text
   }
 
-  path = path_of(file.name)
-  before = plain_file_at(path)
-  {
-    if may_replace {
-      io.save(path, file.bytes)
-    } else if before is none {
-      io.save_new(path, file.bytes) catch io.Error { reason: :exists, .. } {
-        return :withheld(:another_file)
-      }
-    } else if current is some(known) and is_same_place(path_of(known.name), path) {
-      Snapshot { bytes: known.bytes }.replace_if_unchanged(
-        path, file.bytes,
-      ) catch io.Error { reason: :changed, .. } {
-        return :withheld(:changed_outside)
-      }
-    } else {
-      return :withheld(:another_file)
+  if may_replace {
+    io.save(path, text)
+  } else if not io.exists(path) {
+    io.save_new(path, text) catch io.Error { reason: :exists, .. } { return :another_file }
+  } else if current is some(known) and is_same_place(path_of(known.name), path) {
+    expected = Snapshot { bytes: known.bytes }
+    expected.replace_if_unchanged(path, text) catch io.Error { reason: :changed, .. } {
+      return :changed_outside
     }
-  } catch e {
-    if has_landed(path, before, file.bytes) { return :saved_unsafely(file, e.reason) }
-    fail e
+  } else {
+    return :another_file
   }
 
-  :saved(file)
+  none
 }
 
 // If that can't be told, the user is asked.
