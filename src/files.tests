@@ -426,3 +426,12 @@ test "files, names and warnings follow a plain model, whatever is done" (actions
     }
   }
 }
+
+test "a current file that has been deleted is made again, and no other is taken for it" {
+  Fs.write_file("copy.lens", doublet)
+  var program = start_with("doublet.lens")
+  _ = Fs.files.swap_remove("doublet.lens")
+  expect program.press(save_as("copy.lens")).contains("copy.lens exists.")
+  expect program.press("{escape}w\r").contains("Saved doublet.lens.")
+  expect text_in("doublet.lens").starts_with("# Cemented doublet\n")
+}
