@@ -1,7 +1,7 @@
 # Notes
 
 ## Open questions about the spec
-None.
+- Should rays that a rim cuts off count in finding the sharpest plane? The ticket doesn't say. They do, since otherwise narrowing a surface would move the sensor, against rule 10. So while rims cut off rays, the plane is that of the whole beams, and the rest may be sharper elsewhere. To stop a lens down and have the sensor follow, narrow the beam.
 
 ## Rules that must always hold
 1. The rays that arrive and the rays that are lost add up to the rays that were sent.
@@ -19,6 +19,8 @@ None.
 13. A lens from a file keeps every rule that an edited one does.
 14. A file is replaced only after I press `y`, unless it's the current file and nothing else has changed it.
 15. No verdict compares across `n` or `o`, even after undo or redo.
+16. While the last distance is marked `*`, the sensor is at the sharpest plane of the lens in the table, wherever it can be.
+17. A lens with no `*` has the figures that it had before there was an `f`.
 
 ## Other rules
 - The subject is at infinity, surfaces are spherical or flat, and the sensor is flat and has no edge.
@@ -43,18 +45,20 @@ None.
 - A green index that solves itself takes red and blue along by the same amount. If two indexes in range would do, it takes the nearer.
 - `g` skips a glass that the solving cell can't make up for, and is refused only if no other will do.
 - The sensor starts out following the focus. It stays put if there's no focus within 10 m behind the lens.
-- A new row has the glass of the row above, so it bends nothing until it's edited. It goes halfway to the next row, or up to 2 mm behind the last. If it would move a beam, cross a surface or cut off rays there, it's a copy of the row above, at a distance of 0.
+- The sharpest plane is found as if every row were as wide as it can be. A ray that wouldn't leave the last surface toward the sensor even then is left out, and so is the whole beam if that's its middle green ray. No ray's distance is capped at 10 mm, as it is in the score.
+- If no plane is sharper than another, as when only the ray along the axis gets through, a sensor that's marked `*` stays put.
+- A new row has the glass of the row above, so it bends nothing until it's edited. It goes halfway to the next row, or up to 2 mm behind the last. If it would move a beam or a sensor that's marked `*`, cross a surface or cut off rays there, it's a copy of the row above, at a distance of 0.
 - Deleting a row leaves the other surfaces where they were. If it was the stop, the row above becomes the stop, or else the new first row.
 - The table that's printed on leaving is rounded as on the screen.
 - `n` and `o` are each one step of undo, even if they bring the lens that was already there.
 - A file's 1 MB is 1,000,000 bytes. A link to a plain file counts as that file, and saving keeps the link.
 - `beam`, `field`, `focal` and `stop` are in lower case. A comment has a line to itself, may be indented, and may be in any encoding. A byte order mark is skipped.
 - `=` goes directly before a number, and never before a glass's name. So a glass whose green index solves is saved as three indexes.
-- `=` on the last distance is accepted even if there's no focus to follow. The sensor then stays where it's written.
+- `=` or `*` on the last distance is accepted even if there's no focus or plane to follow. The sensor then stays where it's written.
 - If something comes once too often, the line at fault is the later one. If a cell can't solve or can't deliver the length, it's that cell's line.
 - A file's name is taken as typed, from the folder that the program was started in, so `~` is no shorthand. The offered name is edited at its end. Enter does nothing while the name is empty.
 - The comments that are saved are those that the current file had when it was opened, under whatever name it's saved. Line ends are saved as LF.
 - The current file is the same under any spelling of its name, and counts as unchanged while it has the same bytes. Only a plain file is ever replaced.
 - If the disk fails only after the new file has taken its place, the lens counts as saved, with a warning that the disk may not keep it.
-- "unsaved" goes by the exact numbers and by which cells solve, so a difference that's too small for the table to show counts.
+- "unsaved" goes by the exact numbers and by which cells solve and how, so a difference that's too small for the table to show counts.
 - After "Not saved", any key but `q` does what it usually does, and the next `q` warns again. Saving doesn't quit.
