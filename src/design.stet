@@ -34,12 +34,10 @@ pub type Refusal =
 // The cell that solves itself, and the focal length that it keeps.
 pub data Hold { row: Size, column: Column, focal_length: F64 }
 
-pub type Design {
-  pub readonly lens: Lens,
-  pub readonly hold: Hold?,
-  // Whether the last distance solves itself, to keep the sensor at the focus.
-  pub readonly follows_focus: Bool,
-}
+// What puts the sensor where it is. Unless it's placed by hand, the last distance solves itself.
+pub type Sensor = by_hand | at_focus
+
+pub type Design { pub readonly lens: Lens, pub readonly hold: Hold?, pub readonly sensor: Sensor }
   claim if @hold is some(hold) { hold.row < @lens.surfaces.size }
   // While a cell solves itself, the lens has the focal length that was fixed, to a part in ten
   // million. This doesn't call the solver's own check, which could then be loosened unnoticed.
@@ -49,22 +47,22 @@ pub type Design {
       and (length - hold.focal_length).abs() <= hold.focal_length.abs() * 1e-7
   }
 
-pub fn Design.new(take lens: Lens, follows_focus: Bool = true) -> Design {
-  Design { lens: if follows_focus { focused(lens) } else { lens }, hold: none, follows_focus }
+pub fn Design.new(take lens: Lens, sensor: Sensor = :at_focus) -> Design {
+  Design { lens: with_sensor_placed(lens, sensor), hold: none, sensor }
 }
 
 // A design whose solving cells are chosen already. They're solved as they are after an edit.
-pub fn Design.holding(take lens: Lens, hold: Hold, follows_focus: Bool) -> Design {
+pub fn Design.holding(take lens: Lens, hold: Hold, sensor: Sensor) -> Design {
   require hold.row < lens.surfaces.size
   claim if succeeds {
-    identical(result.hold, some(hold)) and result.follows_focus == follows_focus
+    identical(result.hold, some(hold)) and result.sensor == sensor
   }
 
   _ = solve.cell(lens.surfaces, hold.row, hold.column, hold.focal_length) catch failure {
     fail if failure is :no_effect { Refusal.no_effect } else { Refusal.cannot_hold(hold) }
   }
 
-  settled(lens, hold, follows_focus)
+  settled(lens, hold, sensor)
 }
 
 pub fn can_be_fixed(focal_length: F64) -> Bool { 0.0 < focal_length.abs() <= paraxial.longest }
@@ -73,7 +71,7 @@ pub fn Design.sensor_cell(self) -> Cell { :surface(@lens.surfaces.size - 1, :dis
 
 pub fn Design.is_solving(self, cell: Cell) -> Bool {
   (@hold is some(hold) and cell == :surface(hold.row, hold.column))
-    or (@follows_focus and cell == @sensor_cell())
+    or (@sensor is not :by_hand and cell == @sensor_cell())
 }
 
 // Only a focal length can be none.
@@ -151,17 +149,20 @@ fn Design.with_value(self, cell: Cell, value: F64) -> Design {
       lens.surfaces[row] = lens.surfaces[row].with_value(column, value) else fail refusal
   }
 
-  settled(lens, hold, @follows_focus)
+  settled(lens, hold, @sensor)
 }
 
 // One cell keeps the focal length, so choosing another hands the job over to it.
 fn Design.with_solve_toggled(self, cell: Cell) -> Design {
-  if cell == @sensor_cell() { return settled(@lens, @hold, not @follows_focus) }
-  if @is_solving(cell) { return settled(@lens, none, @follows_focus) }
+  if cell == @sensor_cell() {
+    return settled(@lens, @hold, if @sensor is :by_hand { :at_focus } else { :by_hand })
+  }
+
+  if @is_solving(cell) { return settled(@lens, none, @sensor) }
   if cell is :focal_length { fail Refusal.is_focal_length(@hold) }
   :surface(row, column) = cell else fail Refusal.no_effect
   focal_length = @value(:focal_length) else fail Refusal.no_focal_length
-  settled(@lens, Hold { row, column, focal_length }, @follows_focus) catch :cannot_hold(_) {
+  settled(@lens, Hold { row, column, focal_length }, @sensor) catch :cannot_hold(_) {
     fail Refusal.no_effect
   }
 }
@@ -183,7 +184,7 @@ fn Design.with_row_edited(self, row: Size, change: RowEdit) -> Design {
     :make_stop => lens.stop = row
   }
 
-  settled(lens, hold, @follows_focus)
+  settled(lens, hold, @sensor)
 }
 
 // A new row changes nothing until it's edited. If it would move a beam, cross a surface or cut off
@@ -210,14 +211,14 @@ fn Design.with_next_glass(self, row: Size) -> Design {
   for glass in catalog.glasses_after(@lens.surfaces[row].glass) {
     var lens = @lens
     lens.surfaces[row].glass = glass
-    return settled(lens, @hold, @follows_focus) catch :cannot_hold(_) { continue }
+    return settled(lens, @hold, @sensor) catch :cannot_hold(_) { continue }
   }
 
   fail Refusal.cannot_hold(@hold else panic("only a solving cell refuses a glass"))
 }
 
 // Lets the solving cells make up for an edit.
-fn settled(take lens: Lens, hold: Hold?, follows_focus: Bool) -> Design {
+fn settled(take lens: Lens, hold: Hold?, sensor: Sensor) -> Design {
   if hold is some(held) {
     solved = solve.cell(lens.surfaces, held.row, held.column, held.focal_length) catch _ {
       fail Refusal.cannot_hold(held)
@@ -227,18 +228,27 @@ fn settled(take lens: Lens, hold: Hold?, follows_focus: Bool) -> Design {
   }
 
   // The focal length is checked last, on the lens exactly as it will be kept.
-  finished = if follows_focus { focused(lens) } else { lens }
+  finished = with_sensor_placed(lens, sensor)
   if hold is some(held) and not solve.has_focal_length(finished.surfaces, held.focal_length) {
     fail Refusal.cannot_hold(held)
   }
 
-  Design { lens: finished, hold, follows_focus }
+  Design { lens: finished, hold, sensor }
 }
 
-// Moves the sensor to the green focus. If there's none behind the lens, the sensor stays put.
-fn focused(take lens: Lens) -> Lens {
-  focus = paraxial.focus(lens.surfaces, :green) else return lens
-  distance = Distance.of(focus) else return lens
-  if distance >= 0.0 { lens.surfaces[lens.surfaces.size - 1].distance = distance }
+// If what the sensor follows isn't within its reach, it stays put.
+fn with_sensor_placed(take lens: Lens, sensor: Sensor) -> Lens {
+  target = match sensor {
+    :by_hand => none
+    :at_focus => within_reach(paraxial.focus(lens.surfaces, :green))
+  }
+
+  if target is some(distance) { lens.surfaces[lens.surfaces.size - 1].distance = distance }
   lens
+}
+
+// The sensor can follow a plane that's up to 10 m behind the lens.
+fn within_reach(plane: F64?) -> Distance? {
+  distance = try plane
+  if distance >= 0.0 { Distance.of(distance) } else { none }
 }

@@ -1,6 +1,6 @@
 // The text of a lens's file, which README.md describes. This module doesn't touch the disk.
 import ./catalog
-import ./design { Cell, Design, Hold }
+import ./design { Cell, Design, Hold, Sensor }
 import ./lens { FieldAngle, Lens }
 import ./paraxial
 import ./sheet
@@ -145,21 +145,21 @@ fn Draft.finished(self) -> Design {
   lens = @lens()
   last = lens.surfaces.size - 1
   keepers = @marks.filter(mark => not (mark.row == last and mark.column is :distance))
-  follows_focus = keepers.size < @marks.size
+  sensor: Sensor = if keepers.size < @marks.size { :at_focus } else { :by_hand }
   if keepers.get(1) is some(extra) {
     fail Fault { line: extra.line, problem: :second_solving_cell }
   }
 
   Mark { line, row, column } = keepers.first() else {
     if @focal is some(focal) { fail Fault { line: focal.line, problem: :nothing_solves } }
-    return Design.new(lens, follows_focus)
+    return Design.new(lens, sensor)
   }
 
   focal_length = @focal?.length
     else paraxial.focal_length(lens.surfaces)
     else fail Fault { line, problem: :no_focal_length }
   hold = Hold { row, column, focal_length }
-  Design.holding(lens, hold, follows_focus) catch reason {
+  Design.holding(lens, hold, sensor) catch reason {
     fail Fault {
       line,
       problem: if reason is :no_effect { :no_effect(column) } else { :cannot_hold(hold) },

@@ -12,13 +12,13 @@ test "a file's numbers go in their cells, and the marked cells are solved" {
   expect second.glass == Glass { red: 1.6666, green: 1.6727, blue: 1.6875 } and third.glass == air
   expect third.curvature.is_near(-0.011648, 5e-7) and third.distance.is_near(77.679, 5e-4)
   expect opened.hold == Hold { row: 2, column: :curvature, focal_length: 80.0 }
-  expect opened.follows_focus and comments == "# Cemented doublet\n".bytes
+  expect opened.sensor is :at_focus and comments == "# Cemented doublet\n".bytes
   expect (opened.lens.stop, opened.lens.beam, opened.lens.field) == (0, 20.0, 3.0)
 }
 
 test "opening gives what the same edits would" {
   plain = design_of(doublet.replace("focal 80\n", "").replace("=", ""))
-  expect plain.hold is none and not plain.follows_focus and plain.lens.surfaces[2].distance == 97.0
+  expect plain.hold is none and plain.sensor is :by_hand and plain.lens.surfaces[2].distance == 97.0
 
   held =
     plain.after(:toggle_solve(:surface(2, :curvature))).after(:toggle_solve(:surface(2, :distance)))
@@ -97,7 +97,7 @@ test "a lens with no focal length as written can be given one, but can't keep it
 
 test "a sensor with no focus to follow stays where it's written" {
   opened = design_of("beam 5\nfield 0\nstop -0.02 20 =50 BK7")
-  expect opened.follows_focus and opened.lens.surfaces[0].distance == 50.0
+  expect opened.sensor is :at_focus and opened.lens.surfaces[0].distance == 50.0
 }
 
 test "a file may have 2,000 rows and 1 MB, and no more" {

@@ -13,7 +13,7 @@ const how_to_fix = "To fix this, press s on a curvature, a distance or a green i
 
 pub fn hint(current: Design, cell: Cell) -> Text {
   if cell == current.sensor_cell() {
-    if current.follows_focus {
+    if current.sensor is :at_focus {
       return "The sensor follows the focus. Press s to place it yourself."
     }
 
