@@ -119,6 +119,19 @@ test "the model agrees about rays that just touch a sphere" {
   expect_same_as_model(Lens { surfaces, stop: 0, beam: 25.0, field: 10.0 })
 }
 
+test "the model agrees about the aim where two rays through the stop's center almost coincide" {
+  surfaces = [
+    Sketch { curvature: -109, width: 0, distance: 0, index: 7, is_air: false },
+    Sketch { curvature: 0, width: 0, distance: 0, index: 0, is_air: false },
+    Sketch { curvature: 0, width: 0, distance: 0, index: 0, is_air: false },
+    Sketch { curvature: 0, width: 0, distance: 48, index: 0, is_air: true },
+    Sketch { curvature: 16, width: 0, distance: 54, index: 128, is_air: false },
+    Sketch { curvature: -94, width: 0, distance: 73, index: 0, is_air: true },
+    Sketch { curvature: 0, width: 0, distance: 0, index: 0, is_air: false },
+  ].map(sketch => sketch.surface())
+  expect_same_as_model(Lens { surfaces, stop: 6, beam: 4.0, field: 43.0 })
+}
+
 test "any lens agrees with the plain model" (first: Sketch, rest: List<Sketch>, light: [u8; 3]) {
   lens = sketched(first, rest)
   expect_same_as_model(Lens {

@@ -108,11 +108,41 @@ fn side_of_stop(lens: Lens, angle: F64, height: F64) -> Side {
   }
 }
 
+// Rays can dip across the stop's center and back between two heights. So wherever one of these
+// heights comes nearer to it than both its neighbors, this adds the height at which the rays turn.
+fn with_turns(lens: Lens, angle: F64, heights: [F64]) -> List<F64> {
+  misses = heights.map(height => miss_at_stop(lens, angle, height))
+  var turns = List<F64>()
+  for at in 1..heights.size - 1 {
+    side = (1.0).copysign(misses[at])
+    if not (misses[at].abs() < side * misses[at - 1] and misses[at].abs() < side * misses[at + 1]) {
+      continue
+    }
+
+    var low = heights[at - 1], high = heights[at + 1]
+    for _ in 0..40 {
+      (first, second) = (low + (high - low) / 3.0, high - (high - low) / 3.0)
+      gain = miss_at_stop(lens, angle, first) - miss_at_stop(lens, angle, second)
+      if side * gain > 0.0 { low = first } else { high = second }
+    }
+
+    turns.push(low)
+  }
+
+  (heights + turns).sorted_by(height => height)
+}
+
+// It's NaN for a ray that doesn't get there.
+fn miss_at_stop(lens: Lens, angle: F64, height: F64) -> F64 {
+  if at_stop(lens, angle, height) is :met(y, _) { y } else { F64.nan() }
+}
+
 // The height of the ray that comes in at this angle and goes through the stop's center. Of several,
 // it's the one that slants least there. This tries heights up to 5 m from the axis, and closes in
 // on each place where the rays change sides.
 pub fn height_through_stop(lens: Lens, angle: F64) -> F64? {
-  heights = List.filled_by(1001, at => 5.0 * (F64(at - 500) * 0.0152).sinh())
+  heights =
+    with_turns(lens, angle, List.filled_by(1001, at => 5.0 * (F64(at - 500) * 0.0152).sinh()))
   sides = heights.map(height => side_of_stop(lens, angle, height))
   var found = List<(F64, F64)>()
   for at in 1..heights.size {
