@@ -21,7 +21,7 @@ pub const middle = Offset { x: 0.0, y: 0.0 }
 const rings = 4
 
 // One ray in the middle, and rings of 6, 12, 18 and 24 around it.
-const pattern: List<Offset> = ring_pattern()
+pub const pattern: List<Offset> = ring_pattern()
 
 fn ring_pattern() -> List<Offset> {
   var offsets: List<Offset> = [middle]

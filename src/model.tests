@@ -260,3 +260,49 @@ pub fn rest(lens: Lens) -> F64? {
 
   if count > 0 { (total / F64(count)).sqrt() } else { none }
 }
+
+// For each ray that leaves the lens when no rim is in its way, where it is from its beam's middle
+// green ray, 5 m and 10 m behind the lens.
+fn far_offsets(lens: Lens, lights: [Light]) -> List<(Triple, Triple)> {
+  var open = copy lens, planes = List<List<Triple>>()
+  for edit surface in open.surfaces { surface.width = 10_000.0 }
+  for distance in [5000.0, 10_000.0] {
+    open.surfaces[open.surfaces.size - 1].distance = distance
+    var offsets = List<Triple>()
+    for aim in lights {
+      light = Light { ..aim, lens: open }
+      :arrived(center_x, center_y) = light.shoot(:green, 0.0, 0.0) else continue
+      for fate in Color.all.flat_map(color => light.fates(color)) {
+        if fate is :arrived(x, y) { offsets.push([x - center_x, y - center_y, 0.0]) }
+      }
+    }
+
+    planes.push(offsets)
+  }
+
+  List.filled_by(planes[0].size, at => (planes[0][at], planes[1][at]))
+}
+
+// The sum of the rays' squared offsets, this far behind the lens.
+fn spread(offsets: [(Triple, Triple)], distance: F64) -> F64 {
+  var total = 0.0
+  for (near, far) in offsets {
+    offset = along(near, (distance - 5000.0) / 5000.0, along(far, -1.0, near))
+    total += dot(offset, offset)
+  }
+
+  total
+}
+
+// Closes in on the plane where the rays are tightest. It's none if that's over 10 m from the lens.
+pub fn sharpest_plane(lens: Lens, lights: [Light]) -> F64? {
+  offsets = far_offsets(lens, lights)
+  var low = -20_000.0, high = 20_000.0
+  for _ in 0..50 {
+    middle = (low + high) / 2.0
+    is_tighter_behind = spread(offsets, middle + 100.0) < spread(offsets, middle - 100.0)
+    if is_tighter_behind { low = middle } else { high = middle }
+  }
+
+  if low.abs() <= 10_000.0 { low } else { none }
+}

@@ -2,9 +2,11 @@
 
 // These ranges are far wider than any camera lens needs. They keep the arithmetic meaningful.
 pub type Curvature = F64 where -10.0 <= it <= 10.0
-pub type Width = F64 where 0.01 <= it <= 10_000.0
+pub type Width = F64 where 0.01 <= it <= widest
 pub type Distance = F64 where -10_000.0 <= it <= 10_000.0
 pub type Index = F64 where 1.0 <= it <= 10.0
+
+pub const widest = 10_000.0
 
 // Lengths that differ by less than this count as equal, so that rounding can't lose a ray that's
 // exactly on a rim, or make surfaces cross that only touch.

@@ -1,0 +1,67 @@
+// Finds the sharpest plane: where the root mean square distance of the rays from the middle green
+// ray of their beam is least.
+//
+// Behind the lens every ray is straight, so the sum of the squared distances is a parabola in the
+// plane's distance. Its lowest point gives the answer exactly, with no search.
+import ./beam { Offset, Source }
+import ./lens { Lens }
+import ./ray { Ray }
+import ./surface { Color, Surface, widest }
+
+// A ray that has left the lens. It's at (x, y) in the plane of the last surface's center, and its
+// slopes are how far it moves across for each mm along the axis.
+data Line { x: F64, y: F64, slope_x: F64, slope_y: F64 }
+
+// How far behind the last surface the plane is. It's negative if the beams only seem to come from
+// there, and none if no plane is sharper than another.
+pub fn plane(lens: Lens) -> F64? { tightest(opened_up(lens)) }
+
+// The rays that a rim cuts off count too, or narrowing a surface would move the sensor, and with it
+// the rays that still arrive. Where the sensor is now doesn't matter either.
+fn opened_up(lens: Lens) -> Lens {
+  surfaces = List.filled_by(lens.surfaces.size, row => Surface {
+    ..lens.surfaces[row],
+    width: widest,
+    distance: if row == lens.surfaces.size - 1 { 0.0 } else { lens.surfaces[row].distance },
+  })
+
+  Lens { ..lens, surfaces }
+}
+
+fn tightest(lens: Lens) -> F64? {
+  // At a distance d, the sum is a constant + 2 * linear * d + quadratic * d * d.
+  var linear = 0.0, quadratic = 0.0
+  for source in Source.all {
+    for gap in gaps(lens, source) {
+      linear += gap.x * gap.slope_x + gap.y * gap.slope_y
+      quadratic += gap.slope_x * gap.slope_x + gap.slope_y * gap.slope_y
+    }
+  }
+
+  distance = -linear / quadratic
+  if distance.is_finite() { distance } else { none }
+}
+
+// Each ray of a beam that leaves the lens, measured from the middle green one.
+fn gaps(lens: Lens, source: Source) -> List<Line> {
+  aimed = beam.aim(lens, source)
+  center = leaving(lens, aimed, :green, beam.middle) else return []
+  Color.all
+    .flat_map(color => beam.pattern.filter_map(offset => leaving(lens, aimed, color, offset)))
+    .map(line => Line {
+      x: line.x - center.x,
+      y: line.y - center.y,
+      slope_x: line.slope_x - center.slope_x,
+      slope_y: line.slope_y - center.slope_y,
+    })
+}
+
+// It's none for a ray that's lost wherever the sensor is.
+fn leaving(lens: Lens, aimed: Ray, color: Color, offset: Offset) -> Line? {
+  trail = beam.trail(lens, aimed, color, offset)
+  is_lost_inside = trail.fate is :lost(row, _) and row < lens.surfaces.size
+  if is_lost_inside or trail.heading.z <= 0.0 { return none }
+  exit = trail.points[lens.surfaces.size - 1]
+  (slope_x, slope_y) = (trail.heading.x / trail.heading.z, trail.heading.y / trail.heading.z)
+  Line { x: exit.x - exit.z * slope_x, y: exit.y - exit.z * slope_y, slope_x, slope_y }
+}
