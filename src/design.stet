@@ -5,13 +5,20 @@ import ./beam
 import ./catalog
 import ./lens { FieldAngle, Lens }
 import ./paraxial
+import ./sharpest
 import ./solve
 import ./surface { Column, Distance, Width }
 
 // The first three are above the table.
 pub type Cell = focal_length | beam | field | surface(row: Size, column: Column)
 
-pub type Edit = set(Cell, F64) | nudge(Cell, steps: Int) | toggle_solve(Cell) | row(Size, RowEdit)
+pub type Edit =
+  | set(Cell, F64)
+  | nudge(Cell, steps: Int)
+  | toggle_solve(Cell)
+  // Has the sensor follow the sharpest plane or, if it already does, the focus.
+  | toggle_sharpest
+  | row(Size, RowEdit)
 
 pub type RowEdit = add_after | remove | next_glass | make_stop
 
@@ -35,7 +42,7 @@ pub type Refusal =
 pub data Hold { row: Size, column: Column, focal_length: F64 }
 
 // What puts the sensor where it is. Unless it's placed by hand, the last distance solves itself.
-pub type Sensor = by_hand | at_focus
+pub type Sensor = by_hand | at_focus | at_sharpest
 
 pub type Design { pub readonly lens: Lens, pub readonly hold: Hold?, pub readonly sensor: Sensor }
   claim if @hold is some(hold) { hold.row < @lens.surfaces.size }
@@ -119,6 +126,8 @@ pub fn Design.after(self, change: Edit) -> Design {
       @with_value(cell, (value + F64(steps) * step_of(cell)).round_to(10))
     }
     :toggle_solve(cell) => @with_solve_toggled(cell)
+    :toggle_sharpest =>
+      settled(@lens, @hold, if @sensor is :at_sharpest { :at_focus } else { :at_sharpest })
     :row(row, row_edit) => @with_row_edited(row, row_edit)
   }
 }
@@ -241,10 +250,17 @@ fn with_sensor_placed(take lens: Lens, sensor: Sensor) -> Lens {
   target = match sensor {
     :by_hand => none
     :at_focus => within_reach(paraxial.focus(lens.surfaces, :green))
+    :at_sharpest => sharpest_distance(lens)
   }
 
   if target is some(distance) { lens.surfaces[lens.surfaces.size - 1].distance = distance }
   lens
+}
+
+// It's none unless both the focus and the sharpest plane are within reach.
+fn sharpest_distance(lens: Lens) -> Distance? {
+  _ = try within_reach(paraxial.focus(lens.surfaces, :green))
+  within_reach(sharpest.plane(lens))
 }
 
 // The sensor can follow a plane that's up to 10 m behind the lens.

@@ -309,3 +309,94 @@ test "a row isn't deleted if the gap that it leaves is out of range" {
   far = triplet().after(:set(:surface(1, :distance), 10_000.0))
   expect far.after(:row(2, :remove)) fails :out_of_range(_)
 }
+
+fn sensor_distance(current: Design) -> F64 {
+  current.lens.surfaces[current.lens.surfaces.size - 1].distance
+}
+
+test "the sensor goes between the sharpest plane, the focus and staying where it is" {
+  (sharp, cell) = (triplet().after(:toggle_sharpest), triplet().sensor_cell())
+  expect sharp.sensor is :at_sharpest and sensor_distance(sharp).is_near(42.225, 0.0005)
+  expect sharp.after(each(Edit.nudge(cell, 1), :set(cell, 40.0))) fails :is_solving
+  expect sharp.after(:toggle_sharpest) == triplet()
+
+  released = sharp.after(:toggle_solve(cell))
+  expect released.sensor is :by_hand and released.lens == sharp.lens
+  expect released.after(:toggle_solve(cell)) == triplet()
+  expect released.after(:toggle_sharpest) == sharp
+}
+
+test "the sensor stays put unless both the focus and the sharpest plane are within 10 m behind" {
+  // One face focuses three radii behind itself, and a wide or a slanting beam is tightest nearer.
+  far = Lens { surfaces: [face(1.0 / 3334.0, 1.0, 7.0, plain)], stop: 0, beam: 1.0, field: 10.0 }
+  near = Lens { ..far, surfaces: [face(1.0 / 3333.0, 1.0, 7.0, plain)] }
+  thick = Lens { ..far, surfaces: [face(0.1, 20.0, 29.9, plain), face(0.0, 20.0, 7.0)], beam: 10.0 }
+  (lens, has_focus, has_plane) = each(
+    (near, true, true),
+    (far, false, true),
+    (thick, true, false),
+    (
+      Lens { ..near, beam: 10_000.0, surfaces: [face(0.1, 1.0, 7.0, plain)], field: 0.0 },
+      true,
+      false,
+    ),
+    (Lens { ..far, surfaces: [face(-0.1, 20.0, 7.0, plain)] }, false, false),
+  )
+  plane = sharpest.plane(lens) else F64.nan()
+  expect (0.0 <= model.focus(lens.surfaces, :green) <= 10_000.0) == has_focus
+  expect (0.0 <= plane <= 10_000.0) == has_plane
+
+  sharp = Design.new(lens, :by_hand).after(:toggle_sharpest)
+  expect sharp.sensor is :at_sharpest
+  expect sensor_distance(sharp) == if has_focus and has_plane { plane } else { 7.0 }
+}
+
+test "every kind of edit takes the sensor to the new sharpest plane, at the same focal length" {
+  held = triplet().after(:toggle_solve(:surface(5, :curvature)))
+  sharp = held.after(:toggle_sharpest)
+  expect sharp.hold == held.hold and sharp.lens.surfaces[..5] == held.lens.surfaces[..5]
+  edited = sharp.after(
+    each(
+      Edit.nudge(:surface(0, :curvature), 10),
+      :nudge(:surface(1, :distance), 10),
+      :nudge(:surface(2, :blue), 10),
+      :set(:beam, 5.0),
+      :set(:field, 5.0),
+      :row(0, :next_glass),
+      :row(0, :make_stop),
+      :row(1, :remove),
+    )
+  )
+  lights = model.shares.map(share => model.aimed(edited.lens, share))
+  expect model.sharpest_plane(edited.lens, lights) is some(plane)
+    and sensor_distance(edited).is_near(plane, 0.0001)
+    and not sensor_distance(sharp).is_near(plane, 0.0001)
+  expect edited.sensor is :at_sharpest and has_length(edited, 50.0185)
+}
+
+// A lens with any row as its stop, whose sensor follows the sharpest plane.
+fn sharpened(first: Sketch, rest: [Sketch], light: [u8; 3]) -> Design {
+  lens = sketched(first, rest)
+  stop = Int(light[0]) % lens.surfaces.size
+  lit = Lens { ..lens, stop, beam: 4.0 + F64(light[1]) / 8.0, field: F64(light[2] % 60) }
+  Design.new(lit, :at_sharpest)
+}
+
+test "narrowing a row moves no ray and improves no score while the sensor is at the sharpest" (
+  first: Sketch,
+  rest: List<Sketch>,
+  light: [u8; 3],
+  narrowing: (u8, u8),
+) {
+  start = sharpened(first, rest, light)
+  row = Int(narrowing.0) % start.lens.surfaces.size
+  width = start.lens.surfaces[row].width / (1.0 + F64(narrowing.1) / 20.0)
+  narrower = start.after(:set(:surface(row, :width), width))
+  (before, after) = (analysis.of(start.lens), analysis.of(narrower.lens))
+  expect after.score >= before.score
+  for at, sent in after.beams {
+    for place, shot in sent.shots {
+      expect shot.fate is :lost(_, _) or shot == before.beams[at].shots[place]
+    }
+  }
+}
