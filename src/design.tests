@@ -400,3 +400,26 @@ test "narrowing a row moves no ray and improves no score while the sensor is at 
     }
   }
 }
+
+fn expect_new_row_is_idle(start: Design, row: Size) {
+  longer = start.after(:row(row, :add_after))
+  (before, after) = (analysis.of(start.lens), analysis.of(longer.lens))
+  expect after.tally.lost() == before.tally.lost() and (after.score - before.score).abs() <= 1
+  expect longer.sensor is :at_sharpest
+}
+
+test "a new row doesn't move the sharpest plane by stopping rays that were already lost" {
+  first = Sketch { curvature: 0, width: 0, distance: 0, index: 0, is_air: false }
+  last = Sketch { curvature: 123, width: 182, distance: 0, index: 1, is_air: false }
+  expect_new_row_is_idle(sharpened(first, [last], [0, 90, 20]), row: 1)
+}
+
+test "a new row changes no figure of any lens whose sensor is at the sharpest plane" (
+  first: Sketch,
+  rest: List<Sketch>,
+  light: [u8; 3],
+  row: u8,
+) {
+  start = sharpened(first, rest, light)
+  expect_new_row_is_idle(start, Int(row) % start.lens.surfaces.size)
+}
