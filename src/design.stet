@@ -81,6 +81,12 @@ pub fn Design.is_solving(self, cell: Cell) -> Bool {
     or (@sensor is not :by_hand and cell == @sensor_cell())
 }
 
+// What goes before the cell's number, in the table and in a file.
+pub fn Design.mark(self, cell: Cell) -> Str {
+  if @sensor is :at_sharpest and cell == @sensor_cell() { return "*" }
+  if @is_solving(cell) { "=" } else { "" }
+}
+
 // Only a focal length can be none.
 pub fn Design.value(self, cell: Cell) -> F64? {
   match cell {

@@ -5,7 +5,7 @@ import ./app { App }
 import ./catalog
 import ./design { Design }
 import ./disk
-import ./helpers { doublet }
+import ./helpers { doublet, sharp_doublet }
 import ./view
 
 fn folder_with_doublet() -> FakeDisk {
@@ -196,7 +196,7 @@ test "w saves the exact numbers, and that file becomes the current one" {
 
 // Without what's said about the last key.
 fn lens_on(screen: Str) -> List<Text> {
-  screen.lines()[..22].map(line => Text(line.cut_text("  ▲").0.trim_end()))
+  screen.lines()[..22].map(line => Text(line.cut_text("  ▲").0.cut_text("  ▼").0.trim_end()))
 }
 
 test "a saved lens opens as it was, and is saved again as the same bytes" {
@@ -210,6 +210,28 @@ test "a saved lens opens as it was, and is saved again as the same bytes" {
   _ = later.press(save_as("b.lens"))
   expect text_in("b.lens") == text_in("a.lens")
   expect blur_line(later.press("\{")).starts_with("score 21.4 µm")
+}
+
+test "a file's * follows the sharpest plane, and is saved" {
+  Fs.write_file("sharp.lens", sharp_doublet)
+  var program = start_with("sharp.lens")
+  screen = program.press("")
+  expect screen.contains("25.00 *  76.481") and blur_line(screen) == "score 48.4 µm"
+
+  saved = program.press("}w\r")
+  expect saved.contains("25.00 *  76.437") and blur_line(saved).starts_with("score 42.2 µm")
+  var later = start_with("sharp.lens")
+  expect lens_on(later.press("")) == lens_on(saved) and saved.contains("3 =-0.010873")
+}
+
+test "a file with * out of place is refused with its line" {
+  (before, after, reason) = each(
+    ("2.5", "*2.5", "line 5: only the last distance can be marked *."),
+    ("=1/-128.2", "*1/-128.2", "line 6: only the last distance can be marked *."),
+    ("*97", "=*97", "line 6: \"=*97\" isn't a number."),
+  )
+  Fs.write_file("bad.lens", sharp_doublet.replace(before, after))
+  expect_refused("bad.lens", reason)
 }
 
 test "saving leaves the verdict, undo and redo as they were" {

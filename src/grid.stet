@@ -50,8 +50,7 @@ fn surface_line(app: App, row: Size, line: sheet.Line, columns: Size) {
   var runs: List<Run> = [Run { text: line.label }]
   for column in Column.all {
     cell: Cell = :surface(row, column)
-    mark = if app.now.design.is_solving(cell) { " =" } else { "  " }
-    runs.push(Run { text: mark, style: solving })
+    runs.push(Run { text: app.now.design.mark(cell).pad_start(2), style: solving })
     runs.push(cell_run(app, cell, line.cells[Int(column)]))
   }
 

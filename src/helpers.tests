@@ -17,6 +17,16 @@ pub const doublet = """
 
   """
 
+pub const sharp_doublet = """
+  beam 20
+  field 3
+  focal 80
+  stop 1/62.8 25 4 BK7
+  1/-45.7 25 2.5 SF5
+  =1/-128.2 25 *97 air
+
+  """
+
 pub fn face(curvature: Curvature, width: Width, distance: Distance, glass: Glass = air) -> Surface {
   Surface { curvature, width, distance, glass }
 }

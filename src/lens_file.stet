@@ -29,6 +29,8 @@ pub type Problem =
   // `focal` is given, with no cell to keep it.
   | nothing_solves
   | second_solving_cell
+  // A cell other than the last distance is marked *.
+  | misplaced_star
   | no_focal_length
   | no_effect(Column)
   | cannot_hold(Hold)
@@ -37,8 +39,8 @@ pub type Problem =
 
 pub type Keyword = beam | field | focal | stop
 
-// A cell that's marked with =.
-type Mark { line: Int, row: Size, column: Column }
+// A cell that's marked with = or *.
+type Mark { line: Int, row: Size, column: Column, is_star: Bool }
 
 type Focal { line: Int, length: F64 }
 
@@ -121,8 +123,12 @@ fn Draft.add_row(edit self, line: Int, words: [Str]) {
 
   for at, word in numbers {
     column = Column.all[at]
-    if word.starts_with("=") { @marks.push(Mark { line, row, column }) }
-    value = sheet.parse_number(word.trim_prefix("=")) else fail Problem.not_a_number(word)
+    unmarked = word.strip_prefix("=") else word.strip_prefix("*")
+    if unmarked is not none {
+      @marks.push(Mark { line, row, column, is_star: word.starts_with("*") })
+    }
+
+    value = sheet.parse_number(unmarked else word) else fail Problem.not_a_number(word)
     surface =
       surface.with_value(column, value) else fail Problem.out_of_range(:surface(row, column))
   }
@@ -140,17 +146,26 @@ fn Draft.lens(self) -> Lens {
   }
 }
 
-// The last distance follows the focus if it's marked, and one other cell may keep the focal length.
+// The last distance places the sensor if it's marked, and one other cell may keep the focal length.
 fn Draft.finished(self) -> Design {
   lens = @lens()
   last = lens.surfaces.size - 1
-  keepers = @marks.filter(mark => not (mark.row == last and mark.column is :distance))
-  sensor: Sensor = if keepers.size < @marks.size { :at_focus } else { :by_hand }
+  var sensor = Sensor.by_hand, keepers = List<Mark>()
+  for mark in @marks {
+    if mark.row == last and mark.column is :distance {
+      sensor = if mark.is_star { :at_sharpest } else { :at_focus }
+    } else if mark.is_star {
+      fail Fault { line: mark.line, problem: :misplaced_star }
+    } else {
+      keepers.push(mark)
+    }
+  }
+
   if keepers.get(1) is some(extra) {
     fail Fault { line: extra.line, problem: :second_solving_cell }
   }
 
-  Mark { line, row, column } = keepers.first() else {
+  Mark { line, row, column, .. } = keepers.first() else {
     if @focal is some(focal) { fail Fault { line: focal.line, problem: :nothing_solves } }
     return Design.new(lens, sensor)
   }
@@ -191,10 +206,7 @@ fn text_of(current: Design) -> Text {
 
 fn row_words(current: Design, row: Size) -> List<Text> {
   surface = current.lens.surfaces[row]
-  numbers = Column.all.map(column => {
-    mark = if current.is_solving(:surface(row, column)) { "=" } else { "" }
-    "{mark}{surface.get(column)}"
-  })
+  numbers = Column.all.map(column => "{current.mark(:surface(row, column))}{surface.get(column)}")
 
   // The table also names a glass that's only close to a real one, and a name can't take a mark.
   if catalog.material_of(surface.glass) is some(material)

@@ -1,6 +1,6 @@
 import ./analysis
 import ./design { Edit, RowEdit }
-import ./helpers { Sketch, doublet, face, sketched }
+import ./helpers { Sketch, doublet, face, sharp_doublet, sketched }
 import ./surface { Glass, air }
 
 fn design_of(text: Str) -> Design { read(text).design }
@@ -89,6 +89,32 @@ test "a file that breaks a rule is refused, with the line at fault" {
   expect read(doublet.replace(before, after)) fails fault and fault == Fault { line, problem }
 }
 
+test "a last distance that's marked * follows the sharpest plane, and is written with its mark" {
+  opened = design_of(sharp_doublet)
+  expect opened == design_of(doublet).after(:toggle_sharpest)
+  expect written(opened).contains(" 25 *76.48")
+  expect design_of(sharp_doublet.replace("focal 80\n", "").replace("=", "")).sensor is :at_sharpest
+}
+
+test "* anywhere else gets the file refused at that line" {
+  cases: List<(Str, Str, Int, Problem)> = [
+    ("2.5", "*2.5", 5, :misplaced_star),
+    ("=1/-128.2", "*1/-128.2", 6, :misplaced_star),
+    ("25 *97", "*25 97", 6, :misplaced_star),
+    ("air", "1 *1 1", 6, :misplaced_star),
+    ("air", "air\n0 25 50 air", 6, :misplaced_star),
+    ("*97", "=*97", 6, :not_a_number("=*97")),
+    ("*97", "*=97", 6, :not_a_number("*=97")),
+    ("*97", "**97", 6, :not_a_number("**97")),
+    ("*97", "97*", 6, :not_a_number("97*")),
+    ("*97", "* 97", 6, :not_a_row),
+    ("SF5", "*SF5", 5, :unknown_glass("*SF5")),
+    ("focal 80", "focal *80", 3, :not_a_number("*80")),
+  ]
+  (before, after, line, problem) = cases[each(0..cases.size)]
+  expect read(sharp_doublet.replace(before, after)) fails fault and fault == Fault { line, problem }
+}
+
 test "a lens with no focal length as written can be given one, but can't keep its own" {
   window = "beam 5\nfield 0\nstop =0 20 4 BK7\n0 20 =50 air\n"
   expect read(window) fails Fault { line: some(3), problem: :no_focal_length }
@@ -96,8 +122,9 @@ test "a lens with no focal length as written can be given one, but can't keep it
 }
 
 test "a sensor with no focus to follow stays where it's written" {
-  opened = design_of("beam 5\nfield 0\nstop -0.02 20 =50 BK7")
-  expect opened.sensor is :at_focus and opened.lens.surfaces[0].distance == 50.0
+  (mark, sensor) = each(("=", Sensor.at_focus), ("*", :at_sharpest))
+  opened = design_of("beam 5\nfield 0\nstop -0.02 20 {mark}50 BK7")
+  expect opened.sensor == sensor and opened.lens.surfaces[0].distance == 50.0
 }
 
 test "a file may have 2,000 rows and 1 MB, and no more" {
@@ -180,11 +207,13 @@ test "whatever edits made a lens, it opens as the same one, with the same figure
   changes: Changes,
 ) {
   held = edited(Design.new(sketched(first, rest)), [(solving.0, :solve(solving.1))])
-  expect_round_trip(edited(held, changes))
+  expect_round_trip(
+    edited(if each(false, true) { held.after(:toggle_sharpest) } else { held }, changes)
+  )
 }
 
 test "so does each sample, whichever cell solves" {
-  sample = Design.new(each(catalog.Sample.all).lens())
+  sample = Design.new(each(catalog.Sample.all).lens(), each(Sensor.at_focus, :at_sharpest))
   row = u8(each(0..sample.lens.surfaces.size))
   column = each(Column.curvature, :distance, :green)
   expect_round_trip(edited(sample, [(row, :solve(column)), (row + 1, :nudge(:curvature, 10))]))
@@ -200,7 +229,7 @@ test "minus zero is written as 0, which changes no figure" {
 
 const stray_words = [
   "", "=", "#", "\n", "\r", "stop", "focal", "air", "SF6", "0", "=0", "=1", "=10", "-10", "10000",
-  "=-10000", "1e-300", "1/0", "1e7", "é",
+  "=-10000", "1e-300", "1/0", "1e7", "é", "*", "*1",
 ]
 
 test "a damaged file is refused at one of its lines, or else opens and can be saved" (

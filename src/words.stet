@@ -109,6 +109,7 @@ fn problem_text(problem: Problem) -> Text {
     :missing(keyword) => "{keyword.name} is missing"
     :nothing_solves => "focal needs a cell that's marked = to keep it"
     :second_solving_cell => "only one cell can be marked = to keep the focal length"
+    :misplaced_star => "only the last distance can be marked *"
     :no_focal_length => "the lens has no focal length for the marked cell to keep"
     :no_effect(column) =>
       "the {column_name(column)} can't solve, since it doesn't change the focal length"
