@@ -1,4 +1,14 @@
-type Action = bend | widen_field | add_row | toggle_hold | refused | no_change | undo | redo
+type Action =
+  | bend
+  | widen_field
+  | add_row
+  | toggle_hold
+  | sharpen
+  | refused
+  | no_change
+  | undo
+  | redo
+
 type Actions = List<Action> where it.size <= 12
 
 test "undo and redo move along a plain list of designs" (actions: Actions) {
@@ -9,6 +19,7 @@ test "undo and redo move along a plain list of designs" (actions: Actions) {
       :widen_field => :nudge(:field, 1)
       :add_row => :row(3, :add_after)
       :toggle_hold => :toggle_solve(:surface(2, :curvature))
+      :sharpen => :toggle_sharpest
       :refused => :set(:beam, 0.0)
       :no_change => :set(:beam, 10.0)
       :undo | :redo => none
@@ -25,7 +36,7 @@ test "undo and redo move along a plain list of designs" (actions: Actions) {
         at = min(at + 1, designs.size - 1)
       }
       :refused | :no_change => {}
-      :bend | :widen_field | :add_row | :toggle_hold => {
+      :bend | :widen_field | :add_row | :toggle_hold | :sharpen => {
         designs.truncate(at + 1)
         designs.push(designs[at].after(change else panic("it's an edit")))
         at += 1

@@ -60,6 +60,7 @@ fn command(edit app: App, char: Char) {
     '{' => app.nudge(-10)
     '}' => app.nudge(10)
     's' => _ = app.apply(:toggle_solve(app.cursor))
+    'f' => _ = app.apply(:toggle_sharpest)
     'a' => app.edit_row(:add_after)
     'd' => app.edit_row(:remove)
     'g' => app.edit_row(:next_glass)

@@ -7,6 +7,7 @@ import ./helpers { dots_in }
 import ./lens { Lens }
 import ./paraxial
 import ./ray { Loss }
+import ./sharpest
 import ./sheet { fixed }
 import ./surface { Column }
 
@@ -193,6 +194,69 @@ test "s on the focal length says how to fix it, or how to release it" {
   expect screen.contains("50.019 mm fixed") and screen.contains("2 =-0.002295")
 }
 
+// The last distance with its mark, and the score, as in "* 42.225, 13.9 µm".
+fn sensor_after(keys: Str) -> Text {
+  screen = screen_after(keys)
+  bottom = screen_after(keys + down.repeat(11)).cut_text("╭").0.trim_end()
+  (_, row) = bottom.cut_last('\n')
+  words = (row else panic("the table has rows")).cut_text("  1.0000").0.words().list()
+  mark = words[words.size - 2]
+  blur = words_of(screen, "Blur")
+  "{if mark is "=" | "*" { "{mark} " } else { "" }}{words[words.size - 1]}, {blur[2]} {blur[3]}"
+}
+
+test "f has the sensor follow the sharpest plane, as an edit with a verdict and a step of undo" {
+  screen = screen_after("f")
+  expect sensor_after("f") == "* 42.225, 13.9 µm" and screen.contains("unsaved")
+  expect screen.contains("score 13.9 µm  ▼ better, was 21.4 µm")
+  expect screen.contains("focus 0.207 mm behind the sensor")
+  expect screen_after("f{down}]").contains("score 14.7 µm  ▲ worse")
+  expect sensor_after("f{down}]uu") == "= 42.432, 21.4 µm"
+  expect not screen_after("f{down}]uu").contains("unsaved")
+}
+
+test "each sample has its sharpest plane, and starts out following the focus" {
+  expect sensor_after("nf") == "* 96.941, 73.3 µm"
+  expect sensor_after("nnf") == "* 96.955, 13.8 µm"
+  expect sensor_after("nnnf") == "* 57.307, 10.3 µm"
+  count = each(1..5)
+  expect sensor_after("fn".repeat(count)) == sensor_after("n".repeat(count))
+  expect sensor_after("fn".repeat(count)).starts_with("=")
+}
+
+test "f works above the table, and the sensor follows the beam and the field" {
+  narrower = "nn{up}{right}f10\r"
+  expect sensor_after(narrower) == "* 97.026, 6.9 µm"
+  expect sensor_after("{narrower}{right}0\r") == "* 97.204, 1.9 µm"
+}
+
+test "a fixed focal length stays fixed, and f again goes back to the focus" {
+  bent = "n{down}sf{up}{"}".repeat(7)}"
+  expect sensor_after(bent) == "* 96.463, 57.3 µm"
+  expect sensor_after("{bent}f") == "= 97.674, 112.2 µm"
+  expect screen_after(bent + each("", "f")).contains("Focal length 99.955 mm fixed")
+}
+
+test "a distance that's marked * can't be edited until s releases it" {
+  (there, back) = ("{down}{down}{right}{right}", "{up}{up}{left}{left}")
+  expect screen_after("nnf{there}{each("]", "90\r")}").contains("Refused: that cell solves itself")
+  released = "nnf{there}]s"
+  expect sensor_after(released) == "96.955, 13.8 µm"
+  expect sensor_after("{released}{back}}") == "96.955, 417.4 µm"
+  expect sensor_after("{released}{back}}f") == "* 91.928, 14.8 µm"
+  expect sensor_after("{released}{back}}f{there}ss") == "= 92.296, 33.9 µm"
+}
+
+test "with no focus behind the lens, the sensor stays put and keeps its *" {
+  expect screen_after("nf-0.02\r").contains("Focal length -193.684 mm")
+  expect sensor_after("nf-0.02\r").starts_with("* 96.941,")
+  expect sensor_after("nf-0.02\r0.009744\r") == sensor_after("nf")
+}
+
+test "narrowing the stop leaves the sensor at the sharpest plane of the whole beams" {
+  expect sensor_after("f" + set_width(4, "6")) == "* 42.225, 6.273 mm"
+}
+
 test "a glass that's solved back to what it was has its name again" {
   keys = "{right.repeat(4)}s{down}{left.repeat(4)}]["
   expect screen_after(keys).contains("1.6173 =1.6204  1.6276  SK16")
@@ -271,6 +335,7 @@ const moves = [
   right,
   "s",
   "s",
+  "f",
   "[",
   "]",
   "\{",
@@ -298,6 +363,14 @@ fn Step.keys(self) -> Text {
   }
 }
 
+fn expect_sensor_at_sharpest(lens: Lens) {
+  (some(focus), some(plane)) =
+    (paraxial.focus(lens.surfaces, :green), sharpest.plane(lens)) else return
+  if 0.0 <= focus <= 10_000.0 and 0.0 <= plane <= 10_000.0 {
+    expect lens.surfaces.last()?.distance == plane
+  }
+}
+
 test "the rules hold on the screen, whatever is typed" (steps: List<Step>) {
   var app = App.new(), session = ui.Session.new((80, 24))
   for step in steps.first_items(40) {
@@ -322,6 +395,8 @@ test "the rules hold on the screen, whatever is typed" (steps: List<Step>) {
         and length.is_near(hold.focal_length, hold.focal_length.abs() * 1e-7)
         and screen.contains("focal length {fixed(length, 3)} mm")
     }
+
+    if screen.contains("*") { expect_sensor_at_sharpest(lens) }
   }
 }
 
@@ -350,7 +425,7 @@ fn shows_length(number: Str, unit: Str, length: F64) -> Bool {
 // The words of the screen's first line that begins with this one, without a solving cell's marks.
 fn words_of(screen: Str, first: Str) -> List<Text> {
   for line in screen.lines() {
-    unmarked = line.replace("=", " ").replace(" fixed", "")
+    unmarked = line.replace("=", " ").replace("*", " ").replace(" fixed", "")
     words = unmarked.words().map(word => Text(word))
     if words.first() == first { return words }
   }
@@ -439,7 +514,7 @@ test "the figures that are read off the screen are the lens's" (steps: FewSteps)
 test "so are those of each sample, and of a lens that both misses and reflects" {
   thick_and_steep = "n0\r{right}{right}20\r{down}{left}{left}-1/13\r{right}19\r"
   expect screen_after(thick_and_steep, (100, 24)).contains("air   207 miss, 9 reflect")
-  expect_lens_shown([each("", "n", "nn", "nnn", "{down}s{up}}", thick_and_steep)])
+  expect_lens_shown([each("", "n", "nn", "nnn", "f", "{down}s{up}}", thick_and_steep)])
 }
 
 // The words that have a digit, on each line down to the table's last.
