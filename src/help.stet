@@ -5,7 +5,9 @@ const page = """
   arrows   move. Above the table are the focal length, beam and field
   0-9 . -  type a number, or a fraction such as 1/50, and then Enter
   [ ]      nudge the cell down or up. \{ and } take ten steps
-  s        let the cell solve itself (=), or release it
+  s        let the cell solve itself (=), or release it. A curvature, distance
+           or green index keeps the focal length; the last distance, the focus
+  f        have the sensor follow the sharpest plane (*), or the focus again
   g        try the next glass          t    make this row the stop
   a d      add or delete a row         u U  undo or redo
   n        load the next sample lens   q    quit, and print the table
@@ -14,9 +16,6 @@ const page = """
 
   Light comes from the left. Each row is a surface, and the glass behind it.
   Three beams are aimed at the stop, each with 61 rays in each of 3 colors.
-
-  A curvature, a distance or a green index that solves itself keeps the
-  focal length fixed. The last distance keeps the sensor at the focus.
 
   The blur score is how far rays land from the middle ray of their beam, as
   a root mean square. A lost ray counts as 10 mm, the most that any can.

@@ -292,7 +292,8 @@ test "n goes through the sample lenses, and undo brings the user's own lens back
 
 test "the help fits a small terminal, and the key that closes it does nothing else" {
   expect screen_after("?").contains("so any tint is a color fringe.")
-  expect screen_after("?", (80, each(24, 28, 29))).contains("q has to be pressed twice.")
+  expect screen_after("?", (80, each(24, 27, 28, 29))).contains("q has to be pressed twice.")
+  expect screen_after("?").contains("f        have the sensor follow the sharpest plane (*)")
   expect screen_after("?d") == screen_after("")
 }
 
@@ -613,4 +614,13 @@ test "a table that's scrolled keeps the cursor, the marks and the faults on thei
 test "the hint gives a curvature's radius" {
   expect screen_after("-1/40\r").contains("this is a radius of -40.00 mm")
   expect screen_after("0\r").contains("this is flat")
+}
+
+test "the last distance's hint says on one line what f and s would do" {
+  (keys, hint) = each(
+    ("", "The sensor follows the focus. Press f for the sharpest plane, s to release it."),
+    ("f", "The sensor follows the sharpest plane. Press f for the focus, s to release it."),
+    ("fs", "The distance to the sensor, in mm. s follows the focus, f the sharpest plane."),
+  )
+  expect screen_after("{down.repeat(5)}{right}{right}{keys}").contains(hint)
 }

@@ -13,11 +13,12 @@ const how_to_fix = "To fix this, press s on a curvature, a distance or a green i
 
 pub fn hint(current: Design, cell: Cell) -> Text {
   if cell == current.sensor_cell() {
-    if current.sensor is :at_focus {
-      return "The sensor follows the focus. Press s to place it yourself."
+    return match current.sensor {
+      :by_hand => "The distance to the sensor, in mm. s follows the focus, f the sharpest plane."
+      :at_focus => "The sensor follows the focus. Press f for the sharpest plane, s to release it."
+      :at_sharpest =>
+        "The sensor follows the sharpest plane. Press f for the focus, s to release it."
     }
-
-    return "The distance to the sensor, in mm. Press s to have it follow the focus."
   }
 
   if current.is_solving(cell) { return "This cell solves itself. Press s to release it." }
