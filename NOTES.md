@@ -1,7 +1,8 @@
 # Notes
 
 ## Open questions about the spec
-- Should rays that a rim cuts off count in finding the sharpest plane? The ticket doesn't say. They do, since otherwise narrowing a surface would move the sensor, against rule 10. So while rims cut off rays, the plane is that of the whole beams, and the rest may be sharper elsewhere. To stop a lens down and have the sensor follow, narrow the beam.
+- Should rays that are cut off count in finding the sharpest plane? The ticket doesn't say. They do, since otherwise cutting them off would move the sensor, against rules 3 and 10. So while rims cut off rays, the plane is that of the whole beams, and the rest may be sharper elsewhere. To stop a lens down and have the sensor follow, narrow the beam.
+- A ray that reflects, or misses a surface that would bend it, has no path and can't count. So under `*`, an edit that bends a stray ray until it's lost can let the sensor jump to a plane with a lower score. The verdict is then "more lost", as for any edit that changes the other rays too. Is that enough for rule 3?
 
 ## Rules that must always hold
 1. The rays that arrive and the rays that are lost add up to the rays that were sent.
@@ -45,9 +46,9 @@
 - A green index that solves itself takes red and blue along by the same amount. If two indexes in range would do, it takes the nearer.
 - `g` skips a glass that the solving cell can't make up for, and is refused only if no other will do.
 - The sensor starts out following the focus. It stays put if there's no focus within 10 m behind the lens.
-- The sharpest plane is found as if every row were as wide as it can be. A ray that wouldn't leave the last surface toward the sensor even then is left out, and so is the whole beam if that's its middle green ray. No ray's distance is capped at 10 mm, as it is in the score.
+- In finding the sharpest plane, a ray isn't stopped by a rim, by a row that has the same index on both sides, by the sensor, or by surfaces that cross before it has been bent. One that's lost even so is left out, and so is the whole beam if that's its middle green ray. No ray's distance is capped at 10 mm, as it is in the score.
 - If no plane is sharper than another, as when only the ray along the axis gets through, a sensor that's marked `*` stays put.
-- A new row has the glass of the row above, so it bends nothing until it's edited. It goes halfway to the next row, or up to 2 mm behind the last. If it would move a beam or a sensor that's marked `*`, cross a surface or cut off rays there, it's a copy of the row above, at a distance of 0.
+- A new row has the glass of the row above, so it bends nothing until it's edited. It goes halfway to the next row, or up to 2 mm behind the last. If it would move a beam, cross a surface or cut off rays there, it's a copy of the row above, at a distance of 0.
 - Deleting a row leaves the other surfaces where they were. If it was the stop, the row above becomes the stop, or else the new first row.
 - The table that's printed on leaving is rounded as on the screen.
 - `n` and `o` are each one step of undo, even if they bring the lens that was already there.

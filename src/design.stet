@@ -186,7 +186,7 @@ fn Design.with_row_edited(self, row: Size, change: RowEdit) -> Design {
   var lens = @lens, hold = @hold
   match change {
     :add_after => {
-      lens = with_idle_row(lens, row, @sensor)
+      lens = with_idle_row(lens, row)
       if edit hold is some(held) and held.row > row { held.row += 1 }
     }
     :remove => {
@@ -202,9 +202,9 @@ fn Design.with_row_edited(self, row: Size, change: RowEdit) -> Design {
   settled(lens, hold, @sensor)
 }
 
-// A new row changes nothing until it's edited. If it would move a beam or the sharpest plane, cross
-// a surface or cut off rays in its usual place, it lies on the row above.
-fn with_idle_row(lens: Lens, row: Size, sensor: Sensor) -> Lens {
+// A new row changes nothing until it's edited. If it would move a beam, cross a surface or cut off
+// rays in its usual place, it lies on the row above.
+fn with_idle_row(lens: Lens, row: Size) -> Lens {
   require row < lens.surfaces.size
   claim result.surfaces.size == lens.surfaces.size + 1
 
@@ -213,10 +213,7 @@ fn with_idle_row(lens: Lens, row: Size, sensor: Sensor) -> Lens {
   moves_beam = found.beams.any(sent => not sent.has_aim(beam.aim(lens, sent.source)))
   lost = found.tally.lost()
   cuts_off_rays = lost > 0 and lost > analysis.of(lens).tally.lost()
-  moves_sensor = sensor is :at_sharpest
-    and sharpest_distance(spaced) is some(distance)
-    and not distance.is_near(spaced.surfaces[spaced.surfaces.size - 1].distance, 1e-6)
-  if moves_beam or moves_sensor or cuts_off_rays or found.crossings[row + 1] is not none {
+  if moves_beam or cuts_off_rays or found.crossings[row + 1] is not none {
     return lens.with_row_repeated(row)
   }
 

@@ -368,7 +368,7 @@ test "every kind of edit takes the sensor to the new sharpest plane, at the same
     )
   )
   lights = model.shares.map(share => model.aimed(edited.lens, share))
-  expect model.sharpest_plane(edited.lens, lights) is some(plane)
+  expect model.sharpest_plane(lights) is some(plane)
     and sensor_distance(edited).is_near(plane, 0.0001)
     and not sensor_distance(sharp).is_near(plane, 0.0001)
   expect edited.sensor is :at_sharpest and has_length(edited, 50.0185)
@@ -422,4 +422,43 @@ test "a new row changes no figure of any lens whose sensor is at the sharpest pl
 ) {
   start = sharpened(first, rest, light)
   expect_new_row_is_idle(start, Int(row) % start.lens.surfaces.size)
+}
+
+fn expect_no_gain(start: Design, change: Edit) {
+  edited = start.after(change)
+  expect sensor_distance(edited).is_near(sensor_distance(start), 1e-6)
+  (before, after) = (analysis.of(start.lens), analysis.of(edited.lens))
+  expect after.tally.lost() > before.tally.lost() and after.score >= before.score
+}
+
+test "losing rays at a row that bends nothing doesn't move the sensor to a better score" {
+  first = Sketch { curvature: 65, width: 0, distance: 16, index: 113, is_air: false }
+  rest = [
+    Sketch { curvature: -43, width: 0, distance: 35, index: 0, is_air: true },
+    Sketch { curvature: 0, width: 0, distance: 0, index: 0, is_air: true },
+  ]
+  expect_no_gain(sharpened(first, rest, [25, 61, 97]), :set(:surface(2, :curvature), 0.008))
+}
+
+test "nor does thinning an element until it loses rays, if that moves none of the others" {
+  surfaces = [face(0.0, 30.0, 8.0, plain), face(-0.05, 30.0, 40.0)]
+  start = Design.new(Lens { surfaces, stop: 0, beam: 26.6, field: 0.0 }, :at_sharpest)
+  expect_no_gain(start, :set(:surface(0, :distance), 4.0))
+}
+
+test "the curvature of a row that bends nothing never moves the sharpest plane" (
+  first: Sketch,
+  rest: List<Sketch>,
+  light: [u8; 3],
+  choice: (u8, i8),
+) {
+  start = sharpened(first, rest, light)
+  row = Int(choice.0) % start.lens.surfaces.size
+  longer = Design.new(start.lens.with_row_after(row), :at_sharpest)
+  curved = longer.after(:set(:surface(row + 1, :curvature), F64(choice.1) / 500.0))
+
+  // The beams can't always be aimed past it as they were.
+  if beam.Source.all.all(source => beam.aim(curved.lens, source) == beam.aim(longer.lens, source)) {
+    expect sensor_distance(curved) == sensor_distance(longer)
+  }
 }

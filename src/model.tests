@@ -213,17 +213,21 @@ pub fn Light.shoot(self, color: Color, x: F64, y: F64) -> Fate {
 // Each beam's part of the field angle.
 pub const shares = [0.0, 0.7, 1.0]
 
-// A beam's 61 rays of one color: the middle one, and then each ring, clockwise from its top.
-pub fn Light.fates(self, color: Color) -> List<Fate> {
-  var found: List<Fate> = [@shoot(color, 0.0, 0.0)]
+// Where a beam's 61 rays are: the middle one, and then each ring, clockwise from its top.
+fn places() -> List<(F64, F64)> {
+  var found: List<(F64, F64)> = [(0.0, 0.0)]
   for (radius, count) in [(0.25, 6), (0.5, 12), (0.75, 18), (1.0, 24)] {
     for spoke in 0..count {
       turn = 2.0 * pi * F64(spoke) / F64(count)
-      found.push(@shoot(color, radius * turn.sin(), radius * turn.cos()))
+      found.push((radius * turn.sin(), radius * turn.cos()))
     }
   }
 
   found
+}
+
+pub fn Light.fates(self, color: Color) -> List<Fate> {
+  places().map(((x, y)) => @shoot(color, x, y))
 }
 
 // In mm.
@@ -261,46 +265,60 @@ pub fn rest(lens: Lens) -> F64? {
   if count > 0 { (total / F64(count)).sqrt() } else { none }
 }
 
-// For each ray that leaves the lens when no rim is in its way, where it is from its beam's middle
-// green ray, 5 m and 10 m behind the lens.
-fn far_offsets(lens: Lens, lights: [Light]) -> List<(Triple, Triple)> {
-  var open = copy lens, planes = List<List<Triple>>()
-  for edit surface in open.surfaces { surface.width = 10_000.0 }
-  for distance in [5000.0, 10_000.0] {
-    open.surfaces[open.surfaces.size - 1].distance = distance
-    var offsets = List<Triple>()
-    for aim in lights {
-      light = Light { ..aim, lens: open }
-      :arrived(center_x, center_y) = light.shoot(:green, 0.0, 0.0) else continue
-      for fate in Color.all.flat_map(color => light.fates(color)) {
-        if fate is :arrived(x, y) { offsets.push([x - center_x, y - center_y, 0.0]) }
-      }
+// A ray behind the lens, measured from the last surface's center.
+data Exit { place: Triple, heading: Triple }
+
+// Only a surface that has different indexes on its two sides can lose the ray, and not by its rim.
+fn Light.exit(self, color: Color, x: F64, y: F64) -> Exit? {
+  var place = [x * @lens.beam / 2.0, @height + y * @lens.beam / 2.0, 0.0]
+  var heading = [0.0, @angle.sin(), @angle.cos()], vertex = 0.0, index = 1.0, is_bent = false
+  for row, surface in @lens.surfaces {
+    if index_of(surface, color) != index {
+      (point, length, normal) = try meeting(surface, vertex, place, heading)
+      if length < -1e-9 and is_bent { return none }
+      if heading[..2] != [0.0, 0.0] or normal[..2] != [0.0, 0.0] { is_bent = true }
+      heading = try refracted(heading, normal, index, index_of(surface, color))
+      (place, index) = (point, index_of(surface, color))
     }
 
-    planes.push(offsets)
+    if row < @lens.surfaces.size - 1 { vertex += surface.distance }
   }
 
-  List.filled_by(planes[0].size, at => (planes[0][at], planes[1][at]))
+  if heading[2] <= 0.0 { return none }
+  Exit { place: along(place, -vertex, [0.0, 0.0, 1.0]), heading }
 }
 
-// The sum of the rays' squared offsets, this far behind the lens.
-fn spread(offsets: [(Triple, Triple)], distance: F64) -> F64 {
+fn Exit.at(self, distance: F64) -> Triple {
+  along(@place, (distance - @place[2]) / @heading[2], @heading)
+}
+
+// The sum of the squared distances between the rays of each pair, this far behind the lens.
+fn spread(pairs: [(Exit, Exit)], distance: F64) -> F64 {
   var total = 0.0
-  for (near, far) in offsets {
-    offset = along(near, (distance - 5000.0) / 5000.0, along(far, -1.0, near))
-    total += dot(offset, offset)
+  for (exit, center) in pairs {
+    offset = along(exit.at(distance), -1.0, center.at(distance))
+    total += offset[0].powi(2) + offset[1].powi(2)
   }
 
   total
 }
 
 // Closes in on the plane where the rays are tightest. It's none if that's over 10 m from the lens.
-pub fn sharpest_plane(lens: Lens, lights: [Light]) -> F64? {
-  offsets = far_offsets(lens, lights)
+pub fn sharpest_plane(lights: [Light]) -> F64? {
+  var pairs = List<(Exit, Exit)>()
+  for light in lights {
+    center = light.exit(:green, 0.0, 0.0) else continue
+    for color in Color.all {
+      for (x, y) in places() {
+        if light.exit(color, x, y) is some(exit) { pairs.push((exit, center)) }
+      }
+    }
+  }
+
   var low = -20_000.0, high = 20_000.0
   for _ in 0..50 {
     middle = (low + high) / 2.0
-    is_tighter_behind = spread(offsets, middle + 100.0) < spread(offsets, middle - 100.0)
+    is_tighter_behind = spread(pairs, middle + 100.0) < spread(pairs, middle - 100.0)
     if is_tighter_behind { low = middle } else { high = middle }
   }
 

@@ -16,8 +16,7 @@ data Line { x: F64, y: F64, slope_x: F64, slope_y: F64 }
 // there, and none if no plane is sharper than another.
 pub fn plane(lens: Lens) -> F64? { tightest(opened_up(lens)) }
 
-// The rays that a rim cuts off count too, or narrowing a surface would move the sensor, and with it
-// the rays that still arrive. Where the sensor is now doesn't matter either.
+// The lens without the cells that mustn't matter: its widths, and where the sensor is now.
 fn opened_up(lens: Lens) -> Lens {
   surfaces = List.filled_by(lens.surfaces.size, row => Surface {
     ..lens.surfaces[row],
@@ -56,12 +55,10 @@ fn gaps(lens: Lens, source: Source) -> List<Line> {
     })
 }
 
-// It's none for a ray that's lost wherever the sensor is.
+// Rays that are only cut off count too. Otherwise cutting them off would move the sensor, and with
+// it the rays that still arrive, which could improve the score.
 fn leaving(lens: Lens, aimed: Ray, color: Color, offset: Offset) -> Line? {
-  trail = beam.trail(lens, aimed, color, offset)
-  is_lost_inside = trail.fate is :lost(row, _) and row < lens.surfaces.size
-  if is_lost_inside or trail.heading.z <= 0.0 { return none }
-  exit = trail.points[lens.surfaces.size - 1]
-  (slope_x, slope_y) = (trail.heading.x / trail.heading.z, trail.heading.y / trail.heading.z)
-  Line { x: exit.x - exit.z * slope_x, y: exit.y - exit.z * slope_y, slope_x, slope_y }
+  Ray { from, heading } = try ray.unhindered(lens.surfaces, color, beam.start(lens, aimed, offset))
+  (slope_x, slope_y) = (heading.x / heading.z, heading.y / heading.z)
+  Line { x: from.x - from.z * slope_x, y: from.y - from.z * slope_y, slope_x, slope_y }
 }

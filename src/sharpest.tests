@@ -34,7 +34,7 @@ fn expect_same_as_model(lens: Lens) {
   })
 
   found = plane(lens)
-  match model.sharpest_plane(lens, lights) {
+  match model.sharpest_plane(lights) {
     some(expected) => expect found is some(distance) and distance.is_near(expected, 0.0001)
     none => expect not (found is some(distance) and distance.abs() <= 10_000.0)
   }
@@ -65,6 +65,16 @@ test "so does that of a lens whose edge beam isn't aimed along its grazing ray" 
     Sketch { curvature: 0, width: 0, distance: 0, index: 0, is_air: false },
   ].map(sketch => sketch.surface())
   expect_same_as_model(Lens { surfaces, stop: 3, beam: 4.0, field: 29.0 })
+}
+
+test "a ray that a window has bent and bent back is lost where surfaces cross, however it rounds" {
+  surfaces = [
+    face(0.0, 40.0, 0.5, plain),
+    face(0.0, 40.0, 0.5),
+    face(-0.03, 40.0, 5.0, plain),
+    face(-0.08, 40.0, 20.0),
+  ]
+  expect_same_as_model(Lens { surfaces, stop: 0, beam: 16.0, field: F64(each(1..20)) })
 }
 
 test "rays that a rim cuts off count, so no width moves the plane" {
