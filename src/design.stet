@@ -53,6 +53,19 @@ pub type Design { pub readonly lens: Lens, pub readonly hold: Hold?, pub readonl
       and paraxial.focal_length(@lens.surfaces) is some(length)
       and (length - hold.focal_length).abs() <= hold.focal_length.abs() * 1e-7
   }
+  // While the last distance is marked *, the sensor is at this lens's sharpest plane, if it can be.
+  claim if @sensor is :at_sharpest { is_at_sharpest(@lens) }
+
+spec fn is_at_sharpest(lens: Lens) -> Bool {
+  if paraxial.focus(lens.surfaces, :green) is some(focus)
+      and sharpest.plane(lens) is some(plane)
+      and 0.0 <= focus <= 10_000.0
+      and 0.0 <= plane <= 10_000.0 {
+    identical(lens.surfaces[lens.surfaces.size - 1].distance, plane)
+  } else {
+    true
+  }
+}
 
 pub fn Design.new(take lens: Lens, sensor: Sensor = :at_focus) -> Design {
   Design { lens: with_sensor_placed(lens, sensor), hold: none, sensor }
@@ -120,6 +133,19 @@ pub fn Design.after(self, change: Edit) -> Design {
     if not @is_solving(:surface(row, column))
         and @lens.surfaces[row].with_value(column, typed) is not none {
       succeeds and identical(result.lens.surfaces[row].get(column), typed)
+    }
+  }
+
+  // Only these two edits change what the sensor follows.
+  claim if succeeds {
+    result.sensor == match change {
+      :toggle_sharpest => if @sensor is :at_sharpest { :at_focus } else { :at_sharpest }
+      :toggle_solve(cell) if cell == @sensor_cell() => if @sensor is :by_hand {
+        :at_focus
+      } else {
+        :by_hand
+      }
+      else => @sensor
     }
   }
 
@@ -253,6 +279,9 @@ fn settled(take lens: Lens, hold: Hold?, sensor: Sensor) -> Design {
 
 // If what the sensor follows isn't within its reach, it stays put.
 fn with_sensor_placed(take lens: Lens, sensor: Sensor) -> Lens {
+  claim if sensor is :at_sharpest { is_at_sharpest(result) }
+
+  spec before = lens
   target = match sensor {
     :by_hand => none
     :at_focus => within_reach(paraxial.focus(lens.surfaces, :green))
@@ -260,6 +289,7 @@ fn with_sensor_placed(take lens: Lens, sensor: Sensor) -> Lens {
   }
 
   if target is some(distance) { lens.surfaces[lens.surfaces.size - 1].distance = distance }
+  proof sharpest.no_width_or_sensor_moves_it(before, lens)
   lens
 }
 

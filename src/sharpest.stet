@@ -16,6 +16,25 @@ data Line { x: F64, y: F64, slope_x: F64, slope_y: F64 }
 // there, and none if no plane is sharper than another.
 pub fn plane(lens: Lens) -> F64? { tightest(opened_up(lens)) }
 
+// The lenses differ only in their widths, and in where the sensor is.
+pub spec fn has_same_glass(lens: Lens, other: Lens) -> Bool {
+  identical(other, Lens { ..lens, surfaces: other.surfaces })
+    and other.surfaces.size == lens.surfaces.size
+    and every row, surface in lens.surfaces {
+      identical(other.surfaces[row].curvature, surface.curvature)
+        and identical(other.surfaces[row].glass, surface.glass)
+        and (row == lens.surfaces.size - 1
+          or identical(other.surfaces[row].distance, surface.distance))
+    }
+}
+
+pub proof fn no_width_or_sensor_moves_it(lens: Lens, other: Lens) {
+  require has_same_glass(lens, other)
+  claim identical(plane(lens), plane(other))
+
+  prove identical(opened_up(lens), opened_up(other))
+}
+
 // The lens without the cells that mustn't matter: its widths, and where the sensor is now.
 fn opened_up(lens: Lens) -> Lens {
   surfaces = List.filled_by(lens.surfaces.size, row => Surface {
