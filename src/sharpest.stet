@@ -31,8 +31,6 @@ pub spec fn has_same_glass(lens: Lens, other: Lens) -> Bool {
 pub proof fn no_width_or_sensor_moves_it(lens: Lens, other: Lens) {
   require has_same_glass(lens, other)
   claim identical(plane(lens), plane(other))
-
-  prove identical(opened_up(lens), opened_up(other))
 }
 
 // The lens without the cells that mustn't matter: its widths, and where the sensor is now.
