@@ -86,9 +86,24 @@ def check_largest():
         assert not Path("longer.lens").exists()
 
 
+def check_sharpest():
+    """Each of the 2,000 rows bends the rays that the sharpest plane is found from."""
+    rows = "0 25 0.01 SF6\n0 25 0.01 BK7\n" * 999
+    head = "beam 20\nfield 3\nfocal 100\nstop =0.01 25 4 BK7\n"
+    Path("sharp.lens").write_text(f"{head}{rows}0 25 50 air\n")
+    started = time.monotonic()
+    run("sharp.lens", "f" + "\x1b[B" + "]" * 10 + "w\rq")
+    print(f"{time.monotonic() - started:.1f} s for f, 10 edits and a save of 2,000 rows")
+    distance = Path("sharp.lens").read_text().split()[-2]
+    assert distance.startswith("*") and 70 < float(distance[1:]) < 90, distance
+    run("sharp.lens", save_as("again.lens") + "q")
+    assert Path("again.lens").read_bytes() == Path("sharp.lens").read_bytes()
+
+
 with tempfile.TemporaryDirectory() as folder:
     os.chdir(folder)
     check_pipe()
     check_link()
     check_largest()
+    check_sharpest()
     assert not [name for name in os.listdir() if name.startswith(".")], "a hidden file was left"
