@@ -12,6 +12,7 @@ It wants a terminal of at least 80 by 24, with a font that has braille. A larger
 | a number, then Enter | Set the cell. For a radius of 50 mm, type `1/50`. Esc cancels |
 | `[` `]`, `{` `}` | Nudge the cell by one step, or by ten |
 | `s` | Let the cell solve itself, or release it. A curvature, a distance or a green index keeps the focal length fixed, and the last distance keeps the sensor at the focus |
+| `f` | Have the sensor follow the sharpest plane, or the focus again. It works wherever the cursor is |
 | `g`, `t` | Try the next glass, or make this row the stop that beams are aimed at |
 | `a`, `d` | Add or delete a row |
 | `u`, `U` | Undo or redo |
@@ -27,6 +28,10 @@ If no such ray is found, the beam is aimed at where the stop seems to be to rays
 
 **The blur score** is the root mean square distance of the rays from the middle green ray of their beam, on the sensor. A lost ray counts as 10 mm, which is also the most that any ray counts. So cutting off a lens's worst rays can't make it look sharper. While any ray is lost, the Blur line also gives the blur of the rest, over the same rays as the sizes under the spots. That never decides whether an edit is called better or worse.
 
+**The sharpest plane** is where the root mean square distance of the rays from the middle green ray of their beam is least, over all three beams and colors. It's usually a little way from the focus: the triplet scores 21.4 µm at the focus, and 13.9 µm there. After `f`, the last distance is marked `*` in place of `=`, and solves itself for that plane after every edit, to within 0.0001 mm. `s` on it releases it. If the plane or the focus isn't within 10 m behind the lens, the sensor stays put.
+
+Rays that a rim cuts off count in finding the plane, so no width moves the sensor. While rays are lost, the rest may therefore be sharper somewhere else. To see how the plane shifts as a lens is stopped down, narrow the beam.
+
 ## Files
     # Cemented doublet
     beam 20
@@ -39,6 +44,7 @@ If no such ray is found, the beam is aimed at where the stop seems to be to rays
 - A row gives the curvature, the width, the distance, and then the red, green and blue indexes or a glass's name, in upper or lower case: air, BK7, SK2, SK16, F5, F2, SF5 or SF6. Exactly one row begins with `stop`.
 - `beam` and `field` come once each, and `focal` at most once, anywhere. Numbers have the forms and ranges of typed ones.
 - `=` marks a cell that solves itself, as `s` does, and opening solves it. `focal` is the length to keep. Without it, that's the length of the lens as written.
+- `*` in place of `=` has the last distance follow the sharpest plane, as `f` does. It can't go anywhere else.
 - Spaces or tabs separate words. Blank lines and Windows line ends are allowed, and a line that begins with `#` is a comment.
 
 **Opening.** `lens FILE` starts with that lens, and `o` opens one as a step of undo, like `n`. No verdict compares across either. A file is refused whole if it breaks a rule above, has `focal` with no cell to keep it, or marks a cell that can't solve or can't deliver the length. So is anything but a plain file of at most 1 MB and 2,000 rows. The message gives the reason and any line at fault, and `lens FILE` prints it on standard error and exits with 1. Crossed surfaces and lost rays are no reason to refuse.
@@ -60,7 +66,9 @@ The proofs stop at the results that are stored after an edit. Turning a key into
 - The stored results are always those of the current lens. An edit that's refused leaves a complaint, and changes neither them, the lens nor the undo history.
 - While no focal length is fixed, a row's cell that isn't solving takes any number in its range. The ranges themselves are only tested, and so is that the other cells stay as they were.
 - The focal length that gets fixed is the one that the lens had, or that you typed. It changes only if you edit it, release the cell, load a sample, open a file, undo or redo.
-- The solver's answer for a curvature or a distance changes nothing else in that row, and its answer for an index changes only the row's glass. Putting that answer in the table is only tested. The sensor may then move, if it follows the focus.
+- The solver's answer for a curvature or a distance changes nothing else in that row, and its answer for an index changes only the row's glass. Putting that answer in the table is only tested. The sensor may then move, if it follows the focus or the sharpest plane.
+- While the sensor follows the sharpest plane, the last distance is exactly the plane that's found for the table's lens, if that and the focus are within 10 m behind it. Neither a width nor the sensor's own place changes which plane is found. That it's the sharpest is only tested, and so is that the sensor otherwise stays put.
+- Of the edits, only those of `f`, and of `s` on the last distance, change what the sensor follows.
 - Opening a file writes nothing. One that's refused leaves a complaint, and changes neither the lens, the undo history nor which file is current. Which files are refused, and what lens the others give, is only tested.
 - Saving changes neither the lens, its verdict nor the undo history, whether or not it works.
 - Unless it's told that it may replace a file, a save only asks the standard library to make a new one, or to replace one that still has the current file's bytes. That only `y` tells it so is only tested, and so is that the name is the current file's.
@@ -75,10 +83,11 @@ That the text to be saved reads back as the same lens, with the same cells solvi
 
 ## What's only tested
 - Every ray, the aim, the blur score, the blur of the rest, the fringes and the focal length are compared with a plain model of the optics (src/model.tests), on the samples and on generated lenses of a camera's size. Rays are also compared with a tracer that works with angles, and focal lengths with the lensmaker's equation and with published lenses.
+- The sharpest plane is compared with a search in that model, given the same aim, to within 0.0001 mm. In generated lenses whose sensor follows it, narrowing a row moves no ray and improves no score, and a new row changes no score.
 - Crossings are compared with a search over heights, for both missing and false flags.
 - The table and the report are checked against examples that were worked out by hand, and are read back off the screen after random keys. At 80 columns, the table is compared with a wide one, so that no figure is cut short. The Blur line is read back too, for the figures beside its verdict, and for a rest that comes only with the number lost. The printed table has examples.
 - The side view and the spots are measured, dot by dot, against where the rays land in simple lenses.
 - In generated lenses, a new row changes neither the rays nor the flags, and `g` reaches every glass that the solving cell can make up for.
 - Undo and redo are compared with a plain list of designs. The current file, "unsaved" and the question before a file is replaced are compared with a plain model, after random keys and changes from outside.
 - A save that's canceled or fails leaves every file as it was. That's tried on a simulated disk that's full, or that fails at each step in turn.
-- Scripts in test/ type into the built program, up to a lens of 500 rows, and have it open and save files of 2,000 rows and 1 MB.
+- Scripts in test/ type into the built program, up to a lens of 500 rows, and have it open and save files of 2,000 rows and 1 MB, and follow the sharpest plane of 2,000 rows.
