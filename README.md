@@ -60,18 +60,19 @@ The proofs stop at the results that are stored after an edit. Turning a key into
 - The search for the ray through the stop's center gives the same answer whatever the rows' widths are. That the fallback aim ignores them too is only tested, and so is that narrowing a row moves no ray that still arrives.
 - The rays that are counted as arriving and as lost add up to those 549. Each lost ray is counted as the miss or the reflection that the tracer said it was, in the total and at its row.
 - A ray arrives only if the tracer found a point for it on every surface, within that surface's width. It's said to reflect only on its way into a lower index. Finding the point, bending the ray and noticing every reflection are only tested.
-- If some rays are lost and the rest land where they did, the blur score doesn't fall. The size of the score is only tested.
-- The verdict is never "better" if more rays are lost than before. It goes by the score and by how many are lost, and not by which, or by the blur of the rest. After an edit that changes the design, or its undo or redo, "before" is the lens that it replaced. After a sample is loaded or a file is opened, or that's undone or redone, there's no verdict.
+- If some rays are lost and the rest land where they did, the blur score doesn't fall. That doesn't cover a sensor marked `*`, which losing rays can move. The score can then fall, and the edit can even be called better if those rays were cut off already (see REVIEWS.md). The size of the score is only tested.
+- The verdict is never "better" if more rays are lost than before. It goes by the score and by how many are lost, and not by which, or by the blur of the rest.
+- After an edit, or its undo or redo, the verdict compares the lens with the one that it replaced. There's no verdict after loading a sample or opening a file, or after undoing or redoing either.
 - Every pair of the table's surfaces, and each with the sensor, is compared at the place, curve and width that the table gives. Both are flagged if they're found to cross, and no others are. The geometry of that comparison is only tested.
 - The stored results are always those of the current lens. An edit that's refused leaves a complaint, and changes neither them, the lens nor the undo history.
 - While no focal length is fixed, a row's cell that isn't solving takes any number in its range. The ranges themselves are only tested, and so is that the other cells stay as they were.
 - The focal length that gets fixed is the one that the lens had, or that you typed. It changes only if you edit it, release the cell, load a sample, open a file, undo or redo.
 - The solver's answer for a curvature or a distance changes nothing else in that row, and its answer for an index changes only the row's glass. Putting that answer in the table is only tested. The sensor may then move, if it follows the focus or the sharpest plane.
-- While the sensor follows the sharpest plane, the last distance is exactly the plane that's found for the table's lens, if that and the focus are within 10 m behind it. Neither a width nor the sensor's own place changes which plane is found. That it's the sharpest is only tested, and so is that the sensor otherwise stays put.
-- Of the edits, only those of `f`, and of `s` on the last distance, change what the sensor follows.
+- A sensor marked `*` is exactly at the plane that the program finds for the table's lens, if that plane and the focus are within 10 m behind the lens. No width changes that plane, and neither does where the sensor was. That a plane is found and is the sharpest is only tested, and while rays are lost, it needn't be the sharpest for those that arrive.
+- What the sensor follows is changed by no edit but `f`, or `s` on the last distance. That a sensor marked `=` is at the focus is only tested, and so is that a marked sensor stays put when it has nothing to follow.
 - Opening a file writes nothing. One that's refused leaves a complaint, and changes neither the lens, the undo history nor which file is current. Which files are refused, and what lens the others give, is only tested.
 - Saving changes neither the lens, its verdict nor the undo history, whether or not it works.
-- Unless it's told that it may replace a file, a save only asks the standard library to make a new one, or to replace one that still has the current file's bytes. That only `y` tells it so is only tested, and so is that the name is the current file's.
+- Without permission to replace a file, a save only makes a new one, or replaces one whose contents are just what you last opened or saved. That permission comes only from `y` is only tested, and so is that the file replaced without it is the current one.
 - Quitting by `q` is put off exactly when the lens counts as unsaved and the warning isn't already up. What counts as unsaved is only tested.
 
 ## What's checked on every edit or save
