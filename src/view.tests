@@ -177,6 +177,23 @@ test "a verdict between two scores that read alike gives their difference" {
   expect screen_after("{thicker}u{down}]").contains("Blur   score 22.1 µm  ▲ worse, was 21.4 µm")
 }
 
+fn blur_after(keys: Str) -> Text {
+  screen_after(keys).lines().first_where(line => line.starts_with("Blur"))?.trim()
+    else panic("there's no Blur line")
+}
+
+test "a stopped-down lens gets a verdict, with no figure if the score has hardly moved" {
+  thinner = set_width(4, "3") + "{down}{down}{right}{right}\{"
+  expect blur_after(thinner).ends_with("486 lost, rest 14.1 µm  ▲ worse")
+  bent = "{thinner}u{up}{left}{left}]"
+  expect blur_after(bent).ends_with("rest 6.6 µm  ▼ better")
+  expect blur_after("{bent}{up}a").ends_with("rest 6.6 µm  unchanged")
+
+  on_axis = "nn" + set_width(1, "8") + set_field("0")
+  expect blur_after(on_axis).ends_with("rest 1.2 µm  ▼ better")
+  expect blur_after(on_axis + set_field("3")).ends_with("rest 5.8 µm  ▲ worse")
+}
+
 test "s fixes the focal length, and marks the cell that keeps it" {
   screen = screen_after("s{down}}}")
   expect screen.contains("Focal length 50.019 mm fixed") and screen.contains("1 = 0.047")
