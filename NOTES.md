@@ -22,6 +22,7 @@
 15. No verdict compares across `n` or `o`, even after undo or redo.
 16. While the last distance is marked `*`, the sensor is at the sharpest plane of the lens in the table, wherever it can be.
 17. A lens with no `*` has the figures that it had before there was an `f`.
+18. However many rays are lost, the verdict notices a change of 0.01 µm in the blur of the same remaining rays, if none is 10 mm off. An edit that moves no ray and loses none is "unchanged".
 
 ## Other rules
 - The subject is at infinity, surfaces are spherical or flat, and the sensor is flat and has no edge.
@@ -36,7 +37,8 @@
 - A surface that's wider than its sphere ends at its hemisphere. A ray on a rim gets through, even one that only touches a hemisphere.
 - If a beam's middle green ray is lost, all of that beam's rays count as 10 mm in the score.
 - The size under a spot covers only the rays that arrived, so it's red, with the number lost, if any were.
-- If the verdict is "better" or "worse" and the two scores would read alike, their difference is given in place of "was …", in µm with three decimals. 1000.0 µm and 1.000 mm read alike.
+- If the verdict is "better" or "worse" and the two scores would read alike, their difference is given in place of "was …", in µm with three decimals. If that difference is under 0.001 µm, no figure follows. 1000.0 µm and 1.000 mm read alike.
+- The score rounds each ray's distance to 0.001 µm. A change that this rounding could account for is "unchanged". That's about 0.001 µm in the blur of the rays that are less than 10 mm off.
 - While any ray is lost, the Blur line gives the blur of the rest, just after the number lost. It's the root mean square over the rays that the sizes under the spots cover, so it has no cap of 10 mm. It's left out if there are no such rays.
 - A Blur line that's too long drops the figure after the verdict, and if that isn't enough, the blur of the rest. It always keeps the score, the number lost and the verdict.
 - One cell at a time keeps the focal length. It can't be typed in, and its row can't be deleted, until it's released. While it solves, the focal length itself can be edited.

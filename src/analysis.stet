@@ -14,7 +14,7 @@ pub data Analysis {
   by_row: List<Tally>,
   // For each row and then the sensor, the first row that it crosses.
   crossings: List<Int?>,
-  score: Int,
+  score: blur.Score,
   fringe: Fringe,
 }
 

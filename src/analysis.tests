@@ -69,7 +69,7 @@ fn expect_same_rays(lens: Lens, found: Analysis) {
   }
 
   // The score rounds each ray to a nanometer, and then rounds down.
-  expect F64(found.score).is_near(model.blur(lens) * 1e6, 1.5)
+  expect F64(found.score.nanometers()).is_near(model.blur(lens) * 1e6, 1.5)
 }
 
 fn expect_same_fringes(lens: Lens, found: Analysis) {

@@ -110,7 +110,7 @@ test "making a row narrower moves no beam, and no ray that still arrives" (
   var narrower = copy lens
   narrower.surfaces[narrowing.0 % lens.surfaces.size].width /= 1.0 + F64(narrowing.1) / 20.0
   (before, after) = (analysis.of(lens), analysis.of(narrower))
-  expect after.score >= before.score
+  expect after.score.total >= before.score.total
   for at, sent in after.beams {
     expect sent.aim == before.beams[at].aim
     for place, shot in sent.shots {

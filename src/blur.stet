@@ -1,8 +1,8 @@
 // The blur score: how far, as a root mean square, rays land from the central ray of their beam.
 //
 // The usual measure leaves lost rays out, so a rim that cuts off the worst rays makes a lens look
-// sharper. Here a lost ray is charged as much as any ray can be. The score is in whole nanometers,
-// so that rounding can't make an exception to that.
+// sharper. Here a lost ray is charged as much as any ray can be. Each charge is in whole
+// nanometers, so that rounding can't make an exception to that.
 import ./beam { Beam, rays_in_beam }
 import ./ray { Fate }
 
@@ -48,14 +48,44 @@ fn squared_charges(beam: Beam) -> Int {
   beam.shots.sum(shot => squared_charge(shot.fate, beam.center))
 }
 
-pub fn score(beams: [Beam; 3]) -> Int {
-  claim never panics
-
-  total = squared_charges(beams[0]) + squared_charges(beams[1]) + squared_charges(beams[2])
-  (total / (3 * rays_in_beam)).isqrt()
+// A ray that's less than half a nanometer from its charge has a square that's within this of the
+// charge's. The worst charge is exact.
+fn rounding_error(fate: Fate, center: Fate) -> Nanometers {
+  distance = charge(fate, center)
+  if distance < worst { distance + 1 } else { 0 }
 }
 
-pub data Reading { score: Int, lost: Int }
+fn rounding_errors(beam: Beam) -> Int {
+  beam.shots.sum(shot => rounding_error(shot.fate, beam.center))
+}
+
+// The score before its root is taken, since in the root the lost rays drown out the rest.
+pub data Score {
+  // The sum of the squared charges.
+  total: Size,
+  // How far rounding the charges may have moved that sum.
+  margin: Size,
+}
+
+pub fn score(beams: [Beam; 3]) -> Score {
+  claim never panics
+
+  Score {
+    total: squared_charges(beams[0]) + squared_charges(beams[1]) + squared_charges(beams[2]),
+    margin: rounding_errors(beams[0]) + rounding_errors(beams[1]) + rounding_errors(beams[2]),
+  }
+}
+
+// The score as it's shown, rounded down.
+pub fn Score.nanometers(self) -> Int { (@total / (3 * rays_in_beam)).isqrt() }
+
+// The same, before it's rounded down.
+pub fn Score.fine_nanometers(self) -> F64 { (F64(@total) / F64(3 * rays_in_beam)).sqrt() }
+
+// By more than rounding could account for.
+fn Score.is_below(self, other: Score) -> Bool { @total + @margin < other.total - other.margin }
+
+pub data Reading { score: Score, lost: Int }
 
 // What an edit did.
 pub type Trend = better | same | worse | loses_rays
@@ -64,11 +94,15 @@ pub fn trend(before: Reading, after: Reading) -> Trend {
   // An edit that loses more rays is always called that, even if the rest are so much sharper that
   // the score falls.
   claim (result == :loses_rays) == (after.lost > before.lost)
-  claim (result == :better) == (after.score < before.score and after.lost <= before.lost)
+  spec fall = before.score.total - after.score.total
+  claim (result == :better)
+    == (fall > before.score.margin + after.score.margin and after.lost <= before.lost)
+  claim if result is :better { fall > 0 }
+  claim if result is :worse { fall < 0 }
 
   if after.lost > before.lost { return :loses_rays }
-  if after.score < before.score { return :better }
-  if after.score > before.score { :worse } else { :same }
+  if after.score.is_below(before.score) { return :better }
+  if before.score.is_below(after.score) { :worse } else { :same }
 }
 
 // `after` is `before`, except that any of its rays may have been lost.
@@ -81,7 +115,8 @@ spec fn only_loses(before: Beam, after: Beam) -> Bool {
 
 pub proof fn losing_rays_never_helps(before: [Beam; 3], after: [Beam; 3]) {
   require every at in 0..3 { only_loses(before[at], after[at]) }
-  claim score(after) >= score(before)
+  claim score(after).total >= score(before).total
+  claim score(after).nanometers() >= score(before).nanometers()
 
   charges_only_grow(before[0], after[0], rays_in_beam)
   charges_only_grow(before[1], after[1], rays_in_beam)

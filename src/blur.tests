@@ -1,7 +1,7 @@
 import ./analysis
 import ./beam { Shot }
 import ./catalog
-import ./helpers { Sketch, sketched }
+import ./helpers { Sketch, exact_score, sketched }
 
 // All of its rays land in the middle, but for the first few.
 fn beam_with(strays: [Fate]) -> Beam {
@@ -11,37 +11,37 @@ fn beam_with(strays: [Fate]) -> Beam {
 }
 
 test "the score is the root mean square distance from the central ray" {
-  expect score([beam_with([]), beam_with([]), beam_with([])]) == 0
+  expect score([beam_with([]), beam_with([]), beam_with([])]).nanometers() == 0
 
   // A ninth of the rays are 30 µm off.
   strays = List.filled(61, Fate.arrived(1.018, 1.976))
-  expect score([beam_with([]), beam_with(strays), beam_with([])]) == 10_000
+  expect score([beam_with([]), beam_with(strays), beam_with([])]).nanometers() == 10_000
 }
 
 test "a lost ray costs as much as one that lands 10 mm off, or farther" {
   stray = each(Fate.lost(0, :missed), :lost(1, :reflected), :arrived(11.0, 2.0), :arrived(1e9, 0.0))
-  expect score([beam_with([]), beam_with([]), beam_with([stray])]) == 426_789
+  expect score([beam_with([]), beam_with([]), beam_with([stray])]).nanometers() == 426_789
 }
 
 test "cutting off a lens's worst rays makes its score worse" {
   var lens = catalog.triplet()
-  before = score(analysis.of(lens).beams)
+  before = score(analysis.of(lens).beams).nanometers()
   lens.surfaces[3].width = 5.0
-  expect before < 50_000 and score(analysis.of(lens).beams) > 5_000_000
+  expect before < 50_000 and score(analysis.of(lens).beams).nanometers() > 5_000_000
 }
 
 test "narrowing a row never helps" (first: Sketch, rest: List<Sketch>, row: u8, narrowing: u8) {
   var lens = sketched(first, rest)
-  before = score(analysis.of(lens).beams)
+  before = score(analysis.of(lens).beams).nanometers()
   lens.surfaces[row % lens.surfaces.size].width /= 1.0 + F64(narrowing) / 20.0
-  expect score(analysis.of(lens).beams) >= before
+  expect score(analysis.of(lens).beams).nanometers() >= before
 }
 
 test "an edit that sharpens the lens but loses a ray isn't better" {
-  before = Reading { score: 900_000, lost: 0 }
-  expect trend(before, Reading { score: 500_000, lost: 1 }) == :loses_rays
-  expect trend(before, Reading { score: 500_000, lost: 0 }) == :better
-  expect trend(before, Reading { score: 900_001, lost: 0 }) == :worse
+  before = Reading { score: exact_score(900_000), lost: 0 }
+  expect trend(before, Reading { score: exact_score(500_000), lost: 1 }) == :loses_rays
+  expect trend(before, Reading { score: exact_score(500_000), lost: 0 }) == :better
+  expect trend(before, Reading { score: exact_score(900_001), lost: 0 }) == :worse
   expect trend(before, before) == :same
 }
 

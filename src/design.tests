@@ -1,3 +1,4 @@
+import ./blur
 import ./helpers { Sketch, face, plain, sketched }
 import ./model
 import ./surface { Glass, Surface }
@@ -106,11 +107,16 @@ test "the sensor stays put if the lens spreads its light" {
     == triplet().value(sensor)
 }
 
+fn is_unchanged(before: analysis.Analysis, after: analysis.Analysis) -> Bool {
+  (after.score.nanometers() - before.score.nanometers()).abs() <= 1
+    and blur.trend(before.reading(), after.reading()) is :same
+}
+
 test "a new row changes nothing until it's edited, and removing it puts the lens back" {
   row = each(0..6)
   longer = triplet().after(:row(row, :add_after))
   (before, after) = (analysis.of(triplet().lens), analysis.of(longer.lens))
-  expect has_length(longer, 50.0185) and (after.score - before.score).abs() <= 1
+  expect has_length(longer, 50.0185) and is_unchanged(before, after)
   expect after.crossings.all(partner => partner is none)
   expect longer.after(:row(row + 1, :remove)).lens == triplet().lens
 }
@@ -158,7 +164,7 @@ test "a new row doesn't move a beam" {
   )
   start = Design.new(Lens { surfaces, stop: surfaces.size - 1, beam, field })
   (before, after) = (analysis.of(start.lens), analysis.of(start.after(:row(row, :add_after)).lens))
-  expect after.tally == before.tally and (after.score - before.score).abs() <= 1
+  expect after.tally == before.tally and is_unchanged(before, after)
 }
 
 test "a new row doesn't lose a ray that leaves the lens almost sideways" {
@@ -188,7 +194,7 @@ test "a new row changes neither the rays nor the flags of any lens" (
   start = lit.after(:toggle_solve(lit.sensor_cell()))
   row = Int(choice[0]) % lens.surfaces.size
   (before, after) = (analysis.of(start.lens), analysis.of(start.after(:row(row, :add_after)).lens))
-  expect after.tally.lost() == before.tally.lost() and (after.score - before.score).abs() <= 1
+  expect after.tally.lost() == before.tally.lost() and is_unchanged(before, after)
 
   var flags = after.crossings.map(partner => partner is not none)
   is_new_row_flagged = flags.remove(row + 1)
@@ -393,7 +399,7 @@ test "narrowing a row moves no ray and improves no score while the sensor is at 
   width = start.lens.surfaces[row].width / (1.0 + F64(narrowing.1) / 20.0)
   narrower = start.after(:set(:surface(row, :width), width))
   (before, after) = (analysis.of(start.lens), analysis.of(narrower.lens))
-  expect after.score >= before.score
+  expect after.score.total >= before.score.total
   for at, sent in after.beams {
     for place, shot in sent.shots {
       expect shot.fate is :lost(_, _) or shot == before.beams[at].shots[place]
@@ -404,7 +410,7 @@ test "narrowing a row moves no ray and improves no score while the sensor is at 
 fn expect_new_row_is_idle(start: Design, row: Size) {
   longer = start.after(:row(row, :add_after))
   (before, after) = (analysis.of(start.lens), analysis.of(longer.lens))
-  expect after.tally.lost() == before.tally.lost() and (after.score - before.score).abs() <= 1
+  expect after.tally.lost() == before.tally.lost() and is_unchanged(before, after)
   expect longer.sensor is :at_sharpest
 }
 
@@ -428,7 +434,7 @@ fn expect_no_gain(start: Design, change: Edit) {
   edited = start.after(change)
   expect sensor_distance(edited).is_near(sensor_distance(start), 1e-6)
   (before, after) = (analysis.of(start.lens), analysis.of(edited.lens))
-  expect after.tally.lost() > before.tally.lost() and after.score >= before.score
+  expect after.tally.lost() > before.tally.lost() and after.score.total >= before.score.total
 }
 
 test "losing rays at a row that bends nothing doesn't move the sensor to a better score" {

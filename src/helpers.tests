@@ -1,5 +1,6 @@
 // Small lenses for tests, and a way to read a picture.
 import extra/tui { Frame, Style }
+import ./blur { Score }
 import ./lens { Lens }
 import ./surface { Curvature, Distance, Glass, Index, Surface, Width, air }
 
@@ -71,4 +72,9 @@ pub fn dots_in(frame: Frame, style: Style) -> List<(Int, Int)> {
   }
 
   found
+}
+
+// A score of exactly this many nanometers, which owes nothing to rounding.
+pub fn exact_score(nanometers: Int) -> Score {
+  Score { total: 549 * nanometers * nanometers, margin: 0 }
 }

@@ -47,7 +47,7 @@ fn focus_runs(lens: Lens) -> List<Run> {
   [Run { text: "focal length {fixed(length, 3)} mm, f/{fixed(speed, 1)}, " }, place]
 }
 
-fn score_text(nanometers: Int) -> Text { small_length(F64(nanometers) / 1e6) }
+fn score_text(score: blur.Score) -> Text { small_length(F64(score.nanometers()) / 1e6) }
 
 // If the line is too long, the figure after the verdict goes first, and then the blur of the rest.
 fn blur_runs(found: Analysis, before: blur.Reading?, room: Int) -> List<Run> {
@@ -88,10 +88,11 @@ fn verdict_on(earlier: blur.Reading, now: blur.Reading) -> (Run, Text) {
 }
 
 // What follows "better" or "worse". Beside two scores that read alike, those look like a mistake.
-fn change_text(earlier: Int, now: Int) -> Text {
+fn change_text(earlier: blur.Score, now: blur.Score) -> Text {
   figures = [earlier, now].map(score => score_text(score).replace("1000.0 µm", "1.000 mm"))
   if figures[0] != figures[1] { return ", was {score_text(earlier)}" }
-  " by {fixed(F64((now - earlier).abs()) / 1000.0, 3)} µm"
+  gap = (now.fine_nanometers() - earlier.fine_nanometers()).abs()
+  if gap < 1.0 { "" } else { " by {fixed(gap / 1000.0, 3)} µm" }
 }
 
 fn fringe_text(fringe: Fringe) -> Text {

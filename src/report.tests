@@ -1,5 +1,5 @@
 import ./catalog { bk7 }
-import ./helpers { Sketch, face, plain, sketched }
+import ./helpers { Sketch, exact_score, face, plain, sketched }
 import ./model
 import ./surface { Glass }
 
@@ -42,8 +42,8 @@ test "the Blur line gives the score in mm or in µm" {
 
 test "the Blur line gives the verdict, and the score before" {
   (score, verdict) = each(
-    (4_000_000, "▼ better, was 4.000 mm"),
-    (12_300, "▲ worse, was 12.3 µm"),
+    (exact_score(4_000_000), "▼ better, was 4.000 mm"),
+    (exact_score(12_300), "▲ worse, was 12.3 µm"),
     (analysis.of(window(8.0)).score, "unchanged"),
   )
   before = blur.Reading { score, lost: 0 }
@@ -60,8 +60,9 @@ test "the figures beside a verdict bear it out" (offset: u8, change: i8) {
   // The unit changes at 1 mm, where 1000.0 µm and 1.000 mm read alike too.
   score = each(2000, 21_400, 999_850, 6_273_400) + Int(offset)
   earlier = score + Int(change) * each(1, 9)
-  found = Analysis { ..analysis.of(window(8.0)), score }
-  line = line_with(window(8.0), found, "Blur", blur.Reading { score: earlier, lost: 0 })
+  found = Analysis { ..analysis.of(window(8.0)), score: exact_score(score) }
+  line =
+    line_with(window(8.0), found, "Blur", blur.Reading { score: exact_score(earlier), lost: 0 })
   words = line.words().list()
   if score == earlier {
     expect words[3..] == ["unchanged"]
@@ -78,9 +79,27 @@ test "the figures beside a verdict bear it out" (offset: u8, change: i8) {
   }
 }
 
+test "scores that read alike get a figure only if they differ by 0.001 µm" {
+  (now, earlier, verdict) = each(
+    (21_400.9, 21_400.0, "21.4 µm  ▲ worse"),
+    (21_400.9, 21_401.1, "21.4 µm  ▼ better"),
+    (21_400.9, 21_402.0, "21.4 µm  ▼ better by 0.001 µm"),
+    (21_451.1, 21_448.9, "21.5 µm  ▲ worse, was 21.4 µm"),
+    (1_000_501.1, 1_000_500.9, "1.001 mm  ▲ worse, was 1.000 mm"),
+  )
+  [score, before] = [now, earlier].map(nanometers => blur.Score {
+    total: (549.0 * nanometers * nanometers).to_int() else panic("it's finite"),
+    margin: 0,
+  }) else panic("there are two")
+
+  found = Analysis { ..analysis.of(window(8.0)), score }
+  expect line_with(window(8.0), found, "Blur", blur.Reading { score: before, lost: 0 })
+    == "score {verdict}"
+}
+
 test "a lower score with more rays lost isn't called better" {
   // The outer ring is lost: √((13.5 × 4² + 24 × 10²) / 61) = 6.549, and √(13.5 × 4² / 37) = 2.416.
-  before = blur.Reading { score: 9_000_000, lost: 16 }
+  before = blur.Reading { score: exact_score(9_000_000), lost: 16 }
   expect line_of(window(8.0, width: 7.0), "Blur", before)
     == "score 6.549 mm with 216 lost, rest 2.416 mm  ▲ 200 more lost, was 9.000 mm"
 }
@@ -93,7 +112,7 @@ test "a Blur line that's too long drops the figure after the verdict, and then t
     (64, "score 6.549 mm with 216 lost  ▲ 20 more lost"),
   )
   lens = window(8.0, width: 7.0)
-  before = blur.Reading { score: 9_000_000, lost: 196 }
+  before = blur.Reading { score: exact_score(9_000_000), lost: 196 }
   expect line_with(lens, analysis.of(lens), "Blur", before, columns) == text
 }
 
@@ -115,7 +134,7 @@ test "the Blur line at 80 columns has whole figures, and the rest only with the 
   lens.surfaces[lens.surfaces.size - 1].distance = each(50.0, 10_000.0)
   found = analysis.of(lens)
   lost = found.tally.lost()
-  before = blur.Reading { score: earlier.0, lost: Int(earlier.1) }
+  before = blur.Reading { score: exact_score(earlier.0), lost: Int(earlier.1) }
   (wide, narrow) = (line_of(lens, "Blur", before), line_with(lens, found, "Blur", before, 80))
   expect narrow == wide or narrow == wide.cut_text(", was").0 or narrow == wide.cut_text(" by").0
   expect narrow.contains("with {lost} lost") == (lost > 0)

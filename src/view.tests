@@ -492,7 +492,7 @@ fn expect_table_shown(screen: Str, lens: Lens, found: Analysis) {
 
 fn expect_report_shown(screen: Str, found: Analysis) {
   blur = words_of(screen, "Blur")
-  expect shows_length(blur[2], blur[3], F64(found.score) / 1_000_000.0)
+  expect shows_length(blur[2], blur[3], F64(found.score.nanometers()) / 1_000_000.0)
 
   color = words_of(screen, "Color")
   if found.fringe.along_axis is some(shift) {
