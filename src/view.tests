@@ -270,6 +270,39 @@ test "with no focus behind the lens, the sensor stays put and keeps its *" {
   expect sensor_after("nf-0.02\r0.009744\r") == sensor_after("nf")
 }
 
+test "under *, a wider beam that blurs the same rays is worse" {
+  wide = "nf{up}{right}40\r"
+  expect sensor_after(wide).starts_with("* 96.772,")
+  expect blur_after(wide).contains("378 lost, rest 78.4 µm")
+  expect blur_after("{wide}]").ends_with("378 lost, rest 80.0 µm  ▲ worse by 0.005 µm")
+  expect blur_after("{wide}][").contains("▼ better")
+
+  (first, second) = ("f" + set_beam("18"), "f" + set_beam("18") + set_beam("20"))
+  expect sensor_after(first).starts_with("* 42.214,") and blur_after(first).contains("rest 12.4 µm")
+  expect sensor_after(second).starts_with("* 42.236,")
+  expect blur_after(second).contains("rest 15.5 µm  ▲ worse")
+}
+
+test "f sharpens the rays that arrive, and losing more doesn't make the sensor jump" {
+  sharp = set_field("32") + "f"
+  expect sensor_after(sharp).starts_with("* 42.082,")
+  expect blur_after(sharp).contains("183 lost, rest 24.1 µm  ▼ better")
+
+  steep = "{sharp}{up}{right}{right}45.5\r"
+  expect sensor_after(steep + each("", "]")).starts_with("* 42.220,")
+  expect blur_after(steep).contains("score 8.165 mm with 364 lost, rest 4.7 µm")
+  expect blur_after("{steep}]").contains("▲ 2 more lost")
+}
+
+test "stopping down shifts the sharpest plane, until only the middle rays are left" {
+  stopped = "nf" + set_width(1, "12")
+  expect sensor_after(stopped).starts_with("* 97.888,")
+  expect blur_after(stopped).contains("378 lost, rest 30.4 µm  ▲ 378 more lost")
+  pinhole = stopped + set_width(1, "4")
+  expect sensor_after(pinhole).starts_with("* 97.888,") and blur_after(pinhole).contains("540 lost")
+  expect sensor_after(pinhole + set_width(1, "25")) == "* 96.941, 73.3 µm"
+}
+
 test "narrowing the stop leaves the sensor at the sharpest plane of the whole beams" {
   expect sensor_after("f" + set_width(4, "6")) == "* 42.225, 6.273 mm"
 }
