@@ -407,6 +407,52 @@ test "narrowing a row moves no ray and improves no score while the sensor is at 
   }
 }
 
+// This goes by the score that the user gets, and knows nothing of how the plane is found.
+fn expect_no_distance_is_better(sharp: Design, elsewhere: F64) {
+  if not 0.0 <= model.focus(sharp.lens.surfaces, :green) <= 10_000.0 { return }
+  released = sharp.after(:toggle_solve(sharp.sensor_cell()))
+  (here, found) = (sensor_distance(sharp), analysis.of(sharp.lens))
+  for distance in [here - 0.001, here + 0.001, here * 0.9, here * 1.1, 0.0, elsewhere, 10_000.0] {
+    if not 0.0 <= distance <= 10_000.0 { continue }
+    moved = analysis.of(released.after(:set(sharp.sensor_cell(), distance)).lens)
+    if has_more_than_middle_rays(found) or has_more_than_middle_rays(moved) {
+      expect moved.score.total + moved.score.margin >= found.score.total - found.score.margin
+    }
+  }
+}
+
+// Each color's 61 rays begin with the middle one.
+fn has_more_than_middle_rays(found: analysis.Analysis) -> Bool {
+  for sent in found.beams {
+    for at, shot in sent.shots {
+      if at % 61 != 0 and blur.offset(shot.fate, sent.center) is not none { return true }
+    }
+  }
+
+  false
+}
+
+test "no other distance scores less than the one that's marked *" (
+  first: Sketch,
+  rest: List<Sketch>,
+  light: [u8; 3],
+  elsewhere: u16,
+) {
+  expect_no_distance_is_better(sharpened(first, rest, light), F64(elsewhere) / 100.0)
+}
+
+test "nor in a sample, however wide its beam and its field, or narrow a row" (
+  sample: catalog.Sample,
+  light: (u8, u8),
+  narrowing: (u8, u8),
+  elsewhere: u16,
+) {
+  var lens = sample.lens()
+  (lens.beam, lens.field) = (lens.beam * (1.0 + F64(light.0) / 64.0), F64(light.1 % 60))
+  lens.surfaces[narrowing.0 % lens.surfaces.size].width /= 1.0 + F64(narrowing.1) / 50.0
+  expect_no_distance_is_better(Design.new(lens, :at_sharpest), F64(elsewhere) / 100.0)
+}
+
 fn expect_new_row_is_idle(start: Design, row: Size) {
   longer = start.after(:row(row, :add_after))
   (before, after) = (analysis.of(start.lens), analysis.of(longer.lens))
