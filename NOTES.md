@@ -1,8 +1,7 @@
 # Notes
 
 ## Open questions about the spec
-- Should rays that are cut off count in finding the sharpest plane? The ticket doesn't say. They do, since otherwise cutting them off would move the sensor, against rules 3 and 10. So while rims cut off rays, the plane is that of the whole beams, and the rest may be sharper elsewhere. To stop a lens down and have the sensor follow, narrow the beam.
-- A ray that reflects, or misses a surface that would bend it, has no path and can't count. So under `*`, an edit that bends a stray ray until it's lost can let the sensor jump to a plane with a lower score. The verdict is then "more lost", as for any edit that changes the other rays too. Is that enough for rule 3?
+None.
 
 ## Rules that must always hold
 1. The rays that arrive and the rays that are lost add up to the rays that were sent.
@@ -14,13 +13,13 @@
 7. The numbers and pictures on the screen are those of the lens in the table.
 8. The blur of the rest is never shown without the number lost, and never decides the verdict.
 9. Wherever a beam can be aimed, its middle green ray goes through the center of the stop.
-10. Making a surface narrower never moves a ray that still arrives, and never improves my score.
+10. Making a surface narrower never changes the path of a ray that still arrives, and never improves my score. It may move a sensor that's marked `*`.
 11. What I save opens as exactly the same lens, with the same cells solving and the same figures.
 12. A save that fails or is canceled leaves every file as it was. A refused file leaves my lens as it was.
 13. A lens from a file keeps every rule that an edited one does.
 14. A file is replaced only after I press `y`, unless it's the current file and nothing else has changed it.
 15. No verdict compares across `n` or `o`, even after undo or redo.
-16. While the last distance is marked `*`, the sensor is at the sharpest plane of the lens in the table, wherever it can be.
+16. While the last distance is marked `*`, no other distance scores less, unless the sensor has to stay put.
 17. A lens with no `*` has the figures that it had before there was an `f`.
 18. However many rays are lost, the verdict notices a change of 0.01 µm in the blur of the same remaining rays, if none is 10 mm off. An edit that moves no ray and loses none is "unchanged".
 
@@ -48,8 +47,8 @@
 - A green index that solves itself takes red and blue along by the same amount. If two indexes in range would do, it takes the nearer.
 - `g` skips a glass that the solving cell can't make up for, and is refused only if no other will do.
 - The sensor starts out following the focus. It stays put if there's no focus within 10 m behind the lens.
-- In finding the sharpest plane, a ray isn't stopped by a rim, by a row that has the same index on both sides, by the sensor, or by surfaces that cross before it has been bent. One that's lost even so is left out, and so is the whole beam if that's its middle green ray. No ray's distance is capped at 10 mm, as it is in the score.
-- If no plane is sharper than another, as when only the ray along the axis gets through, a sensor that's marked `*` stays put.
+- A ray is left to measure if it and its beam's middle green ray would arrive at some distance, even if it's 10 mm off or more at all of them.
+- In finding the sharpest plane, two distances score equally if their sums of squares are within 1e-10 mm². Of two that are equally near the sensor too, it takes the one nearer the lens.
 - A new row has the glass of the row above, so it bends nothing until it's edited. It goes halfway to the next row, or up to 2 mm behind the last. If it would move a beam, cross a surface or cut off rays there, it's a copy of the row above, at a distance of 0.
 - Deleting a row leaves the other surfaces where they were. If it was the stop, the row above becomes the stop, or else the new first row.
 - The table that's printed on leaving is rounded as on the screen.

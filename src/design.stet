@@ -57,11 +57,9 @@ pub type Design { pub readonly lens: Lens, pub readonly hold: Hold?, pub readonl
   claim if @sensor is :at_sharpest { is_at_sharpest(@lens) }
 
 spec fn is_at_sharpest(lens: Lens) -> Bool {
-  if paraxial.focus(lens.surfaces, :green) is some(focus)
-      and sharpest.plane(lens) is some(plane)
-      and 0.0 <= focus <= 10_000.0
-      and 0.0 <= plane <= 10_000.0 {
-    identical(lens.surfaces[lens.surfaces.size - 1].distance, plane)
+  if paraxial.focus(lens.surfaces, :green) is some(focus) and 0.0 <= focus <= 10_000.0 {
+    best = sharpest.stretches(lens)
+    best.is_empty() or sharpest.is_among(lens.surfaces[lens.surfaces.size - 1].distance, best)
   } else {
     true
   }
@@ -277,30 +275,22 @@ fn settled(take lens: Lens, hold: Hold?, sensor: Sensor) -> Design {
   Design { lens: finished, hold, sensor }
 }
 
-// If what the sensor follows isn't within its reach, it stays put.
+// If the sensor has nothing to follow, it stays put.
 fn with_sensor_placed(take lens: Lens, sensor: Sensor) -> Lens {
   claim if sensor is :at_sharpest { is_at_sharpest(result) }
 
-  spec before = lens
-  target = match sensor {
+  distance = followed(lens, sensor) else return lens
+  proof sharpest.moving_the_sensor_changes_none(lens, distance)
+  lens.with_sensor_at(distance)
+}
+
+// The sensor follows neither plane unless the focus is up to 10 m behind the lens.
+fn followed(lens: Lens, sensor: Sensor) -> Distance? {
+  focus = try Distance.of(try paraxial.focus(lens.surfaces, :green))
+  if focus < 0.0 { return none }
+  match sensor {
     :by_hand => none
-    :at_focus => within_reach(paraxial.focus(lens.surfaces, :green))
-    :at_sharpest => sharpest_distance(lens)
+    :at_focus => focus
+    :at_sharpest => sharpest.plane(lens)
   }
-
-  if target is some(distance) { lens.surfaces[lens.surfaces.size - 1].distance = distance }
-  proof sharpest.no_width_or_sensor_moves_it(before, lens)
-  lens
-}
-
-// It's none unless both the focus and the sharpest plane are within reach.
-fn sharpest_distance(lens: Lens) -> Distance? {
-  _ = try within_reach(paraxial.focus(lens.surfaces, :green))
-  within_reach(sharpest.plane(lens))
-}
-
-// The sensor can follow a plane that's up to 10 m behind the lens.
-fn within_reach(plane: F64?) -> Distance? {
-  distance = try plane
-  if distance >= 0.0 { Distance.of(distance) } else { none }
 }

@@ -332,29 +332,40 @@ test "the sensor goes between the sharpest plane, the focus and staying where it
   expect released.after(:toggle_sharpest) == sharp
 }
 
-test "the sensor stays put unless both the focus and the sharpest plane are within 10 m behind" {
+test "the sensor stays put unless the focus is within 10 m behind, and there's a spot to measure" {
   // One face focuses three radii behind itself, and a wide or a slanting beam is tightest nearer.
   far = Lens { surfaces: [face(1.0 / 3334.0, 1.0, 7.0, plain)], stop: 0, beam: 1.0, field: 10.0 }
   near = Lens { ..far, surfaces: [face(1.0 / 3333.0, 1.0, 7.0, plain)] }
-  thick = Lens { ..far, surfaces: [face(0.1, 20.0, 29.9, plain), face(0.0, 20.0, 7.0)], beam: 10.0 }
   (lens, has_focus, has_plane) = each(
     (near, true, true),
     (far, false, true),
-    (thick, true, false),
     (
       Lens { ..near, beam: 10_000.0, surfaces: [face(0.1, 1.0, 7.0, plain)], field: 0.0 },
       true,
       false,
     ),
-    (Lens { ..far, surfaces: [face(-0.1, 20.0, 7.0, plain)] }, false, false),
+    (Lens { ..far, surfaces: [face(-0.1, 20.0, 7.0, plain)] }, false, true),
   )
-  plane = sharpest.plane(lens) else F64.nan()
+  plane = sharpest.plane(lens)
   expect (0.0 <= model.focus(lens.surfaces, :green) <= 10_000.0) == has_focus
-  expect (0.0 <= plane <= 10_000.0) == has_plane
+  expect (plane is not none) == has_plane and plane != 7.0
 
   sharp = Design.new(lens, :by_hand).after(:toggle_sharpest)
   expect sharp.sensor is :at_sharpest
   expect sensor_distance(sharp) == if has_focus and has_plane { plane } else { 7.0 }
+}
+
+// Its focus is just within reach, and its blue rays would meet far beyond that.
+fn sharpest_beyond_reach() -> Design {
+  surfaces = [face(1.0 / 3333.0, 20.0, 7.0, Glass { red: 1.5, green: 1.5, blue: 1.4 })]
+  Design.new(Lens { surfaces, stop: 0, beam: 10.0, field: 0.0 }, :at_sharpest)
+}
+
+test "the sensor goes to the end of its reach if the rays are tightest beyond that" {
+  surfaces = [face(0.1, 20.0, 29.9, plain), face(0.0, 20.0, 7.0)]
+  thick = Design.new(Lens { surfaces, stop: 0, beam: 10.0, field: 10.0 }, :at_sharpest)
+  expect sensor_distance(thick).is_near(0.0, 1e-9)
+  expect sensor_distance(sharpest_beyond_reach()) == 10_000.0
 }
 
 test "every kind of edit takes the sensor to the new sharpest plane, at the same focal length" {
@@ -374,9 +385,8 @@ test "every kind of edit takes the sensor to the new sharpest plane, at the same
     )
   )
   lights = model.shares.map(share => model.aimed(edited.lens, share))
-  expect model.sharpest_plane(lights) is some(plane)
-    and sensor_distance(edited).is_near(plane, 0.0001)
-    and not sensor_distance(sharp).is_near(plane, 0.0001)
+  expect model.sharper_than(lights, sensor_distance(edited)) is none
+  expect model.sharper_than(lights, sensor_distance(sharp)) is not none
   expect edited.sensor is :at_sharpest and has_length(edited, 50.0185)
 }
 
@@ -388,7 +398,7 @@ fn sharpened(first: Sketch, rest: [Sketch], light: [u8; 3]) -> Design {
   Design.new(lit, :at_sharpest)
 }
 
-test "narrowing a row moves no ray and improves no score while the sensor is at the sharpest" (
+test "narrowing a row changes no path and improves no score while the sensor is at the sharpest" (
   first: Sketch,
   rest: List<Sketch>,
   light: [u8; 3],
@@ -400,9 +410,12 @@ test "narrowing a row moves no ray and improves no score while the sensor is at 
   narrower = start.after(:set(:surface(row, :width), width))
   (before, after) = (analysis.of(start.lens), analysis.of(narrower.lens))
   expect after.score.total >= before.score.total
+
+  // The sensor may have moved along the rays, so they're compared where it is now.
+  unhindered = analysis.of(start.lens.with_sensor_at(sensor_distance(narrower)))
   for at, sent in after.beams {
     for place, shot in sent.shots {
-      expect shot.fate is :lost(_, _) or shot == before.beams[at].shots[place]
+      expect shot.fate is :lost(_, _) or shot == unhindered.beams[at].shots[place]
     }
   }
 }
@@ -478,7 +491,6 @@ test "a new row changes no figure of any lens whose sensor is at the sharpest pl
 
 fn expect_no_gain(start: Design, change: Edit) {
   edited = start.after(change)
-  expect sensor_distance(edited).is_near(sensor_distance(start), 1e-6)
   (before, after) = (analysis.of(start.lens), analysis.of(edited.lens))
   expect after.tally.lost() > before.tally.lost() and after.score.total >= before.score.total
 }
@@ -498,7 +510,7 @@ test "nor does thinning an element until it loses rays, if that moves none of th
   expect_no_gain(start, :set(:surface(0, :distance), 4.0))
 }
 
-test "the curvature of a row that bends nothing never moves the sharpest plane" (
+test "the curvature of a row that bends nothing never improves the score by losing rays" (
   first: Sketch,
   rest: List<Sketch>,
   light: [u8; 3],
@@ -509,8 +521,33 @@ test "the curvature of a row that bends nothing never moves the sharpest plane" 
   longer = Design.new(start.lens.with_row_after(row), :at_sharpest)
   curved = longer.after(:set(:surface(row + 1, :curvature), F64(choice.1) / 500.0))
 
+  // A last face that's hollow enough to reach the sensor rightly keeps it back.
+  is_last = row + 2 == longer.lens.surfaces.size
+  deepest = longer.lens.surfaces[row + 1].width / 2.0
+  if is_last and min(sensor_distance(longer), sensor_distance(curved)) <= deepest { return }
+
   // The beams can't always be aimed past it as they were.
   if beam.Source.all.all(source => beam.aim(curved.lens, source) == beam.aim(longer.lens, source)) {
-    expect sensor_distance(curved) == sensor_distance(longer)
+    (before, after) = (arrivals(longer.lens), arrivals(curved.lens))
+    if after == before {
+      expect sensor_distance(curved).is_near(sensor_distance(longer), 0.0001)
+    }
+
+    if before.has_all(after) {
+      expect blur.trend(analysis.of(longer.lens).reading(), analysis.of(curved.lens).reading())
+        is not :better
+    }
   }
+}
+
+// The rays that would arrive at a sensor that's far behind the lens, by beam and place.
+fn arrivals(lens: Lens) -> Set<(Int, Int)> {
+  var found = Set<(Int, Int)>()
+  for at, sent in analysis.of(lens.with_sensor_at(10_000.0)).beams {
+    for place, shot in sent.shots {
+      if shot.fate is :arrived(_, _) { found.add((at, place)) }
+    }
+  }
+
+  found
 }

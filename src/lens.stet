@@ -15,6 +15,12 @@ pub data Lens {
   field: FieldAngle,
 } where stop < surfaces.size
 
+pub fn Lens.with_sensor_at(self, distance: Distance) -> Lens {
+  var moved = self
+  moved.surfaces[@surfaces.size - 1].distance = distance
+  moved
+}
+
 // Adds a surface halfway to the next one. It has the same glass on both sides, so it bends nothing
 // until it's edited, and a shape between its neighbors', so that it usually fits between them.
 pub fn Lens.with_row_after(self, row: Size) -> Lens {

@@ -268,19 +268,16 @@ pub fn rest(lens: Lens) -> F64? {
 // A ray behind the lens, measured from the last surface's center.
 data Exit { place: Triple, heading: Triple }
 
-// Only a surface that has different indexes on its two sides can lose the ray, and not by its rim.
+// It's none if the ray is lost before it gets to the sensor, wherever that is.
 fn Light.exit(self, color: Color, x: F64, y: F64) -> Exit? {
   var place = [x * @lens.beam / 2.0, @height + y * @lens.beam / 2.0, 0.0]
-  var heading = [0.0, @angle.sin(), @angle.cos()], vertex = 0.0, index = 1.0, is_bent = false
+  var heading = [0.0, @angle.sin(), @angle.cos()], vertex = 0.0, index = 1.0
   for row, surface in @lens.surfaces {
-    if index_of(surface, color) != index {
-      (point, length, normal) = try meeting(surface, vertex, place, heading)
-      if length < -1e-9 and is_bent { return none }
-      if heading[..2] != [0.0, 0.0] or normal[..2] != [0.0, 0.0] { is_bent = true }
-      heading = try refracted(heading, normal, index, index_of(surface, color))
-      (place, index) = (point, index_of(surface, color))
-    }
-
+    (point, length, normal) = try meeting(surface, vertex, place, heading)
+    is_outside = point[0].hypot(point[1]) > surface.width / 2.0 + 1e-9
+    if is_outside or (row > 0 and length < -1e-9) { return none }
+    heading = try refracted(heading, normal, index, index_of(surface, color))
+    (place, index) = (point, index_of(surface, color))
     if row < @lens.surfaces.size - 1 { vertex += surface.distance }
   }
 
@@ -292,35 +289,66 @@ fn Exit.at(self, distance: F64) -> Triple {
   along(@place, (distance - @place[2]) / @heading[2], @heading)
 }
 
-// The sum of the squared distances between the rays of each pair, this far behind the lens.
-fn spread(pairs: [(Exit, Exit)], distance: F64) -> F64 {
-  var total = 0.0
-  for (exit, center) in pairs {
-    offset = along(exit.at(distance), -1.0, center.at(distance))
-    total += offset[0].powi(2) + offset[1].powi(2)
-  }
+// A ray that leaves the lens, with the middle green one of its beam.
+data Pair { exit: Exit, center: Exit, is_middle: Bool }
 
-  total
-}
-
-// Closes in on the plane where the rays are tightest. It's none if that's over 10 m from the lens.
-pub fn sharpest_plane(lights: [Light]) -> F64? {
-  var pairs = List<(Exit, Exit)>()
+fn pairs_of(lights: [Light]) -> List<Pair> {
+  var pairs = List<Pair>()
   for light in lights {
     center = light.exit(:green, 0.0, 0.0) else continue
     for color in Color.all {
       for (x, y) in places() {
-        if light.exit(color, x, y) is some(exit) { pairs.push((exit, center)) }
+        exit = light.exit(color, x, y) else continue
+        pairs.push(Pair { exit, center, is_middle: (x, y) == (0.0, 0.0) })
       }
     }
   }
 
-  var low = -20_000.0, high = 20_000.0
-  for _ in 0..50 {
-    middle = (low + high) / 2.0
-    is_tighter_behind = spread(pairs, middle + 100.0) < spread(pairs, middle - 100.0)
-    if is_tighter_behind { low = middle } else { high = middle }
+  pairs
+}
+
+// How much further apart the two rays get for each mm along the axis.
+fn Pair.drift(self) -> Triple {
+  slope = along(origin, 1.0 / @exit.heading[2], @exit.heading)
+  drift = along(slope, -1.0 / @center.heading[2], @center.heading)
+
+  // Behind a window, two colors are parallel but for the last digit.
+  if dot(drift, drift).sqrt() < 1e-13 { origin } else { drift }
+}
+
+// Subtracting two places that are meters from the axis would leave too few digits.
+fn Pair.offset(self, distance: F64) -> Triple {
+  along(along(@exit.at(0.0), -1.0, @center.at(0.0)), distance, @drift())
+}
+
+// The square of what the ray counts as in the score, with the sensor this far behind the lens.
+fn Pair.square(self, distance: F64) -> F64 {
+  if max(@exit.place[2], @center.place[2]) > distance + 1e-9 { return 100.0 }
+  offset = @offset(distance)
+  min(dot(offset, offset), 100.0)
+}
+
+// Where the two rays are nearest to each other. It's NaN if they're parallel.
+fn Pair.closest(self) -> F64 { -dot(@offset(0.0), @drift()) / dot(@drift(), @drift()) }
+
+pub fn has_only_middle_rays(lights: [Light]) -> Bool {
+  pairs_of(lights).all(pair => pair.is_middle)
+}
+
+// Looks for a distance from 0 to 10 m that scores less than this one. It tries just beside it,
+// which wins if it's over 0.0001 mm from the bottom, and where some of the rays would have the
+// sensor.
+pub fn sharper_than(lights: [Light], distance: F64) -> F64? {
+  pairs = pairs_of(lights)
+  var trials: List<F64> = [distance - 0.0002, distance + 0.0002, 0.0, 10_000.0]
+  for at in 0..pairs.size by 1 + pairs.size / 24 {
+    trials.append([pairs[at].closest(), pairs[at].exit.place[2]])
   }
 
-  if low.abs() <= 10_000.0 { low } else { none }
+  for trial in trials {
+    if not 0.0 <= trial <= 10_000.0 or trial.is_near(distance, 0.0001) { continue }
+    if pairs.sum(pair => pair.square(trial) - pair.square(distance)) < -1e-10 { return trial }
+  }
+
+  none
 }

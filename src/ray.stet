@@ -93,24 +93,6 @@ pub fn through(faces: [Face], start: Ray) -> (Size, Ray) {
   (faces.size, ray)
 }
 
-// Follows a ray past whatever could stop it without bending it: rims, surfaces that have the same
-// index on both sides, and those that cross before it has been bent. Returns it as it leaves the
-// lens toward the sensor, measured from the last surface's center.
-pub fn unhindered(surfaces: [Surface], color: Color, start: Ray) -> Ray? {
-  var ray = start, index = 1.0, is_bent = false
-  for row, surface in surfaces {
-    if row > 0 { ray.from.z -= surfaces[row - 1].distance }
-    next_index = surface.glass.index(color)
-    if next_index == index { continue }
-    point = try meet(ray, surface.curvature, may_go_back: not is_bent)
-    heading = try bend(ray.heading, normal_at(point, surface.curvature), index / next_index)
-    if heading.x != start.heading.x or heading.y != start.heading.y { is_bent = true }
-    (ray, index) = (Ray { from: point, heading }, next_index)
-  }
-
-  if ray.heading.z > 0.0 { ray } else { none }
-}
-
 fn is_within(point: Vector, width: F64) -> Bool {
   (point.x * point.x + point.y * point.y).sqrt() <= width / 2.0 + slack
 }

@@ -2,6 +2,7 @@ import ./analysis
 import ./catalog
 import ./helpers { Sketch, face, plain, sketched }
 import ./model
+import ./surface { Glass }
 
 test "each sample's sharpest plane is where it's known to be" {
   (sample, distance) = each(
@@ -34,10 +35,12 @@ fn expect_same_as_model(lens: Lens) {
   })
 
   found = plane(lens)
-  match model.sharpest_plane(lights) {
-    some(expected) => expect found is some(distance) and distance.is_near(expected, 0.0001)
-    none => expect not (found is some(distance) and distance.abs() <= 10_000.0)
-  }
+  expect (found is none) == model.has_only_middle_rays(lights)
+  distance = found else return
+  expect 0.0 <= distance <= 10_000.0 and model.sharper_than(lights, distance) is none
+
+  // A lens that's saved has to open with its sensor where it was.
+  expect plane(lens.with_sensor_at(distance)) == distance
 }
 
 test "any lens's plane agrees with the plain model" (
@@ -46,9 +49,6 @@ test "any lens's plane agrees with the plain model" (
   light: [u8; 3],
 ) {
   lens = sketched(first, rest)
-
-  // With no focus to follow, the beams may be parallel but for rounding.
-  if model.power(lens.surfaces).abs() < 1e-7 { return }
   expect_same_as_model(Lens {
     ..lens,
     stop: light[0] % lens.surfaces.size,
@@ -77,10 +77,11 @@ test "a ray that a window has bent and bent back is lost where surfaces cross, h
   expect_same_as_model(Lens { surfaces, stop: 0, beam: 16.0, field: F64(each(1..20)) })
 }
 
-test "rays that a rim cuts off count, so no width moves the plane" {
+test "rays that a rim cuts off have no say" {
   var lens = catalog.triplet()
-  lens.surfaces[each(0..6)].width = each(0.01, 6.0)
-  expect analysis.of(lens).tally.lost() > 0 and plane(lens) == plane(catalog.triplet())
+  lens.surfaces[each(0..6)].width = 6.0
+  expect analysis.of(lens).tally.lost() > 0 and plane(lens) != plane(catalog.triplet())
+  expect_same_as_model(lens)
 }
 
 test "rays that reflect are left out, and so is a beam that has lost its middle ray" {
@@ -93,7 +94,44 @@ test "rays that reflect are left out, and so is a beam that has lost its middle 
   expect_same_as_model(lens)
 }
 
-test "no plane is sharpest behind a window, or if only the ray along the axis gets through" {
-  (surface, width) = each((face(0.0, 20.0, 5.0, plain), 10.0), (face(0.1, 20.0, 5.0, plain), 100.0))
-  expect plane(Lens { surfaces: [surface], stop: 0, beam: width, field: 0.0 }) is none
+test "there's no plane if only the middle rays get through" {
+  var lens = catalog.triplet()
+  lens.surfaces[each(0..6)].width = 0.01
+  expect plane(lens) is none
+  expect plane(Lens { surfaces: [face(0.1, 20.0, 5.0, plain)], stop: 0, beam: 100.0, field: 0.0 })
+    is none
+}
+
+test "behind a window, where all planes are alike, it's the nearest to the sensor" {
+  (sensor, nearest) = each((5.0, 5.0), (10_000.0, 10_000.0), (-3.0, 0.0))
+  surfaces = [face(0.0, 50.0, 5.0, catalog.bk7), face(0.0, 50.0, sensor)]
+  lens = Lens { surfaces, stop: 0, beam: each(10.0, 40.0), field: each(0.0, 17.0) }
+  expect plane(lens) is some(distance) and distance.is_near(nearest, 1e-9)
+}
+
+// Only the inner ring gets through, and each color is over 10 mm off where another comes to a
+// focus.
+fn three_foci(glass: Glass) -> Lens {
+  Lens { surfaces: [face(0.002, 110.0, 0.0, glass)], stop: 0, beam: 400.0, field: 0.0 }
+}
+
+test "of several that are equally sharp, it's the nearest to the sensor" {
+  lens = three_foci(Glass { red: 1.2, green: 1.5, blue: 3.0 })
+  (sensor, focus) = each((0.0, 750.0), (1100.0, 750.0), (1150.0, 1500.0), (9000.0, 3000.0))
+  expect plane(lens.with_sensor_at(sensor)) is some(distance) and distance.is_near(focus, 25.0)
+  expect_same_as_model(lens.with_sensor_at(sensor))
+}
+
+test "it's the sharpest of all, and not just the nearest dip" {
+  lens = three_foci(Glass { red: 1.2, green: 3.0, blue: 3.0 }).with_sensor_at(2980.0)
+  expect plane(lens) is some(distance) and distance.is_near(750.0, 1.0)
+}
+
+test "it stops short of a hollow last face, whose rays it would lose" {
+  // The light spreads, so nearer is sharper. The outer ring leaves 10 - √75 mm behind the center.
+  surfaces = [face(0.0, 20.0, 2.0, plain), face(0.1, 20.0, 30.0)]
+  lens = Lens { surfaces, stop: 0, beam: 10.0, field: 0.0 }
+  distance = plane(lens) else panic("it has rays to measure")
+  expect distance.is_near(10.0 - (75.0).sqrt(), 1e-9)
+  expect analysis.of(lens.with_sensor_at(distance)).tally.lost() == 0
 }

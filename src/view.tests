@@ -303,10 +303,6 @@ test "stopping down shifts the sharpest plane, until only the middle rays are le
   expect sensor_after(pinhole + set_width(1, "25")) == "* 96.941, 73.3 µm"
 }
 
-test "narrowing the stop leaves the sensor at the sharpest plane of the whole beams" {
-  expect sensor_after("f" + set_width(4, "6")) == "* 42.225, 6.273 mm"
-}
-
 test "a glass that's solved back to what it was has its name again" {
   keys = "{right.repeat(4)}s{down}{left.repeat(4)}]["
   expect screen_after(keys).contains("1.6173 =1.6204  1.6276  SK16")
@@ -417,9 +413,7 @@ fn Step.keys(self) -> Text {
 fn expect_sensor_at_sharpest(lens: Lens) {
   (some(focus), some(plane)) =
     (paraxial.focus(lens.surfaces, :green), sharpest.plane(lens)) else return
-  if 0.0 <= focus <= 10_000.0 and 0.0 <= plane <= 10_000.0 {
-    expect lens.surfaces.last()?.distance == plane
-  }
+  if 0.0 <= focus <= 10_000.0 { expect lens.surfaces.last()?.distance == plane }
 }
 
 test "the rules hold on the screen, whatever is typed" (steps: List<Step>) {
