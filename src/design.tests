@@ -479,6 +479,25 @@ test "a new row doesn't move the sharpest plane by stopping rays that were alrea
   expect_new_row_is_idle(sharpened(first, [last], [0, 90, 20]), row: 1)
 }
 
+test "a new last row doesn't move the sensor by bringing another plane within its reach" {
+  // This one focuses 10,000.5 mm behind itself.
+  surfaces = [face(1.0 / 3333.5, 20.0, 7.0, plain)]
+  focus_beyond = Lens { surfaces, stop: 0, beam: 10.0, field: 0.0 }
+  start =
+    each(sharpest_beyond_reach(), Design.new(focus_beyond, each(Sensor.at_focus, :at_sharpest)))
+  longer = start.after(:row(0, :add_after))
+  expect longer.lens.surfaces.sum(surface => surface.distance) == sensor_distance(start)
+  expect is_unchanged(analysis.of(start.lens), analysis.of(longer.lens))
+}
+
+test "nor does one behind a weak meniscus, whose rays are tightest beyond 10 m" {
+  first = Sketch { curvature: 22, width: 0, distance: 28, index: 25, is_air: false }
+  last = Sketch { curvature: 22, width: 0, distance: 0, index: 0, is_air: true }
+  start = sharpened(first, [last], [0, 0, 9])
+  expect sensor_distance(start) == 10_000.0
+  expect_new_row_is_idle(start, row: 1)
+}
+
 test "a new row changes no figure of any lens whose sensor is at the sharpest plane" (
   first: Sketch,
   rest: List<Sketch>,
