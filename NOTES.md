@@ -49,7 +49,7 @@ None.
 - The sensor starts out following the focus. It stays put if there's no focus within 10 m behind the lens.
 - A ray is left to measure if it and its beam's middle green ray would arrive at some distance, even if it's 10 mm off or more at all of them.
 - In finding the sharpest plane, two distances score equally if their sums of squares are within 1e-10 mm². Of two that are equally near the sensor too, it takes the one nearer the lens.
-- A new row has the glass of the row above, so it bends nothing until it's edited. It goes halfway to the next row, or up to 2 mm behind the last. If it would move a beam, cross a surface or cut off rays there, it's a copy of the row above, at a distance of 0.
+- A new row has the glass of the row above, so it bends nothing until it's edited. It goes halfway to the next row, or up to 2 mm behind the last. If it would move a beam or the sensor, cross a surface or cut off rays there, it's a copy of the row above, at a distance of 0.
 - Deleting a row leaves the other surfaces where they were. If it was the stop, the row above becomes the stop, or else the new first row.
 - The table that's printed on leaving is rounded as on the screen.
 - `n` and `o` are each one step of undo, even if they bring the lens that was already there.

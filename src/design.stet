@@ -210,7 +210,7 @@ fn Design.with_row_edited(self, row: Size, change: RowEdit) -> Design {
   var lens = @lens, hold = @hold
   match change {
     :add_after => {
-      lens = with_idle_row(lens, row)
+      lens = with_idle_row(lens, row, @sensor)
       if edit hold is some(held) and held.row > row { held.row += 1 }
     }
     :remove => {
@@ -226,9 +226,9 @@ fn Design.with_row_edited(self, row: Size, change: RowEdit) -> Design {
   settled(lens, hold, @sensor)
 }
 
-// A new row changes nothing until it's edited. If it would move a beam, cross a surface or cut off
-// rays in its usual place, it lies on the row above.
-fn with_idle_row(lens: Lens, row: Size) -> Lens {
+// A new row changes nothing until it's edited. If it would move a beam or the sensor, cross a
+// surface or cut off rays in its usual place, it lies on the row above.
+fn with_idle_row(lens: Lens, row: Size, sensor: Sensor) -> Lens {
   require row < lens.surfaces.size
   claim result.surfaces.size == lens.surfaces.size + 1
 
@@ -237,7 +237,12 @@ fn with_idle_row(lens: Lens, row: Size) -> Lens {
   moves_beam = found.beams.any(sent => not sent.has_aim(beam.aim(lens, sent.source)))
   lost = found.tally.lost()
   cuts_off_rays = lost > 0 and lost > analysis.of(lens).tally.lost()
-  if moves_beam or cuts_off_rays or found.crossings[row + 1] is not none {
+
+  // The sensor's reach is measured from the last row.
+  moves_sensor = row == lens.surfaces.size - 1
+    and followed(spaced, sensor) is some(distance)
+    and not distance.is_near(spaced.surfaces[row + 1].distance, 1e-6)
+  if moves_beam or moves_sensor or cuts_off_rays or found.crossings[row + 1] is not none {
     return lens.with_row_repeated(row)
   }
 
