@@ -91,8 +91,8 @@ fn verdict_on(earlier: blur.Reading, now: blur.Reading) -> (Run, Text) {
 fn change_text(earlier: blur.Score, now: blur.Score) -> Text {
   figures = [earlier, now].map(score => score_text(score).replace("1000.0 µm", "1.000 mm"))
   if figures[0] != figures[1] { return ", was {score_text(earlier)}" }
-  gap = (now.fine_nanometers() - earlier.fine_nanometers()).abs()
-  if gap < 1.0 { "" } else { " by {fixed(gap / 1000.0, 3)} µm" }
+  if (now.fine_nanometers() - earlier.fine_nanometers()).abs() < 1.0 { return "" }
+  " by {fixed(F64((now.nanometers() - earlier.nanometers()).abs()) / 1000.0, 3)} µm"
 }
 
 fn fringe_text(fringe: Fringe) -> Text {

@@ -83,7 +83,8 @@ test "scores that read alike get a figure only if they differ by 0.001 µm" {
   (now, earlier, verdict) = each(
     (21_400.9, 21_400.0, "21.4 µm  ▲ worse"),
     (21_400.9, 21_401.1, "21.4 µm  ▼ better"),
-    (21_400.9, 21_402.0, "21.4 µm  ▼ better by 0.001 µm"),
+    (21_400.9, 21_401.8, "21.4 µm  ▼ better"),
+    (21_400.1, 21_401.9, "21.4 µm  ▼ better by 0.001 µm"),
     (21_451.1, 21_448.9, "21.5 µm  ▲ worse, was 21.4 µm"),
     (1_000_501.1, 1_000_500.9, "1.001 mm  ▲ worse, was 1.000 mm"),
   )
