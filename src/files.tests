@@ -365,6 +365,31 @@ test "q warns of an unsaved lens, and quits only if it's pressed again at once" 
   expect program.session.has_quit()
 }
 
+const earlier_warning = "An earlier lens isn't saved. Press q again to quit, or u to go back to it."
+
+test "q warns of an unsaved lens that n or o replaced, and a second q quits" {
+  var program = start()
+  expect not program.press("]" + each("n", "nn", "odoublet.lens\r", "nuU")).contains("unsaved")
+  expect program.press("q").contains(earlier_warning) and not program.session.has_quit()
+  expect not program.press(down).contains(earlier_warning)
+  expect program.press("q").contains(earlier_warning) and not program.session.has_quit()
+  _ = program.press("q")
+  expect program.session.has_quit()
+}
+
+test "the warning is about the lens in the table, if that's unsaved too" {
+  var program = start()
+  expect program.press("]n]q").contains(warning)
+  _ = program.press("q")
+  expect program.session.has_quit()
+}
+
+test "q quits at once if every lens that was replaced was saved" {
+  var program = start()
+  _ = program.press(each("nn", "]nnuuwa.lens\rU", "]nuu", "odoublet.lens\rn") + "q")
+  expect program.session.has_quit()
+}
+
 test "after the warning, the lens stays unsaved until a save works" {
   var program = start()
   failed = program.press("]qwnowhere/a.lens\r")
