@@ -411,6 +411,9 @@ test "files, names and warnings follow a plain model, whatever is done" (actions
   // Lenses are numbered, so that undo and redo can be seen to cross from one to another.
   var history: List<(Int, Design)> = [(0, program.app.now.design)], at = 0
   var current: (Name, Text, Design)? = none
+
+  // For each place in the history before this one, whether unsaved work was left behind there.
+  var abandoned = List<Bool>(), is_unsaved = false
   for step, action in actions {
     (number, lens) = copy history[at]
     var files = copy Fs.files, is_step = false, starts_over = false
@@ -463,15 +466,34 @@ test "files, names and warnings follow a plain model, whatever is done" (actions
 
     expect now == history[at].1 and Fs.files == files
     if history[at].0 != number { expect program.app.before is none }
+    abandoned.truncate(at)
+    abandoned.grow_to(at, is_unsaved and history[at].0 != number)
+
     screen = program.press("")
     if current is some((name, _, kept)) {
+      is_unsaved = now != kept
       expect screen.contains("Side view of {name.name}")
-        and screen.contains("unsaved") == (now != kept)
     } else {
-      is_sample = catalog.Sample.all.any(sample => now == Design.new(sample.lens()))
-      expect not screen.contains("Side view of") and screen.contains("unsaved") == not is_sample
+      is_unsaved = not catalog.Sample.all.any(sample => now == Design.new(sample.lens()))
+      expect not screen.contains("Side view of")
     }
+
+    expect screen.contains("unsaved") == is_unsaved
+    expect warning_on_quitting(program.app)
+      == if is_unsaved { warning } else if abandoned.has(true) { earlier_warning } else { "" }
   }
+}
+
+// It's empty if q quits at once. A second q has to quit.
+fn warning_on_quitting(app: App) -> Text {
+  var program = Program { app }
+  screen = program.press("q")
+  if program.session.has_quit() { return "" }
+  _ = program.press("q")
+  expect program.session.has_quit()
+  bottom = screen.lines()[22].trim()
+  expect not bottom.is_empty()
+  bottom
 }
 
 test "a current file that has been deleted is made again, and no other is taken for it" {
