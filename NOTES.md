@@ -22,6 +22,7 @@ None.
 16. While the last distance is marked `*`, no other distance scores less, unless the sensor has to stay put.
 17. A lens with no `*` has the figures that it had before there was an `f`.
 18. However many rays are lost, the verdict notices a change of 0.01 µm in the blur of the same remaining rays, if none is 10 mm off. An edit that moves no ray and loses none is "unchanged".
+19. `q` warns while the lens in the table is unsaved, or undo can bring back one that was unsaved when `n`, `o` or a redo of either replaced it.
 
 ## Other rules
 - The subject is at infinity, surfaces are spherical or flat, and the sensor is flat and has no edge.
@@ -63,4 +64,5 @@ None.
 - The current file is the same under any spelling of its name, and counts as unchanged while it has the same bytes. Only a plain file is ever replaced.
 - If the disk fails only after the new file has taken its place, the lens counts as saved, with a warning that the disk may not keep it.
 - "unsaved" goes by the exact numbers and by which cells solve and how, so a difference that's too small for the table to show counts.
-- After "Not saved", any key but `q` does what it usually does, and the next `q` warns again. Saving doesn't quit.
+- An earlier lens counts for `q` if the title said "unsaved" when it was last replaced. A lens that only redo can bring back doesn't count.
+- After either warning from `q`, any key but `q` does what it usually does, and the next `q` warns again. Saving doesn't quit.

@@ -18,7 +18,7 @@ It wants a terminal of at least 80 by 24, with a font that has braille. A larger
 | `u`, `U` | Undo or redo |
 | `n` | Load the next sample lens |
 | `o`, `w` | Open a file, or save to one. Type its name, then Enter. Esc cancels |
-| `?`, `q` | Show the help, or quit. If the lens is unsaved, `q` has to be pressed twice. Ctrl-C quits at once |
+| `?`, `q` | Show the help, or quit. If the lens is unsaved, or undo can bring back an unsaved one that `n` or `o` replaced, `q` has to be pressed twice. Ctrl-C quits at once |
 
 **A first lesson.** Press `n` for a single element, then Down and `s` to let its back face solve itself. Press Up, and then `}` seven times. The lens bends forward, its focal length stays at 99.955 mm, and the blur falls. Keep going, and the blur rises again.
 

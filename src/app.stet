@@ -24,6 +24,8 @@ type Step {
   design: Frozen<Design>,
   // Whether getting there changes to another lens altogether, and isn't just an edit.
   starts_over: Bool,
+  // Whether the design was unsaved when n, o or a redo of either replaced it.
+  was_left_unsaved: Bool = false,
 }
 
 pub type App {
@@ -47,7 +49,10 @@ pub type App {
   claim if @cursor is :surface(row, _) { row < @now.design.lens.surfaces.size }
 
 // While `not_saved` is shown, q quits.
-pub type Notice = complaint(Text) | remark(Text) | not_saved
+pub type Notice = complaint(Text) | remark(Text) | not_saved(Unsaved)
+
+// Which lens quitting would lose.
+pub type Unsaved = in_table | earlier
 
 pub type Question = name_to_open | name_to_save | may_replace(name: Text, disk.Obstacle)
 
@@ -91,9 +96,15 @@ pub fn App.apply(edit self, change: Edit) -> Bool {
 }
 
 fn App.advance_to(edit self, take next: Design, starts_over: Bool) {
-  @past.push(Step { design: Frozen.of(@now.design), starts_over })
+  @past.push(@step_back(starts_over))
   @future.clear()
   @switch_to(next, starts_over)
+}
+
+// What undo needs to come back to the lens in the table.
+fn App.step_back(self, starts_over: Bool) -> Step {
+  was_left_unsaved = starts_over and @is_unsaved()
+  Step { design: Frozen.of(@now.design), starts_over, was_left_unsaved }
 }
 
 fn App.switch_to(edit self, take next: Design, starts_over: Bool) {
@@ -121,13 +132,15 @@ pub fn App.undo(edit self) {
     return
   }
 
-  @future.push(Step { ..earlier, design: Frozen.of(@now.design) })
+  @future.push(Step { design: Frozen.of(@now.design), starts_over: earlier.starts_over })
   @switch_to(earlier.design, earlier.starts_over)
 }
 
 pub fn App.redo(edit self) {
   claim if (old @future).last() is some(later) {
-    @has_taken(later, old @now) and @past.last()?.starts_over == later.starts_over
+    @has_taken(later, old @now)
+      and @past.last()?.starts_over == later.starts_over
+      and @past.last()?.was_left_unsaved == (later.starts_over and (old self).is_unsaved())
   }
 
   later = @future.pop() else {
@@ -135,7 +148,7 @@ pub fn App.redo(edit self) {
     return
   }
 
-  @past.push(Step { ..later, design: Frozen.of(@now.design) })
+  @past.push(@step_back(later.starts_over))
   @switch_to(later.design, later.starts_over)
 }
 
@@ -161,6 +174,7 @@ spec fn App.has_started_over(self, earlier: App) -> Bool {
     and @past.size == earlier.past.size + 1
     and @past.last() is some(step)
     and step.starts_over
+    and step.was_left_unsaved == earlier.is_unsaved()
     and identical(step.design, earlier.now.design)
 }
 
@@ -195,13 +209,21 @@ pub fn App.is_unsaved(self) -> Bool {
   catalog.Sample.all.all(sample => @now.design != Design.new(sample.lens()))
 }
 
-// Returns false, and warns, the first time that quitting would lose the lens.
+// Returns false, and warns, the first time that quitting would lose a lens.
 pub fn App.confirm_quit(edit self) -> Bool {
-  claim result == (not (old self).is_unsaved() or old @notice is some(:not_saved))
+  spec has_earlier = (old @past).any(step => step.was_left_unsaved)
+  claim result
+    == (not ((old self).is_unsaved() or has_earlier) or old @notice is some(:not_saved(_)))
+  claim result or @notice == :not_saved(if (old self).is_unsaved() { :in_table } else { :earlier })
 
-  if @notice is some(:not_saved) or not @is_unsaved() { return true }
-  @notice = :not_saved
+  if @notice is some(:not_saved(_)) { return true }
+  @notice = :not_saved(@unsaved() else return true)
   false
+}
+
+fn App.unsaved(self) -> Unsaved? {
+  if @is_unsaved() { return :in_table }
+  if @past.any(step => step.was_left_unsaved) { :earlier } else { none }
 }
 
 pub fn App.ask(edit self, take question: Question) {
