@@ -243,13 +243,22 @@ test "saving leaves the verdict, undo and redo as they were" {
   expect screen.contains("nothing to undo") and screen.contains("Side view of a.lens")
 }
 
-test "the current file's comments go along to a new name, but not past n" {
+test "a lens's comments go along to a new name" {
   var program = start_with("doublet.lens")
-  _ = program.press(save_as("copy.lens") + "nu")
+  _ = program.press(save_as("copy.lens"))
   expect text_in("copy.lens").starts_with("# Cemented doublet\nbeam 20\n")
-  expect bottom_line(program.press("w")) == "Save as: _"
-  _ = program.press("bare.lens\r")
-  expect text_in("bare.lens").starts_with("beam 20\n") and text_in("doublet.lens") == doublet
+  expect text_in("doublet.lens") == doublet
+}
+
+test "undo and redo bring a lens back with its comments, and a sample has none" {
+  var program = start_with("doublet.lens")
+  _ = program.press("w\r")
+  saved = text_in("doublet.lens")
+  expect bottom_line(program.press("nuw")) == "Save as: _"
+  expect program.press("doublet.lens\r").contains("doublet.lens exists.")
+  expect program.press("y").contains("Saved") and text_in("doublet.lens") == saved
+  _ = program.press("U" + save_as("sample.lens"))
+  expect not text_in("sample.lens").contains("#")
 }
 
 test "another file is replaced only after y, and any other key does nothing but cancel" {
