@@ -409,6 +409,10 @@ test "after the warning, the lens stays unsaved until a save works" {
   expect not text_in("doublet.lens").contains("#") and not program.session.has_quit()
 }
 
+fn comments_in(name: Str) -> List<Text> {
+  text_in(name).lines().filter(line => line.starts_with("#")).map(line => Text(line))
+}
+
 type Action = bend | sample | undo | redo | open(Name) | save(Name, is_yes: Bool) | tamper(Name)
 type Name = first | second
 type Actions = List<Action> where it.size <= 10
@@ -420,6 +424,9 @@ test "files, names and warnings follow a plain model, whatever is done" (actions
   // Lenses are numbered, so that undo and redo can be seen to cross from one to another.
   var history: List<(Int, Design)> = [(0, program.app.now.design)], at = 0
   var current: (Name, Text, Design)? = none
+
+  // Each lens has the comments of the file that it came from, by its number.
+  var comments = Map<Int, List<Text>>()
 
   // For each place in the history before this one, whether unsaved work was left behind there.
   var abandoned = List<Bool>(), is_unsaved = false
@@ -441,6 +448,7 @@ test "files, names and warnings follow a plain model, whatever is done" (actions
         _ = program.press("o{name.name}\r")
         if files.has(name.name) {
           current = (name, text_in(name.name), disk.open(name.name).contents.design)
+          comments[step + 1] = comments_in(name.name)
           (is_step, starts_over) = (true, true)
         }
       }
@@ -488,9 +496,18 @@ test "files, names and warnings follow a plain model, whatever is done" (actions
     }
 
     expect screen.contains("unsaved") == is_unsaved
+    expect comments_if_saved(program.app) == (comments.get(history[at].0) else [])
     expect warning_on_quitting(program.app)
       == if is_unsaved { warning } else if abandoned.has(true) { earlier_warning } else { "" }
   }
+}
+
+fn comments_if_saved(app: App) -> List<Text> {
+  var program = Program { app }
+  _ = program.press(save_as("trial"))
+  comments = comments_in("trial")
+  _ = Fs.files.swap_remove("trial")
+  comments
 }
 
 // It's empty if q quits at once. A second q has to quit.
