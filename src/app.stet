@@ -63,7 +63,7 @@ const settings: [Cell; 3] = [:focal_length, :beam, :field]
 pub fn App.new() -> App { App { now: traced(Design.new(catalog.triplet())) } }
 
 pub fn App.of_file(take file: File) -> App {
-  App { now: traced(file.contents.design), file: Frozen.of(file) }
+  App { now: traced(file.design), file: Frozen.of(file) }
 }
 
 spec fn App.compares_with(self, earlier: Version) -> Bool {
@@ -187,9 +187,9 @@ pub fn App.next_sample(edit self) {
 }
 
 pub fn App.open(edit self, take file: File) {
-  claim @has_started_over(old self) and identical(@now.design, (old file).contents.design)
+  claim @has_started_over(old self) and identical(@now.design, (old file).design)
 
-  @advance_to(file.contents.design, starts_over: true)
+  @advance_to(file.design, starts_over: true)
   @notice = :remark("Opened {words.file_name(file.name)}.")
   @file = Frozen.of(file)
 }
@@ -205,8 +205,8 @@ pub fn App.note_saved(edit self, take file: File) {
 }
 
 pub fn App.is_unsaved(self) -> Bool {
-  if @file is some(file) { return @now.design != file.contents.design }
-  catalog.Sample.all.all(sample => @now.design != Design.new(sample.lens()))
+  if @file is some(file) { return not @now.design.has_same_cells_as(file.design) }
+  not catalog.Sample.all.any(sample => @now.design.has_same_cells_as(Design.new(sample.lens())))
 }
 
 // Returns false, and warns, the first time that quitting would lose a lens.

@@ -3,6 +3,7 @@
 import ./analysis
 import ./beam
 import ./catalog
+import ./comments { Comments }
 import ./lens { FieldAngle, Lens }
 import ./paraxial
 import ./sharpest
@@ -44,7 +45,12 @@ pub data Hold { row: Size, column: Column, focal_length: F64 }
 // What puts the sensor where it is. Unless it's placed by hand, the last distance solves itself.
 pub type Sensor = by_hand | at_focus | at_sharpest
 
-pub type Design { pub readonly lens: Lens, pub readonly hold: Hold?, pub readonly sensor: Sensor }
+pub type Design {
+  pub readonly lens: Lens,
+  pub readonly hold: Hold?,
+  pub readonly sensor: Sensor,
+  pub readonly comments: Comments,
+}
   claim if @hold is some(hold) { hold.row < @lens.surfaces.size }
   // While a cell solves itself, the lens has the focal length that was fixed, to a part in ten
   // million. This doesn't call the solver's own check, which could then be loosened unnoticed.
@@ -66,7 +72,7 @@ spec fn is_at_sharpest(lens: Lens) -> Bool {
 }
 
 pub fn Design.new(take lens: Lens, sensor: Sensor = :at_focus) -> Design {
-  Design { lens: with_sensor_placed(lens, sensor), hold: none, sensor }
+  Design { lens: with_sensor_placed(lens, sensor), hold: none, sensor, comments: Comments() }
 }
 
 // A design whose solving cells are chosen already. They're solved as they are after an edit.
@@ -80,7 +86,14 @@ pub fn Design.holding(take lens: Lens, hold: Hold, sensor: Sensor) -> Design {
     fail if failure is :no_effect { Refusal.no_effect } else { Refusal.cannot_hold(hold) }
   }
 
-  settled(lens, hold, sensor)
+  settled(lens, hold, sensor, Comments())
+}
+
+pub fn Design.with_comments(self, take comments: Comments) -> Design { Design { ..self, comments } }
+
+// Whatever their comments are.
+pub fn Design.has_same_cells_as(self, other: Design) -> Bool {
+  (@lens, @hold, @sensor) == (other.lens, other.hold, other.sensor)
 }
 
 pub fn can_be_fixed(focal_length: F64) -> Bool { 0.0 < focal_length.abs() <= paraxial.longest }
@@ -134,6 +147,9 @@ pub fn Design.after(self, change: Edit) -> Design {
     }
   }
 
+  // No edit adds, drops or reorders a comment.
+  claim if succeeds { result.comments.text == @comments.text }
+
   // Only these two edits change what the sensor follows.
   claim if succeeds {
     result.sensor == match change {
@@ -156,8 +172,12 @@ pub fn Design.after(self, change: Edit) -> Design {
       @with_value(cell, (value + F64(steps) * step_of(cell)).round_to(10))
     }
     :toggle_solve(cell) => @with_solve_toggled(cell)
-    :toggle_sharpest =>
-      settled(@lens, @hold, if @sensor is :at_sharpest { :at_focus } else { :at_sharpest })
+    :toggle_sharpest => settled(
+      @lens,
+      @hold,
+      if @sensor is :at_sharpest { :at_focus } else { :at_sharpest },
+      @comments,
+    )
     :row(row, row_edit) => @with_row_edited(row, row_edit)
   }
 }
@@ -188,20 +208,20 @@ fn Design.with_value(self, cell: Cell, value: F64) -> Design {
       lens.surfaces[row] = lens.surfaces[row].with_value(column, value) else fail refusal
   }
 
-  settled(lens, hold, @sensor)
+  settled(lens, hold, @sensor, @comments)
 }
 
 // One cell keeps the focal length, so choosing another hands the job over to it.
 fn Design.with_solve_toggled(self, cell: Cell) -> Design {
   if cell == @sensor_cell() {
-    return settled(@lens, @hold, if @sensor is :by_hand { :at_focus } else { :by_hand })
+    return settled(@lens, @hold, if @sensor is :by_hand { :at_focus } else { :by_hand }, @comments)
   }
 
-  if @is_solving(cell) { return settled(@lens, none, @sensor) }
+  if @is_solving(cell) { return settled(@lens, none, @sensor, @comments) }
   if cell is :focal_length { fail Refusal.is_focal_length(@hold) }
   :surface(row, column) = cell else fail Refusal.no_effect
   focal_length = @value(:focal_length) else fail Refusal.no_focal_length
-  settled(@lens, Hold { row, column, focal_length }, @sensor) catch :cannot_hold(_) {
+  settled(@lens, Hold { row, column, focal_length }, @sensor, @comments) catch :cannot_hold(_) {
     fail Refusal.no_effect
   }
 }
@@ -223,7 +243,7 @@ fn Design.with_row_edited(self, row: Size, change: RowEdit) -> Design {
     :make_stop => lens.stop = row
   }
 
-  settled(lens, hold, @sensor)
+  settled(lens, hold, @sensor, @comments)
 }
 
 // A new row changes nothing until it's edited. If it would move a beam or the sensor, cross a
@@ -255,14 +275,14 @@ fn Design.with_next_glass(self, row: Size) -> Design {
   for glass in catalog.glasses_after(@lens.surfaces[row].glass) {
     var lens = @lens
     lens.surfaces[row].glass = glass
-    return settled(lens, @hold, @sensor) catch :cannot_hold(_) { continue }
+    return settled(lens, @hold, @sensor, @comments) catch :cannot_hold(_) { continue }
   }
 
   fail Refusal.cannot_hold(@hold else panic("only a solving cell refuses a glass"))
 }
 
 // Lets the solving cells make up for an edit.
-fn settled(take lens: Lens, hold: Hold?, sensor: Sensor) -> Design {
+fn settled(take lens: Lens, hold: Hold?, sensor: Sensor, comments: Comments) -> Design {
   if hold is some(held) {
     solved = solve.cell(lens.surfaces, held.row, held.column, held.focal_length) catch _ {
       fail Refusal.cannot_hold(held)
@@ -277,7 +297,7 @@ fn settled(take lens: Lens, hold: Hold?, sensor: Sensor) -> Design {
     fail Refusal.cannot_hold(held)
   }
 
-  Design { lens: finished, hold, sensor }
+  Design { lens: finished, hold, sensor, comments }
 }
 
 // If the sensor has nothing to follow, it stays put.

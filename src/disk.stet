@@ -3,10 +3,10 @@ import file_changes { Snapshot }
 import io
 import system { FsError }
 import ./design { Design }
-import ./lens_file { Contents, Fault }
+import ./lens_file { Fault }
 
 // A file as it was when this program last opened or saved it.
-pub type File { pub readonly name: Text, pub readonly contents: Contents, bytes: List<u8> }
+pub type File { pub readonly name: Text, pub readonly design: Design, bytes: List<u8> }
 
 pub type Failure = system(FsError) | text(Fault)
 
@@ -34,8 +34,7 @@ pub fn open(name: Str) -> File {
     fail Failure.system(e.reason)
   }
 
-  contents = lens_file.read(bytes) catch fault { fail Failure.text(fault) }
-  File { name, contents, bytes }
+  File { name, design: lens_file.read(bytes) catch fault { fail Failure.text(fault) }, bytes }
 }
 
 pub type Outcome =
@@ -47,19 +46,18 @@ pub type Outcome =
 
 pub type Obstacle = another_file | changed_outside
 
-// The comments are those of the `current` file. A failure leaves every file as it was.
+// A failure leaves every file as it was.
 pub fn save(name: Str, lens: Design, current: Frozen<File>?, may_replace: Bool) -> Outcome {
   // All that's ever written is text that has been read back as this lens.
   claim never uses files except [files.read, put]
   claim before put(_, text, _, allowed) {
-    allowed == may_replace and lens_file.read(text) returns again and again.design == lens
+    allowed == may_replace and lens_file.read(text) returns again and again == lens
   }
 
-  contents = Contents { design: lens, comments: current?.contents.comments else [] }
-  bytes = lens_file.write(contents) catch fault { fail Failure.text(fault) }
+  bytes = lens_file.write(lens) catch fault { fail Failure.text(fault) }
   path = path_of(name)
   before = plain_file_at(path) catch e { fail Failure.system(e.reason) }
-  file = File { name, contents, bytes }
+  file = File { name, design: lens, bytes }
   obstacle = put(path, file.bytes, current, may_replace) catch e {
     if has_landed(path, before, file.bytes) { return :saved_unsafely(file, e.reason) }
     fail Failure.system(e.reason)

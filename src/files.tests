@@ -261,6 +261,15 @@ test "undo and redo bring a lens back with its comments, and a sample has none" 
   expect not text_in("sample.lens").contains("#")
 }
 
+test "comments never make a lens unsaved" {
+  var program = start()
+  _ = program.press(save_as("a.lens"))
+  Fs.write_file("a.lens", "# The triplet\n{text_in("a.lens")}")
+  expect not program.press("oa.lens\rnu").contains("unsaved")
+  _ = program.press(save_as("b.lens") + "q")
+  expect text_in("b.lens") == text_in("a.lens") and program.session.has_quit()
+}
+
 test "another file is replaced only after y, and any other key does nothing but cancel" {
   var program = start()
   edited = program.press("]")
@@ -290,7 +299,7 @@ test "the current file is replaced without asking, until something else changes 
     _ = program.press(answer)
   }
 
-  expect disk.open("doublet.lens").contents.design == program.app.now.design
+  expect disk.open("doublet.lens").design == program.app.now.design
 }
 
 test "of two programs that have one file open, the second to save is asked" {
@@ -334,7 +343,7 @@ test "wherever the disk fails, the files are as they were unless it says that it
     expect Fs.files == before
   } else {
     expect screen.contains("Saved") or screen.contains("but the disk may not keep it")
-    expect disk.open(name).contents.design == program.app.now.design
+    expect disk.open(name).design == program.app.now.design
   }
 }
 
@@ -447,7 +456,7 @@ test "files, names and warnings follow a plain model, whatever is done" (actions
       :open(name) => {
         _ = program.press("o{name.name}\r")
         if files.has(name.name) {
-          current = (name, text_in(name.name), disk.open(name.name).contents.design)
+          current = (name, text_in(name.name), disk.open(name.name).design)
           comments[step + 1] = comments_in(name.name)
           (is_step, starts_over) = (true, true)
         }
@@ -463,7 +472,7 @@ test "files, names and warnings follow a plain model, whatever is done" (actions
         }
 
         if is_yes or not must_ask {
-          expect disk.open(name.name).contents.design == lens
+          expect disk.open(name.name).design == lens
           current = (name, text_in(name.name), lens)
           files[name.name] = Fs.files[name.name]
         }

@@ -1,5 +1,6 @@
 // The text of a lens's file, which README.md describes. This module doesn't touch the disk.
 import ./catalog
+import ./comments { Comments }
 import ./design { Cell, Design, Hold, Sensor }
 import ./lens { FieldAngle, Lens }
 import ./paraxial
@@ -8,9 +9,6 @@ import ./surface { Column, Surface, Width }
 
 pub const max_bytes = 1_000_000
 pub const max_rows = 2000
-
-// Each comment ends with a line feed. They're kept as bytes, since they may be in any encoding.
-pub data Contents { design: Design, comments: List<u8> }
 
 // Why a file is refused. Lines are counted from 1.
 pub data Fault { line: Int? = none, problem: Problem }
@@ -56,7 +54,7 @@ type Draft {
 
 const separators = ascii_set(" \t")
 
-pub fn read(bytes: [u8]) -> Contents {
+pub fn read(bytes: [u8]) -> Design {
   if bytes.size > max_bytes { fail Fault { problem: :too_large } }
   var draft = Draft {}, comments = List<u8>()
   for at, whole in (bytes.strip_prefix("\u{feff}") else bytes).split('\n').list() {
@@ -72,7 +70,7 @@ pub fn read(bytes: [u8]) -> Contents {
     draft.add_line(at + 1, words) catch problem { fail Fault { line: at + 1, problem } }
   }
 
-  Contents { design: draft.finished(), comments }
+  draft.finished().with_comments(Comments(comments))
 }
 
 fn Draft.add_line(edit self, line: Int, words: [Str]) {
@@ -182,13 +180,13 @@ fn Draft.finished(self) -> Design {
   }
 }
 
-// Fails, with no line at fault, unless the text would open as the same lens.
-pub fn write(contents: Contents) -> List<u8> {
-  claim if succeeds { read(result) returns again and again == contents }
+// Fails, with no line at fault, unless the text would open as the same lens with the same comments.
+pub fn write(current: Design) -> List<u8> {
+  claim if succeeds { read(result) returns again and again == current }
 
-  bytes = concat([contents.comments, text_of(contents.design)])
+  bytes = concat([current.comments.text.value, text_of(current)])
   again = read(bytes) catch fault { fail Fault { problem: fault.problem } }
-  if again != contents { fail Fault { problem: :not_exact } }
+  if again != current { fail Fault { problem: :not_exact } }
   bytes
 }
 

@@ -3,16 +3,17 @@ import ./design { Edit, RowEdit }
 import ./helpers { Sketch, doublet, face, sharp_doublet, sketched }
 import ./surface { Glass, air }
 
-fn design_of(text: Str) -> Design { read(text).design }
+// Without its comments.
+fn design_of(text: Str) -> Design { read(text).with_comments(Comments()) }
 
 test "a file's numbers go in their cells, and the marked cells are solved" {
-  Contents { design: opened, comments } = read(doublet)
+  opened = read(doublet)
   [first, second, third] = opened.lens.surfaces else panic("it has three rows")
   expect first == Surface { curvature: 1.0 / 62.8, width: 25.0, distance: 4.0, glass: catalog.bk7 }
   expect second.glass == Glass { red: 1.6666, green: 1.6727, blue: 1.6875 } and third.glass == air
   expect third.curvature.is_near(-0.011648, 5e-7) and third.distance.is_near(77.679, 5e-4)
   expect opened.hold == Hold { row: 2, column: :curvature, focal_length: 80.0 }
-  expect opened.sensor is :at_focus and comments == "# Cemented doublet\n".bytes
+  expect opened.sensor is :at_focus and opened.comments.text.value == "# Cemented doublet\n".bytes
   expect (opened.lens.stop, opened.lens.beam, opened.lens.field) == (0, 20.0, 3.0)
 }
 
@@ -45,7 +46,8 @@ test "a line that only looks blank, with a stray carriage return, is blank" {
 
 test "comments are kept in order, in any encoding, without their Windows line ends" {
   bytes = concat([doublet, " # 5 ", [0xb5], "m\r\n#last"])
-  expect read(bytes).comments == concat(["# Cemented doublet\n # 5 ", [0xb5], "m\n#last\n"])
+  expect read(bytes).comments.text.value
+    == concat(["# Cemented doublet\n # 5 ", [0xb5], "m\n#last\n"])
 }
 
 test "a file that breaks a rule is refused, with the line at fault" {
@@ -137,9 +139,7 @@ test "a file may have 2,000 rows and 1 MB, and no more" {
   expect read("{largest}#") fails Fault { line: none, problem: :too_large }
 }
 
-fn written(current: Design) -> Text {
-  write(Contents { design: current, comments: [] }).utf8_lossy()
-}
+fn written(current: Design) -> Text { write(current).utf8_lossy() }
 
 test "the comments come first, then the settings and the rows, in the fewest digits" {
   text = "0.50 25.0 4 1.5143 1.5168 1.5224\n# One\nfield 0.1\nstop -1/8 25 1e-7 1.5 1.5 1.53\nbeam 20\n#2"
@@ -247,5 +247,5 @@ test "a damaged file is refused at one of its lines, or else opens and can be sa
   }
 
   expect read(write(opened)) == opened
-  expect_round_trip(opened.design)
+  expect_round_trip(design_of(text))
 }
