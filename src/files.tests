@@ -261,6 +261,58 @@ test "undo and redo bring a lens back with its comments, and a sample has none" 
   expect not text_in("sample.lens").contains("#")
 }
 
+const labeled = """
+  # Doublet
+  beam 20
+  # f/5
+  field 3
+  # crown
+  stop 1/62.8 25 4 BK7
+  # flint
+
+  # cemented
+  1/-45.7 25 2.5 SF5
+  # back
+  1/-128.2 25 =97 air
+  # end
+
+  """
+
+// A file's lines, with each row as its glass.
+fn outline_of(name: Str) -> Text {
+  lines = text_in(name).lines()
+  lines
+    .map(line => Text(if line.words().count() < 4 { line } else { line.cut_last(' ').1 else "" }))
+    .join(", ")
+}
+
+const labeled_top = "# Doublet, # f/5, beam 20, field 3, # crown, BK7"
+
+test "comments are saved above their rows, and then no byte changes, even after n and u" {
+  Fs.write_file("a.lens", labeled)
+  var program = start_with("a.lens")
+  _ = program.press("w\r")
+  expect outline_of("a.lens") == "{labeled_top}, # flint, # cemented, SF5, # back, air, # end"
+
+  saved = text_in("a.lens")
+  var later = start_with("a.lens")
+  expect later.press(each("w\r", "nuwa.lens\ry", "{down}duw\r")).contains("Saved a.lens.")
+  expect text_in("a.lens") == saved
+}
+
+test "a new row has no comments, and a deleted row's pass to the next row or the end" {
+  (keys, rest) = each(
+    (Text("a"), "BK7, # flint, # cemented, SF5, # back, air, # end"),
+    ("{down}d", "# flint, # cemented, # back, air, # end"),
+    ("{down}{down}d", "# flint, # cemented, SF5, # back, # end"),
+    ("{down}{down}da", "# flint, # cemented, SF5, SF5, # back, # end"),
+  )
+  Fs.write_file("a.lens", labeled)
+  var program = start_with("a.lens")
+  _ = program.press("{keys}w\r")
+  expect outline_of("a.lens") == "{labeled_top}, {rest}"
+}
+
 test "comments never make a lens unsaved" {
   var program = start()
   _ = program.press(save_as("a.lens"))
