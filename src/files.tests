@@ -591,3 +591,92 @@ test "a current file that has been deleted is made again, and no other is taken 
   expect program.press("{escape}w\r").contains("Saved doublet.lens.")
   expect text_in("doublet.lens").starts_with("# Cemented doublet\n")
 }
+
+type Line = comment | blank | row | setting
+type Lines = List<Line> where it.size <= 16
+type RowAction = add | delete | move_up | move_down | bend | undo | redo | sample_and_back
+type RowActions = List<RowAction> where it.size <= 8
+
+// The comments above each row, and last, those at the end.
+type Labels = List<List<Text>>
+
+// Returns a file with these lines and whatever else it needs, its top comments, and its labels.
+fn file_with(lines: Lines) -> (Text, List<Text>, Labels) {
+  var text = "", top = List<Text>(), labels: Labels = [], waiting = List<Text>()
+  var settings: List<Text> = ["field 0\n", "beam 5\n"]
+  for at, line in [Line.blank] + lines {
+    match line {
+      :comment => {
+        waiting.push("# {at}")
+        text.add("# {at}\n")
+      }
+      :blank => text.add(" \n")
+      :row => {
+        text.add("{if labels.is_empty() { "stop " } else { "" }}0 20 1 BK7\n")
+        labels.push(replace(edit waiting, []))
+      }
+      :setting => if settings.pop() is some(setting) {
+        text.add(setting)
+        top.append(replace(edit waiting, []))
+      }
+    }
+  }
+
+  if labels.is_empty() {
+    text = "stop 0 20 1 BK7\n{text}"
+    labels.push([])
+  }
+
+  (settings.join("") + text, top, labels + [waiting])
+}
+
+test "each comment is saved once, in its place, whatever is done to the rows" (
+  lines: Lines,
+  actions: RowActions,
+) {
+  (text, top, opened) = file_with(lines)
+  Fs.write_file("a.lens", text)
+  var program = start_with("a.lens"), history: List<Labels> = [opened], at = 0
+  for action in actions {
+    row = program.app.cursor_row() else panic("the cursor is kept in the table")
+    var labels = copy history[at]
+    match action {
+      :add => {
+        _ = program.press("a")
+        labels.insert(row + 1, [])
+      }
+      :delete => {
+        if labels.size == 2 { continue }
+        _ = program.press("d")
+        passed_on = labels.remove(row)
+        labels[row] = passed_on + labels[row]
+      }
+      :bend => _ = program.press("]")
+      :move_up => if row > 0 { _ = program.press(up) }
+      :move_down => _ = program.press(down)
+      :undo => if at > 0 {
+        _ = program.press("u")
+        at -= 1
+      }
+      :redo => if at < history.size - 1 {
+        _ = program.press("U")
+        at += 1
+      }
+      :sample_and_back => {
+        _ = program.press("nu")
+        history.truncate(at + 1)
+      }
+    }
+
+    if action is :add | :delete | :bend {
+      history.truncate(at + 1)
+      history.push(labels)
+      at += 1
+    }
+  }
+
+  _ = program.press(save_as("b.lens"))
+  places = history[at].map(above => above.map(comment => "{comment}, ").join(""))
+  expect "{outline_of("b.lens")}, "
+    == (top + ["beam 5", "field 0", places.join("BK7, ")]).join(", ")
+}
