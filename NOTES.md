@@ -23,6 +23,7 @@ None.
 17. A lens with no `*` has the figures that it had before there was an `f`.
 18. However many rays are lost, the verdict notices a change of 0.01 µm in the blur of the same remaining rays, if none is 10 mm off. An edit that moves no ray and loses none is "unchanged".
 19. `q` warns while the lens in the table is unsaved, or undo can bring back one that was unsaved when `n`, `o` or a redo of either replaced it.
+20. Saving writes each of my lens's comments exactly once, in its place.
 
 ## Other rules
 - The subject is at infinity, surfaces are spherical or flat, and the sensor is flat and has no edge.
@@ -60,7 +61,7 @@ None.
 - `=` or `*` on the last distance is accepted even if there's no focus or plane to follow. The sensor then stays where it's written.
 - If something comes once too often, the line at fault is the later one. If a cell can't solve or can't deliver the length, it's that cell's line.
 - A file's name is taken as typed, from the folder that the program was started in, so `~` is no shorthand. The offered name is edited at its end. Enter does nothing while the name is empty.
-- A lens keeps the comments of the file that it came from, through edits, undo and redo, and under whatever name it's saved. A sample has none, and comments never make a lens unsaved. Line ends are saved as LF.
+- A lens's comments are saved with it under any name. Line ends are saved as LF.
 - The current file is the same under any spelling of its name, and counts as unchanged while it has the same bytes. Only a plain file is ever replaced.
 - If the disk fails only after the new file has taken its place, the lens counts as saved, with a warning that the disk may not keep it.
 - "unsaved" goes by the exact numbers and by which cells solve and how, so a difference that's too small for the table to show counts.

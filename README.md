@@ -49,7 +49,9 @@ Rays that a rim cuts off count in finding the plane, so no width moves the senso
 
 **Opening.** `lens FILE` starts with that lens, and `o` opens one as a step of undo, like `n`. No verdict compares across either. A file is refused whole if it breaks a rule above, has `focal` with no cell to keep it, or marks a cell that can't solve or can't deliver the length. So is anything but a plain file of at most 1 MB and 2,000 rows. The message gives the reason and any line at fault, and `lens FILE` prints it on standard error and exits with 1. Crossed surfaces and lost rays are no reason to refuse.
 
-**Saving.** `w` offers the current file's name. It writes that file's comments, and then the settings and the rows, with exact numbers, and a glass's name wherever that's exact. A file that exists is replaced only after you press `y`, unless it's the current file and nothing else has changed it. A lens that wouldn't open again, such as one of 2,001 rows, isn't saved.
+**Saving.** `w` offers the current file's name. It writes the settings and then the rows, with exact numbers, and a glass's name wherever that's exact. A file that exists is replaced only after you press `y`, unless it's the current file and nothing else has changed it. A lens that wouldn't open again, such as one of 2,001 rows, isn't saved.
+
+**Comments** stay with the lens, through edits, undo and redo, and never make it unsaved. A sample has none. A comment belongs to the next line that's neither blank nor a comment. If that's a row, it's saved just above that row, and if there's no such line, at the end. The others go at the top, and comments in one place keep their order. A new row has none. A deleted row's comments pass to the next row, ahead of its own, or else to the end.
 
 **The current file** is the one that was last opened or saved, and the side view's title names it. `n` leaves none current, and so does undoing or redoing `n` or `o`. The title says "unsaved" while the lens differs from the one that was last opened or saved there or, with no current file, from every sample.
 

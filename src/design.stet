@@ -52,6 +52,7 @@ pub type Design {
   pub readonly comments: Comments,
 }
   claim if @hold is some(hold) { hold.row < @lens.surfaces.size }
+  claim @comments.rows() == @lens.surfaces.size
   // While a cell solves itself, the lens has the focal length that was fixed, to a part in ten
   // million. This doesn't call the solver's own check, which could then be loosened unnoticed.
   claim if @hold is some(hold) {
@@ -72,7 +73,8 @@ spec fn is_at_sharpest(lens: Lens) -> Bool {
 }
 
 pub fn Design.new(take lens: Lens, sensor: Sensor = :at_focus) -> Design {
-  Design { lens: with_sensor_placed(lens, sensor), hold: none, sensor, comments: Comments() }
+  comments = Comments.empty(lens.surfaces.size)
+  Design { lens: with_sensor_placed(lens, sensor), hold: none, sensor, comments }
 }
 
 // A design whose solving cells are chosen already. They're solved as they are after an edit.
@@ -86,10 +88,14 @@ pub fn Design.holding(take lens: Lens, hold: Hold, sensor: Sensor) -> Design {
     fail if failure is :no_effect { Refusal.no_effect } else { Refusal.cannot_hold(hold) }
   }
 
-  settled(lens, hold, sensor, Comments())
+  settled(lens, hold, sensor, Comments.empty(lens.surfaces.size))
 }
 
-pub fn Design.with_comments(self, take comments: Comments) -> Design { Design { ..self, comments } }
+pub fn Design.with_comments(self, take comments: Comments) -> Design {
+  require comments.rows() == @lens.surfaces.size
+
+  Design { ..self, comments }
+}
 
 // Whatever their comments are.
 pub fn Design.has_same_cells_as(self, other: Design) -> Bool {
@@ -227,23 +233,25 @@ fn Design.with_solve_toggled(self, cell: Cell) -> Design {
 }
 
 fn Design.with_row_edited(self, row: Size, change: RowEdit) -> Design {
-  var lens = @lens, hold = @hold
+  var lens = @lens, hold = @hold, comments = @comments
   match change {
     :add_after => {
       lens = with_idle_row(lens, row, @sensor)
+      comments = comments.with_row_after(row)
       if edit hold is some(held) and held.row > row { held.row += 1 }
     }
     :remove => {
       if lens.surfaces.size == 1 { fail Refusal.only_row }
       if hold?.row == row { fail Refusal.row_is_solving }
       lens = lens.without_row(row) else fail Refusal.out_of_range(:surface(row, :distance))
+      comments = comments.without_row(row)
       if edit hold is some(held) and held.row > row { held.row -= 1 }
     }
     :next_glass => return @with_next_glass(row)
     :make_stop => lens.stop = row
   }
 
-  settled(lens, hold, @sensor, @comments)
+  settled(lens, hold, @sensor, comments)
 }
 
 // A new row changes nothing until it's edited. If it would move a beam or the sensor, cross a
@@ -283,6 +291,8 @@ fn Design.with_next_glass(self, row: Size) -> Design {
 
 // Lets the solving cells make up for an edit.
 fn settled(take lens: Lens, hold: Hold?, sensor: Sensor, comments: Comments) -> Design {
+  proved require comments.rows() == lens.surfaces.size
+
   if hold is some(held) {
     solved = solve.cell(lens.surfaces, held.row, held.column, held.focal_length) catch _ {
       fail Refusal.cannot_hold(held)

@@ -50,18 +50,22 @@ type Draft {
   field: FieldAngle? = none,
   focal: Focal? = none,
   marks: List<Mark> = [],
+  top_comments: List<u8> = [],
+  row_comments: List<List<u8>> = [],
+  // These belong to the next setting or row, or else to the end.
+  waiting_comments: List<u8> = [],
 }
 
 const separators = ascii_set(" \t")
 
 pub fn read(bytes: [u8]) -> Design {
   if bytes.size > max_bytes { fail Fault { problem: :too_large } }
-  var draft = Draft {}, comments = List<u8>()
+  var draft = Draft {}
   for at, whole in (bytes.strip_prefix("\u{feff}") else bytes).split('\n').list() {
     line = whole.trim_end_chars("\r")
     if line.trim().starts_with("#") {
-      comments.extend(line)
-      comments.push('\n')
+      draft.waiting_comments.extend(line)
+      draft.waiting_comments.push('\n')
       continue
     }
 
@@ -70,13 +74,15 @@ pub fn read(bytes: [u8]) -> Design {
     draft.add_line(at + 1, words) catch problem { fail Fault { line: at + 1, problem } }
   }
 
-  draft.finished().with_comments(Comments(comments))
+  comments = Comments(draft.top_comments, draft.row_comments, draft.waiting_comments)
+  draft.finished().with_comments(comments)
 }
 
 fn Draft.add_line(edit self, line: Int, words: [Str]) {
   first = words.first() else return
   keyword = Keyword.from_name(first) else return @add_row(line, words)
   if @has(keyword) { fail Problem.repeated(keyword) }
+  if keyword is not :stop { @top_comments.append(replace(edit @waiting_comments, [])) }
   match keyword {
     :beam => @beam = Width.of(setting(keyword, words)) else fail Problem.out_of_range(:beam)
     :field => @field = FieldAngle.of(setting(keyword, words)) else fail Problem.out_of_range(:field)
@@ -132,6 +138,7 @@ fn Draft.add_row(edit self, line: Int, words: [Str]) {
   }
 
   @surfaces.push(surface)
+  @row_comments.push(replace(edit @waiting_comments, []))
 }
 
 fn Draft.lens(self) -> Lens {
@@ -184,21 +191,24 @@ fn Draft.finished(self) -> Design {
 pub fn write(current: Design) -> List<u8> {
   claim if succeeds { read(result) returns again and again == current }
 
-  bytes = concat([current.comments.text.value, text_of(current)])
+  bytes = text_of(current)
   again = read(bytes) catch fault { fail Fault { problem: fault.problem } }
   if again != current { fail Fault { problem: :not_exact } }
   bytes
 }
 
 // A number prints in the fewest digits that read back as that number.
-fn text_of(current: Design) -> Text {
-  var text = "beam {current.lens.beam}\nfield {current.lens.field}\n"
-  if current.hold is some(hold) { text.add("focal {hold.focal_length}\n") }
+fn text_of(current: Design) -> List<u8> {
+  var text =
+    concat([current.comments.top(), "beam {current.lens.beam}\nfield {current.lens.field}\n"])
+  if current.hold is some(hold) { text.extend("focal {hold.focal_length}\n") }
   for row in 0..current.lens.surfaces.size {
-    if row == current.lens.stop { text.add("stop ") }
-    text.add("{row_words(current, row).join(" ")}\n")
+    text.extend(current.comments.above(row))
+    if row == current.lens.stop { text.extend("stop ") }
+    text.extend("{row_words(current, row).join(" ")}\n")
   }
 
+  text.extend(current.comments.end())
   text
 }
 

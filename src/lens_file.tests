@@ -4,7 +4,10 @@ import ./helpers { Sketch, doublet, face, sharp_doublet, sketched }
 import ./surface { Glass, air }
 
 // Without its comments.
-fn design_of(text: Str) -> Design { read(text).with_comments(Comments()) }
+fn design_of(text: Str) -> Design {
+  opened = read(text)
+  opened.with_comments(Comments.empty(opened.lens.surfaces.size))
+}
 
 test "a file's numbers go in their cells, and the marked cells are solved" {
   opened = read(doublet)
@@ -141,10 +144,10 @@ test "a file may have 2,000 rows and 1 MB, and no more" {
 
 fn written(current: Design) -> Text { write(current).utf8_lossy() }
 
-test "the comments come first, then the settings and the rows, in the fewest digits" {
+test "the settings come first, then the rows, in the fewest digits" {
   text = "0.50 25.0 4 1.5143 1.5168 1.5224\n# One\nfield 0.1\nstop -1/8 25 1e-7 1.5 1.5 1.53\nbeam 20\n#2"
   expect write(read(text)).utf8_lossy()
-    == "# One\n#2\nbeam 20\nfield 0.1\n0.5 25 4 BK7\nstop -0.125 25 1e-7 1.5 1.5 1.53\n"
+    == "# One\nbeam 20\nfield 0.1\n0.5 25 4 BK7\nstop -0.125 25 1e-7 1.5 1.5 1.53\n#2\n"
 }
 
 test "a fixed focal length is written, and the solving cells are marked" {
@@ -195,8 +198,8 @@ fn edited(start: Design, changes: Changes) -> Design {
 
 // This goes around write's own check.
 fn expect_round_trip(current: Design) {
-  again = design_of(text_of(current))
-  expect again == current and written(again) == text_of(current)
+  again = read(text_of(current))
+  expect again == current and write(again) == text_of(current)
   expect analysis.of(again.lens) == analysis.of(current.lens)
 }
 
@@ -247,5 +250,5 @@ test "a damaged file is refused at one of its lines, or else opens and can be sa
   }
 
   expect read(write(opened)) == opened
-  expect_round_trip(design_of(text))
+  expect_round_trip(opened)
 }
