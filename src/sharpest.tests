@@ -135,3 +135,10 @@ test "it stops short of a hollow last face, whose rays it would lose" {
   expect distance.is_near(10.0 - (75.0).sqrt(), 1e-9)
   expect analysis.of(lens.with_sensor_at(distance)).tally.lost() == 0
 }
+
+test "even an absurd lens's plane is within reach, and stays once the sensor is there" (
+  lens: Lens,
+) {
+  distance = plane(lens) else return
+  expect 0.0 <= distance <= 10_000.0 and plane(lens.with_sensor_at(distance)) == distance
+}

@@ -100,10 +100,25 @@ def check_sharpest():
     assert Path("again.lens").read_bytes() == Path("sharp.lens").read_bytes()
 
 
+def check_comments():
+    """Each of the 2,000 rows has its own comment, and together they nearly fill 1 MB."""
+    head = "beam 20\nfield 3\n"
+    labels = [f"# {row:<478}.\n" for row in range(2000)]
+    rows = ["stop 0.01 25 4 BK7\n"] + ["0 25 0 BK7\n"] * 1998 + ["0 25 50 air\n"]
+    lines = [label + row for label, row in zip(labels, rows)]
+    Path("labeled.lens").write_text(head + "".join(lines) + "# end\n")
+    started = time.monotonic()
+    run("labeled.lens", "\x1b[B" + "d" * 100 + "nu" + save_as("shorter.lens") + "q")
+    print(f"{time.monotonic() - started:.1f} s to delete 100 of 2,000 rows that have comments")
+    kept = [head, lines[0], *labels[1:101], *lines[101:], "# end\n"]
+    assert Path("shorter.lens").read_text() == "".join(kept)
+
+
 with tempfile.TemporaryDirectory() as folder:
     os.chdir(folder)
     check_pipe()
     check_link()
     check_largest()
     check_sharpest()
+    check_comments()
     assert not [name for name in os.listdir() if name.startswith(".")], "a hidden file was left"
