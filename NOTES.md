@@ -1,7 +1,7 @@
 # Notes
 
 ## Open questions about the spec
-None.
+- Is a ray that arrives, but is 10 mm off or more at every distance, "left to measure"? The ticket doesn't say. It is, since it isn't lost. So a sensor marked `*` then goes to where the middle rays score least, and doesn't stay put.
 
 ## Rules that must always hold
 1. The rays that arrive and the rays that are lost add up to the rays that were sent.
@@ -49,7 +49,7 @@ None.
 - A green index that solves itself takes red and blue along by the same amount. If two indexes in range would do, it takes the nearer.
 - `g` skips a glass that the solving cell can't make up for, and is refused only if no other will do.
 - The sensor starts out following the focus. It stays put if there's no focus within 10 m behind the lens.
-- A ray is left to measure if it and its beam's middle green ray would arrive at some distance, even if it's 10 mm off or more at all of them.
+- A ray is left to measure if it and its beam's middle green ray would arrive at some distance, even if they miss the sensor where it is.
 - In finding the sharpest plane, two distances score equally if their sums of squares are within 1e-10 mm². Of two that are equally near the sensor too, it takes the one nearer the lens.
 - A new row has the glass of the row above, so it bends nothing until it's edited. It goes halfway to the next row, or up to 2 mm behind the last. If it would move a beam or the sensor, cross a surface or cut off rays there, it's a copy of the row above, at a distance of 0.
 - Deleting a row leaves the other surfaces where they were. If it was the stop, the row above becomes the stop, or else the new first row.

@@ -1,4 +1,5 @@
 # Reviews
+Both bugs below have since been fixed, and so have items 1 to 4 of the first review and item 2 of the second.
 
 ## 2027-01-09, at 1901e4d
 All of this was seen in the built program, at 80 by 24 unless it says otherwise.
