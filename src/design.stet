@@ -315,7 +315,6 @@ fn with_sensor_placed(take lens: Lens, sensor: Sensor) -> Lens {
   claim if sensor is :at_sharpest { is_at_sharpest(result) }
 
   distance = followed(lens, sensor) else return lens
-  proof sharpest.moving_the_sensor_changes_none(lens, distance)
   lens.with_sensor_at(distance)
 }
 
