@@ -1,29 +1,21 @@
 # Notes
 
-## Open questions about the spec
-- Is a ray that arrives, but is 10 mm off or more at every distance, "left to measure"? The ticket doesn't say. It is, since it isn't lost. So a sensor marked `*` then goes to where the middle rays score least, and doesn't stay put.
-
 ## Rules that must always hold
-1. The rays that arrive and the rays that are lost add up to the rays that were sent.
-2. A ray that misses a surface or reflects inside the glass is reported as lost.
-3. Losing a ray never improves my blur score, and an edit that loses more rays is never called better.
-4. Surfaces that cross each other are flagged.
-5. While a cell solves itself, the focal length stays where I fixed it.
-6. An edit that's refused leaves my lens as it was.
-7. The numbers and pictures on the screen are those of the lens in the table.
-8. The blur of the rest is never shown without the number lost, and never decides the verdict.
-9. Wherever a beam can be aimed, its middle green ray goes through the center of the stop.
-10. Making a surface narrower never changes the path of a ray that still arrives, and never improves my score. It may move a sensor that's marked `*`.
-11. What I save opens as exactly the same lens, with the same cells solving and the same figures.
-12. A save that fails or is canceled leaves every file as it was. A refused file leaves my lens as it was.
-13. A lens from a file keeps every rule that an edited one does.
-14. A file is replaced only after I press `y`, unless it's the current file and nothing else has changed it.
-15. No verdict compares across `n` or `o`, even after undo or redo.
-16. While the last distance is marked `*`, no other distance scores less, unless the sensor has to stay put.
-17. A lens with no `*` has the figures that it had before there was an `f`.
-18. However many rays are lost, the verdict notices a change of 0.01 µm in the blur of the same remaining rays, if none is 10 mm off. An edit that moves no ray and loses none is "unchanged".
-19. `q` warns while the lens in the table is unsaved, or undo can bring back one that was unsaved when `n`, `o` or a redo of either replaced it.
-20. Saving writes each of my lens's comments exactly once, in its place.
+1. A ray that misses a surface or reflects inside the glass is reported as lost, and the rays that arrive and the rays that are lost add up to the rays that were sent.
+2. Losing a ray never improves my blur score, and an edit that loses more rays is never called better. Making a surface narrower never improves the score either, and never changes the path of a ray that still arrives, though it may move a sensor that's marked `*`.
+3. Surfaces that cross each other are flagged.
+4. While a cell solves itself, the focal length stays where I fixed it.
+5. An edit or a file that's refused leaves my lens as it was, and a save that fails or is canceled leaves every file as it was.
+6. The numbers and pictures on the screen are those of the lens in the table.
+7. The blur of the rest is never shown without the number lost, and never decides the verdict.
+8. Wherever a beam can be aimed, its middle green ray goes through the center of the stop.
+9. What I save opens as exactly the same lens, with the same cells solving, the same figures, and each of its comments exactly once, in its place.
+10. A lens from a file keeps every rule that an edited one does.
+11. A file is replaced only after I press `y`, unless it's the current file and nothing else has changed it.
+12. No verdict compares across `n` or `o`, even after undo or redo.
+13. While the last distance is marked `*`, no other distance scores less, unless the sensor has to stay put.
+14. However many rays are lost, the verdict notices a change of 0.01 µm in the blur of the same remaining rays, if none is 10 mm off. An edit that moves no ray and loses none is "unchanged".
+15. `q` warns while the lens in the table is unsaved, or undo can bring back one that was unsaved when `n`, `o` or a redo of either replaced it.
 
 ## Other rules
 - The subject is at infinity, surfaces are spherical or flat, and the sensor is flat and has no edge.
@@ -49,7 +41,7 @@
 - A green index that solves itself takes red and blue along by the same amount. If two indexes in range would do, it takes the nearer.
 - `g` skips a glass that the solving cell can't make up for, and is refused only if no other will do.
 - The sensor starts out following the focus. It stays put if there's no focus within 10 m behind the lens.
-- A ray is left to measure if it and its beam's middle green ray would arrive at some distance, even if they miss the sensor where it is.
+- A ray is left to measure if it and its beam's middle green ray would arrive at some distance, even if they miss the sensor where it is, and however far apart they land.
 - In finding the sharpest plane, two distances score equally if their sums of squares are within 1e-10 mm². Of two that are equally near the sensor too, it takes the one nearer the lens.
 - A new row has the glass of the row above, so it bends nothing until it's edited. It goes halfway to the next row, or up to 2 mm behind the last. If it would move a beam or the sensor, cross a surface or cut off rays there, it's a copy of the row above, at a distance of 0.
 - Deleting a row leaves the other surfaces where they were. If it was the stop, the row above becomes the stop, or else the new first row.
