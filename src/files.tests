@@ -5,7 +5,7 @@ import ./app { App }
 import ./catalog
 import ./design { Design }
 import ./disk
-import ./helpers { doublet, sharp_doublet }
+import ./helpers { doublet, sharp_doublet, singlet }
 import ./view
 
 fn folder_with_doublet() -> FakeDisk {
@@ -224,6 +224,30 @@ test "a file's * follows the sharpest plane, and is saved" {
   expect lens_on(later.press("")) == lens_on(saved) and saved.contains("3 =-0.010873")
 }
 
+test "beams that can't be aimed, since the stop is at the focus, ignore the widths too" {
+  Fs.write_file(
+    "a.lens",
+    """
+      beam 4
+      field 60
+      0.03125 60 96 1.5 1.5 1.5
+      stop 0 200 10 1.5 1.5 1.5
+      """,
+  )
+  var program = start_with("a.lens")
+  for (keys, width) in [(Text(""), "60.00"), ("{right}30\r", "30.00")] {
+    screen = program.press(keys)
+    expect joined(screen).contains("1 0.031250 {width}") and screen.contains("549 arrived")
+    expect blur_line(screen).starts_with("score 1.535 mm")
+  }
+}
+
+test "rays that arrive are left to measure, even if they're over 10 mm off at every distance" {
+  screen = screen_of("beam 64\nfield 2\nstop 0 40 25 1 1.5 1\n-0.05 40 *{each(30, 5)} air\n")
+  expect screen.contains("40.00 *  31.958")
+  expect blur_line(screen) == "score 9.630 mm with 414 lost, rest 12.403 mm"
+}
+
 test "a file with * out of place is refused with its line" {
   (before, after, reason) = each(
     ("2.5", "*2.5", "line 5: only the last distance can be marked *."),
@@ -424,6 +448,18 @@ test "with a current file, even a sample is unsaved if the file holds another le
 }
 
 const warning = "Not saved. Press q again to quit, or w to save."
+
+test "a lens is unsaved while another cell solves, or none, though no number has changed" {
+  Fs.write_file("a.lens", singlet)
+  var program = start_with("a.lens")
+  opened = copy program.app.now.design.lens
+  for (keys, is_unsaved) in [("{down}s", true), ("{up}s", false), (Text("s"), true)] {
+    expect program.press(keys).contains("unsaved") == is_unsaved
+    expect program.app.now.design.lens == opened
+  }
+
+  expect program.press("q").contains(warning)
+}
 
 test "q warns of an unsaved lens, and quits only if it's pressed again at once" {
   var program = start()

@@ -7,6 +7,14 @@ import ./surface { Curvature, Distance, Glass, Index, Surface, Width, air }
 // A glass that bends every color alike.
 pub const plain = Glass { red: 1.5, green: 1.5, blue: 1.5 }
 
+pub const singlet = """
+  beam 20
+  field 3
+  stop =0.01 25 4 BK7
+  -0.01 25 97 air
+
+  """
+
 pub const doublet = """
   # Cemented doublet
   beam 20

@@ -2,7 +2,7 @@
 import sockets { FakeSignals }
 import system { FakeDisk, FakeEnv, FakeLog, FakeStdin, FakeStdout }
 import unix { FakeTerminal }
-import ./helpers { doublet }
+import ./helpers { doublet, singlet }
 
 with Env = FakeEnv.new(),
   Fs, Disk, FileInfo, FileControl = FakeDisk.new(),
@@ -67,6 +67,24 @@ test "a file that's refused ends it with the reason, before anything is drawn" {
   )
   Env.arguments = [name]
   expect main() == 1 and Log.lines == ["lens: {name}: {reason}"] and Stdout.out.is_empty()
+}
+
+test "a setting or a stop that's repeated, missing or malformed is named in the reason" {
+  run_as_written()
+  (before, after, reason) = each(
+    ("air\n", "air\nbeam 20\n", "line 5: beam is given twice"),
+    ("field 3\n", "", "field is missing"),
+    ("beam 20", "beam 20 mm", "line 1: beam takes one number"),
+    ("-0.01", "stop -0.01", "line 4: only one row can begin with stop"),
+    (
+      " air",
+      "",
+      "line 4: expected beam, field, focal, or a row of curvature, width, distance and glass",
+    ),
+  )
+  Fs.write_file("a.lens", singlet.replace(before, after))
+  Env.arguments = ["a.lens"]
+  expect main() == 1 and Log.lines == ["lens: a.lens: {reason}"] and Stdout.out.is_empty()
 }
 
 test "Ctrl-C quits at once whatever is being asked, and prints the table that wasn't saved" {

@@ -136,6 +136,13 @@ test "a typed number is entered by Enter or by moving away, and the rays are tra
   expect screen.contains("0.045426   4.00") and not screen.contains("549 arrived")
 }
 
+test "Tab enters a number and moves right, as far as the last column" {
+  keys = "{"\t".repeat(5)}+1.6\t"
+  screen = screen_after(keys)
+  expect cell_after(keys) == "1.6000" and screen.contains("1.6173  1.6204  1.6000  own")
+  expect screen.contains("score 192.0 µm") and screen.contains("blue focuses 3.290 mm behind red")
+}
+
 test "Backspace works on a terminal that sends it as Ctrl-H" {
   expect cell_after("1/255\x08\r") == "0.040000"
 }
@@ -200,6 +207,22 @@ test "s fixes the focal length, and marks the cell that keeps it" {
   expect screen.contains("focal length 50.019 mm, f/5.0")
   expect screen_after("s{up}60\r").contains("focal length 60.000 mm, f/6.0")
   expect screen_after("s]").contains("Refused: that cell solves itself")
+}
+
+test "the brackets nudge a fixed focal length and a width by steps of their own" {
+  longer = "s{up}]"
+  shorter = "{longer}\{"
+  for (keys, length, curvature, score) in [
+    (longer, "50.519", "0.044999", "19.2"),
+    (shorter, "45.519", "0.049689", "55.0"),
+  ] {
+    screen = screen_after(keys)
+    expect screen.contains("Focal length {length} mm") and screen.contains("1 = {curvature}")
+    expect screen.contains("score {score} µm")
+  }
+
+  wider = "{shorter}{down}{right}]"
+  expect cell_after(wider) == "19.10" and blur_after(wider).ends_with("unchanged")
 }
 
 test "s on the focal length says how to fix it, or how to release it" {
