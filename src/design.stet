@@ -72,29 +72,47 @@ spec fn is_at_sharpest(lens: Lens) -> Bool {
   }
 }
 
+// A design with no fixed focal length and no comments, such as a sample.
 pub fn Design.new(take lens: Lens, sensor: Sensor = :at_focus) -> Design {
   comments = Comments.empty(lens.surfaces.size)
   Design { lens: with_sensor_placed(lens, sensor), hold: none, sensor, comments }
 }
 
-// A design whose solving cells are chosen already. They're solved as they are after an edit.
-pub fn Design.holding(take lens: Lens, hold: Hold, sensor: Sensor) -> Design {
-  require hold.row < lens.surfaces.size
+// A design as an edit or a file would have it, before its solving cells have had their say.
+pub data Proposal { lens: Lens, hold: Hold?, sensor: Sensor, comments: Comments }
+
+// Why a proposal can't have the focal length that it asks for.
+pub data Unsolved { hold: Hold, cause: solve.Failure }
+
+// Solves the cell that keeps the focal length, and then places the sensor. Every edit and every
+// file comes through here, so a lens from a file keeps the rules that an edited one does.
+pub fn Proposal.solved(take self) -> Design {
+  require if @hold is some(held) { held.row < @lens.surfaces.size }
+  proved require @comments.rows() == @lens.surfaces.size
   claim if succeeds {
-    identical(result.hold, some(hold)) and result.sensor == sensor
+    identical(result.hold, old @hold) and result.sensor == old @sensor
   }
 
-  _ = solve.cell(lens.surfaces, hold.row, hold.column, hold.focal_length) catch failure {
-    fail if failure is :no_effect { Refusal.no_effect } else { Refusal.cannot_hold(hold) }
+  var lens = take @lens
+  if @hold is some(held) {
+    surface = solve.cell(lens.surfaces, held.row, held.column, held.focal_length) catch cause {
+      fail Unsolved { hold: held, cause }
+    }
+
+    lens.surfaces[held.row] = surface
   }
 
-  settled(lens, hold, sensor, Comments.empty(lens.surfaces.size))
+  // The focal length is checked last, on the lens exactly as it will be kept.
+  finished = with_sensor_placed(lens, @sensor)
+  if @hold is some(held) and not solve.has_focal_length(finished.surfaces, held.focal_length) {
+    fail Unsolved { hold: held, cause: :out_of_reach }
+  }
+
+  Design { lens: finished, hold: @hold, sensor: @sensor, comments: @comments }
 }
 
-pub fn Design.with_comments(self, take comments: Comments) -> Design {
-  require comments.rows() == @lens.surfaces.size
-
-  Design { ..self, comments }
+fn Design.proposal(self) -> Proposal {
+  Proposal { lens: @lens, hold: @hold, sensor: @sensor, comments: @comments }
 }
 
 // Whatever their comments are.
@@ -169,6 +187,11 @@ pub fn Design.after(self, change: Edit) -> Design {
     }
   }
 
+  // The edit is at fault whatever the cause, even if it leaves the solving cell with no effect.
+  @edited(change) catch Unsolved(unsolved) { fail Refusal.cannot_hold(unsolved.hold) }
+}
+
+fn Design.edited(self, change: Edit) -> Design {
   match change {
     :set(cell, value) => @with_value(cell, value)
     :nudge(cell, steps) => {
@@ -178,12 +201,7 @@ pub fn Design.after(self, change: Edit) -> Design {
       @with_value(cell, (value + F64(steps) * step_of(cell)).round_to(10))
     }
     :toggle_solve(cell) => @with_solve_toggled(cell)
-    :toggle_sharpest => settled(
-      @lens,
-      @hold,
-      if @sensor is :at_sharpest { :at_focus } else { :at_sharpest },
-      @comments,
-    )
+    :toggle_sharpest => @with_sensor(if @sensor is :at_sharpest { :at_focus } else { :at_sharpest })
     :row(row, row_edit) => @with_row_edited(row, row_edit)
   }
 }
@@ -200,58 +218,82 @@ fn step_of(cell: Cell) -> F64 {
 
 fn Design.with_value(self, cell: Cell, value: F64) -> Design {
   if @is_solving(cell) { fail Refusal.is_solving }
-  var lens = @lens, hold = @hold
+  var next = @proposal()
   refusal = Refusal.out_of_range(cell)
   match cell {
     :focal_length => {
       held = @hold else fail Refusal.nothing_solves
       if not can_be_fixed(value) { fail refusal }
-      hold = Hold { ..held, focal_length: value }
+      next.hold = Hold { ..held, focal_length: value }
     }
-    :beam => lens.beam = Width.of(value) else fail refusal
-    :field => lens.field = FieldAngle.of(value) else fail refusal
+    :beam => next.lens.beam = Width.of(value) else fail refusal
+    :field => next.lens.field = FieldAngle.of(value) else fail refusal
     :surface(row, column) =>
-      lens.surfaces[row] = lens.surfaces[row].with_value(column, value) else fail refusal
+      next.lens.surfaces[row] = @lens.surfaces[row].with_value(column, value) else fail refusal
   }
 
-  settled(lens, hold, @sensor, @comments)
+  next.solved()
 }
+
+fn Design.with_sensor(self, sensor: Sensor) -> Design {
+  Proposal { ..@proposal(), sensor }.solved()
+}
+
+fn Design.with_hold(self, hold: Hold?) -> Design { Proposal { ..@proposal(), hold }.solved() }
 
 // One cell keeps the focal length, so choosing another hands the job over to it.
 fn Design.with_solve_toggled(self, cell: Cell) -> Design {
   if cell == @sensor_cell() {
-    return settled(@lens, @hold, if @sensor is :by_hand { :at_focus } else { :by_hand }, @comments)
+    return @with_sensor(if @sensor is :by_hand { :at_focus } else { :by_hand })
   }
 
-  if @is_solving(cell) { return settled(@lens, none, @sensor, @comments) }
+  if @is_solving(cell) { return @with_hold(none) }
   if cell is :focal_length { fail Refusal.is_focal_length(@hold) }
   :surface(row, column) = cell else fail Refusal.no_effect
   focal_length = @value(:focal_length) else fail Refusal.no_focal_length
-  settled(@lens, Hold { row, column, focal_length }, @sensor, @comments) catch :cannot_hold(_) {
-    fail Refusal.no_effect
-  }
+
+  // The lens has this length already, so only a cell that doesn't change it can fail to keep it.
+  @with_hold(Hold { row, column, focal_length }) catch _ { fail Refusal.no_effect }
 }
 
 fn Design.with_row_edited(self, row: Size, change: RowEdit) -> Design {
-  var lens = @lens, hold = @hold, comments = @comments
   match change {
-    :add_after => {
-      lens = with_idle_row(lens, row, @sensor)
-      comments = comments.with_row_after(row)
-      if edit hold is some(held) and held.row > row { held.row += 1 }
-    }
-    :remove => {
-      if lens.surfaces.size == 1 { fail Refusal.only_row }
-      if hold?.row == row { fail Refusal.row_is_solving }
-      lens = lens.without_row(row) else fail Refusal.out_of_range(:surface(row, :distance))
-      comments = comments.without_row(row)
-      if edit hold is some(held) and held.row > row { held.row -= 1 }
-    }
-    :next_glass => return @with_next_glass(row)
-    :make_stop => lens.stop = row
+    :add_after => @with_row_after(row)
+    :remove => @without_row(row)
+    :next_glass => @with_next_glass(row)
+    :make_stop => @with_stop(row)
   }
+}
 
-  settled(lens, hold, @sensor, comments)
+fn Design.with_row_after(self, row: Size) -> Design {
+  Proposal {
+    lens: with_idle_row(@lens, row, @sensor),
+    hold: @hold?.shifted_below(row, 1),
+    sensor: @sensor,
+    comments: @comments.with_row_after(row),
+  }.solved()
+}
+
+fn Design.without_row(self, row: Size) -> Design {
+  if @lens.surfaces.size == 1 { fail Refusal.only_row }
+  if @hold?.row == row { fail Refusal.row_is_solving }
+  Proposal {
+    lens: @lens.without_row(row) else fail Refusal.out_of_range(:surface(row, :distance)),
+    hold: @hold?.shifted_below(row, -1),
+    sensor: @sensor,
+    comments: @comments.without_row(row),
+  }.solved()
+}
+
+// The solving cell stays with its surface when the rows below this one move.
+fn Hold.shifted_below(self, row: Size, rows: Int) -> Hold {
+  if @row > row { Hold { ..self, row: @row + rows } } else { self }
+}
+
+fn Design.with_stop(self, row: Size) -> Design {
+  var next = @proposal()
+  next.lens.stop = row
+  next.solved()
 }
 
 // A new row changes nothing until it's edited. If it would move a beam or the sensor, cross a
@@ -281,33 +323,12 @@ fn with_idle_row(lens: Lens, row: Size, sensor: Sensor) -> Lens {
 fn Design.with_next_glass(self, row: Size) -> Design {
   if @is_solving(:surface(row, :green)) { fail Refusal.row_is_solving }
   for glass in catalog.glasses_after(@lens.surfaces[row].glass) {
-    var lens = @lens
-    lens.surfaces[row].glass = glass
-    return settled(lens, @hold, @sensor, @comments) catch :cannot_hold(_) { continue }
+    var next = @proposal()
+    next.lens.surfaces[row].glass = glass
+    return next.solved() catch _ { continue }
   }
 
   fail Refusal.cannot_hold(@hold else panic("only a solving cell refuses a glass"))
-}
-
-// Lets the solving cells make up for an edit.
-fn settled(take lens: Lens, hold: Hold?, sensor: Sensor, comments: Comments) -> Design {
-  proved require comments.rows() == lens.surfaces.size
-
-  if hold is some(held) {
-    solved = solve.cell(lens.surfaces, held.row, held.column, held.focal_length) catch _ {
-      fail Refusal.cannot_hold(held)
-    }
-
-    lens.surfaces[held.row] = solved
-  }
-
-  // The focal length is checked last, on the lens exactly as it will be kept.
-  finished = with_sensor_placed(lens, sensor)
-  if hold is some(held) and not solve.has_focal_length(finished.surfaces, held.focal_length) {
-    fail Refusal.cannot_hold(held)
-  }
-
-  Design { lens: finished, hold, sensor, comments }
 }
 
 // If the sensor has nothing to follow, it stays put.

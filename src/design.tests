@@ -5,6 +5,10 @@ import ./surface { Glass, Surface }
 
 fn triplet() -> Design { Design.new(catalog.triplet()) }
 
+pub fn without_comments(current: Design) -> Design {
+  Design { ..current, comments: Comments.empty(current.lens.surfaces.size) }
+}
+
 test "setting a cell changes that cell alone" {
   column = each(Column.all)
   released = triplet().after(:toggle_solve(triplet().sensor_cell()))

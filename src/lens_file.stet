@@ -1,7 +1,7 @@
 // The text of a lens's file, which README.md describes. This module doesn't touch the disk.
 import ./catalog
 import ./comments { Comments }
-import ./design { Cell, Design, Hold, Sensor }
+import ./design { Cell, Design, Hold, Proposal, Sensor }
 import ./lens { FieldAngle, Lens }
 import ./paraxial
 import ./sheet
@@ -55,6 +55,7 @@ type Draft {
   // These belong to the next setting or row, or else to the end.
   waiting_comments: List<u8> = [],
 }
+  claim @row_comments.size == @surfaces.size
 
 const separators = ascii_set(" \t")
 
@@ -74,8 +75,7 @@ pub fn read(bytes: [u8]) -> Design {
     draft.add_line(at + 1, words) catch problem { fail Fault { line: at + 1, problem } }
   }
 
-  comments = Comments(draft.top_comments, draft.row_comments, draft.waiting_comments)
-  draft.finished().with_comments(comments)
+  draft.finished()
 }
 
 fn Draft.add_line(edit self, line: Int, words: [Str]) {
@@ -151,13 +151,26 @@ fn Draft.lens(self) -> Lens {
   }
 }
 
-// The last distance places the sensor if it's marked, and one other cell may keep the focal length.
 fn Draft.finished(self) -> Design {
   lens = @lens()
-  last = lens.surfaces.size - 1
+  (sensor, keeper) = @solving_cells()
+  hold = @hold_for(keeper)
+  comments = Comments(@top_comments, @row_comments, @waiting_comments)
+  Proposal { lens, hold, sensor, comments }.solved() catch unsolved {
+    problem: Problem = match unsolved.cause {
+      :no_effect => :no_effect(unsolved.hold.column)
+      :out_of_reach => :cannot_hold(unsolved.hold)
+    }
+
+    fail Fault { line: keeper?.line, problem }
+  }
+}
+
+// The last distance places the sensor if it's marked, and one other cell may keep the focal length.
+fn Draft.solving_cells(self) -> (Sensor, Mark?) {
   var sensor = Sensor.by_hand, keepers = List<Mark>()
   for mark in @marks {
-    if mark.row == last and mark.column is :distance {
+    if mark.row == @surfaces.size - 1 and mark.column is :distance {
       sensor = if mark.is_star { :at_sharpest } else { :at_focus }
     } else if mark.is_star {
       fail Fault { line: mark.line, problem: :misplaced_star }
@@ -170,21 +183,20 @@ fn Draft.finished(self) -> Design {
     fail Fault { line: extra.line, problem: :second_solving_cell }
   }
 
-  Mark { line, row, column, .. } = keepers.first() else {
+  (sensor, keepers.first())
+}
+
+// The marked cell keeps the length that `focal` gives, or else that of the lens as it's written.
+fn Draft.hold_for(self, keeper: Mark?) -> Hold? {
+  Mark { line, row, column, .. } = keeper else {
     if @focal is some(focal) { fail Fault { line: focal.line, problem: :nothing_solves } }
-    return Design.new(lens, sensor)
+    return none
   }
 
   focal_length = @focal?.length
-    else paraxial.focal_length(lens.surfaces)
+    else paraxial.focal_length(@surfaces)
     else fail Fault { line, problem: :no_focal_length }
-  hold = Hold { row, column, focal_length }
-  Design.holding(lens, hold, sensor) catch reason {
-    fail Fault {
-      line,
-      problem: if reason is :no_effect { :no_effect(column) } else { :cannot_hold(hold) },
-    }
-  }
+  Hold { row, column, focal_length }
 }
 
 // Fails, with no line at fault, unless the text would open as the same lens with the same comments.

@@ -3,11 +3,7 @@ import ./design { Edit, RowEdit }
 import ./helpers { Sketch, doublet, face, sharp_doublet, sketched }
 import ./surface { Glass, air }
 
-// Without its comments.
-fn design_of(text: Str) -> Design {
-  opened = read(text)
-  opened.with_comments(Comments.empty(opened.lens.surfaces.size))
-}
+fn design_of(text: Str) -> Design { design.without_comments(read(text)) }
 
 test "a file's numbers go in their cells, and the marked cells are solved" {
   opened = read(doublet)
