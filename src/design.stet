@@ -1,14 +1,13 @@
 // A lens that's being designed, and the edits that can be made to it. An edit returns a new design,
 // so one that's refused can't leave anything half done.
-import ./analysis
-import ./beam
 import ./catalog
 import ./comments { Comments }
 import ./lens { FieldAngle, Lens }
+import ./new_row
 import ./paraxial
-import ./sharpest
+import ./sensor { Sensor, is_at_sharpest }
 import ./solve
-import ./surface { Column, Distance, Width }
+import ./surface { Column, Width }
 
 // The first three are above the table.
 pub type Cell = focal_length | beam | field | surface(row: Size, column: Column)
@@ -42,9 +41,6 @@ pub type Refusal =
 // The cell that solves itself, and the focal length that it keeps.
 pub data Hold { row: Size, column: Column, focal_length: F64 }
 
-// What puts the sensor where it is. Unless it's placed by hand, the last distance solves itself.
-pub type Sensor = by_hand | at_focus | at_sharpest
-
 pub type Design {
   pub readonly lens: Lens,
   pub readonly hold: Hold?,
@@ -63,19 +59,10 @@ pub type Design {
   // While the last distance is marked *, the sensor is at this lens's sharpest plane, if it can be.
   claim if @sensor is :at_sharpest { is_at_sharpest(@lens) }
 
-spec fn is_at_sharpest(lens: Lens) -> Bool {
-  if paraxial.focus(lens.surfaces, :green) is some(focus) and 0.0 <= focus <= 10_000.0 {
-    best = sharpest.stretches(lens)
-    best.is_empty() or sharpest.is_among(lens.surfaces[lens.surfaces.size - 1].distance, best)
-  } else {
-    true
-  }
-}
-
 // A design with no fixed focal length and no comments, such as a sample.
 pub fn Design.new(take lens: Lens, sensor: Sensor = :at_focus) -> Design {
   comments = Comments.empty(lens.surfaces.size)
-  Design { lens: with_sensor_placed(lens, sensor), hold: none, sensor, comments }
+  Design { lens: sensor.placed_in(lens), hold: none, sensor, comments }
 }
 
 // A design as an edit or a file would have it, before its solving cells have had their say.
@@ -103,7 +90,7 @@ pub fn Proposal.solved(take self) -> Design {
   }
 
   // The focal length is checked last, on the lens exactly as it will be kept.
-  finished = with_sensor_placed(lens, @sensor)
+  finished = @sensor.placed_in(lens)
   if @hold is some(held) and not solve.has_focal_length(finished.surfaces, held.focal_length) {
     fail Unsolved { hold: held, cause: :out_of_reach }
   }
@@ -267,7 +254,7 @@ fn Design.with_row_edited(self, row: Size, change: RowEdit) -> Design {
 
 fn Design.with_row_after(self, row: Size) -> Design {
   Proposal {
-    lens: with_idle_row(@lens, row, @sensor),
+    lens: new_row.added_after(@lens, row, @sensor),
     hold: @hold?.shifted_below(row, 1),
     sensor: @sensor,
     comments: @comments.with_row_after(row),
@@ -296,29 +283,6 @@ fn Design.with_stop(self, row: Size) -> Design {
   next.solved()
 }
 
-// A new row changes nothing until it's edited. If it would move a beam or the sensor, cross a
-// surface or cut off rays in its usual place, it lies on the row above.
-fn with_idle_row(lens: Lens, row: Size, sensor: Sensor) -> Lens {
-  require row < lens.surfaces.size
-  claim result.surfaces.size == lens.surfaces.size + 1
-
-  spaced = lens.with_row_after(row)
-  found = analysis.of(spaced)
-  moves_beam = found.beams.any(sent => not sent.has_aim(beam.aim(lens, sent.source)))
-  lost = found.tally.lost()
-  cuts_off_rays = lost > 0 and lost > analysis.of(lens).tally.lost()
-
-  // The sensor's reach is measured from the last row.
-  moves_sensor = row == lens.surfaces.size - 1
-    and followed(spaced, sensor) is some(distance)
-    and not distance.is_near(spaced.surfaces[row + 1].distance, 1e-6)
-  if moves_beam or moves_sensor or cuts_off_rays or found.crossings[row + 1] is not none {
-    return lens.with_row_repeated(row)
-  }
-
-  spaced
-}
-
 // A glass that the solving cell can't make up for is skipped, or it would block all those after it.
 fn Design.with_next_glass(self, row: Size) -> Design {
   if @is_solving(:surface(row, :green)) { fail Refusal.row_is_solving }
@@ -329,23 +293,4 @@ fn Design.with_next_glass(self, row: Size) -> Design {
   }
 
   fail Refusal.cannot_hold(@hold else panic("only a solving cell refuses a glass"))
-}
-
-// If the sensor has nothing to follow, it stays put.
-fn with_sensor_placed(take lens: Lens, sensor: Sensor) -> Lens {
-  claim if sensor is :at_sharpest { is_at_sharpest(result) }
-
-  distance = followed(lens, sensor) else return lens
-  lens.with_sensor_at(distance)
-}
-
-// The sensor follows neither plane unless the focus is up to 10 m behind the lens.
-fn followed(lens: Lens, sensor: Sensor) -> Distance? {
-  focus = try Distance.of(try paraxial.focus(lens.surfaces, :green))
-  if focus < 0.0 { return none }
-  match sensor {
-    :by_hand => none
-    :at_focus => focus
-    :at_sharpest => sharpest.plane(lens)
-  }
 }

@@ -1,6 +1,9 @@
+import ./analysis
+import ./beam
 import ./blur
 import ./helpers { Sketch, face, plain, sketched }
 import ./model
+import ./sharpest
 import ./surface { Glass, Surface }
 
 fn triplet() -> Design { Design.new(catalog.triplet()) }

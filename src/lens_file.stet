@@ -1,9 +1,10 @@
 // The text of a lens's file, which README.md describes. This module doesn't touch the disk.
 import ./catalog
 import ./comments { Comments }
-import ./design { Cell, Design, Hold, Proposal, Sensor }
+import ./design { Cell, Design, Hold, Proposal }
 import ./lens { FieldAngle, Lens }
 import ./paraxial
+import ./sensor { Sensor }
 import ./sheet
 import ./surface { Column, Surface, Width }
 

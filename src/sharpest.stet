@@ -9,8 +9,8 @@ import ./lens { Lens }
 import ./ray
 import ./surface { Color, Distance }
 
-// How far behind the last surface the sensor can go.
-const reach = 10_000.0
+// How far behind the last surface the sensor can go, to follow this plane or the focus.
+pub const reach = 10_000.0
 
 const worst_square = (F64(blur.worst) / 1e6).powi(2)
 
