@@ -1,5 +1,5 @@
 import ./catalog
-import ./helpers { Sketch, face, plain, sketched }
+import ./helpers { Sketch, dome, face, lit, plain, sketched }
 import ./model
 import ./paraxial
 import ./ray { Fate }
@@ -27,8 +27,7 @@ test "a beam that just fills the stop loses nothing" {
 }
 
 test "rays that reflect are counted apart from those that miss" {
-  dome = [face(0.0, 20.0, 10.0, plain), face(-0.1, 20.0, 5.0)]
-  found = of(Lens { surfaces: dome, stop: 0, beam: 16.0, field: 0.0 })
+  found = of(dome())
   expect found.by_row[1].reflected == 24 * 9 and found.tally.missed == 0
 }
 
@@ -40,8 +39,8 @@ test "a slanting beam is aimed at the stop" {
 
 test "a beam that just fills a hemisphere loses nothing on its rim, and a wider one does" {
   radius = each(12.5, 10.0, 7.0)
-  dome = [face(1.0 / radius, 40.0, 2.0 * radius, plain)]
-  lens = Lens { surfaces: dome, stop: 0, beam: 2.0 * radius, field: 0.0 }
+  surfaces = [face(1.0 / radius, 40.0, 2.0 * radius, plain)]
+  lens = Lens { surfaces, stop: 0, beam: 2.0 * radius, field: 0.0 }
   expect of(lens).tally.arrived == 549
   expect of(Lens { ..lens, beam: lens.beam + 1e-7 }).by_row[0].missed == 24 * 9
 }
@@ -106,8 +105,7 @@ test "each sample agrees with the plain model, as it is and with a beam that's f
 
 test "the model agrees about a lens that reflects blue rays and lets the red ones through" {
   // The rim of the beam is at the critical angle for an index of 1.5174.
-  dome = [face(0.0, 20.0, 10.0, catalog.bk7), face(-0.1, 20.0, 5.0)]
-  lens = Lens { surfaces: dome, stop: 0, beam: 13.18, field: 0.0 }
+  lens = dome(beam: 13.18, glass: catalog.bk7)
   expect_same_as_model(lens)
   expect of(lens).tally.reflected == 3 * 24
   expect of(lens).beams[0].shots.all(shot => shot.color is :blue or shot.fate is :arrived(_, _))
@@ -133,11 +131,7 @@ test "the model agrees about the aim where two rays through the stop's center al
 }
 
 test "any lens agrees with the plain model" (first: Sketch, rest: List<Sketch>, light: [u8; 3]) {
-  lens = sketched(first, rest)
-  expect_same_as_model(Lens {
-    ..lens,
-    stop: light[0] % lens.surfaces.size,
-    beam: 4.0 + F64(light[1]) / 8.0,
-    field: (10.0 + F64(light[2]) / 4.0) % 60.0,
-  })
+  // The field goes by quarters of a degree, and the small inputs that come most often still slant.
+  field = (10.0 + F64(light[2]) / 4.0) % 60.0
+  expect_same_as_model(Lens { ..lit(first, rest, light), field })
 }

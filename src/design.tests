@@ -1,7 +1,7 @@
 import ./analysis
 import ./beam
 import ./blur
-import ./helpers { Sketch, face, plain, sketched }
+import ./helpers { Sketch, face, lit, plain, sketched }
 import ./model
 import ./sharpest
 import ./surface { Glass, Surface }
@@ -187,19 +187,12 @@ test "a new row doesn't lose a ray that leaves the lens almost sideways" {
 test "a new row changes neither the rays nor the flags of any lens" (
   first: Sketch,
   rest: List<Sketch>,
-  choice: [u8; 4],
+  light: [u8; 3],
+  choice: u8,
 ) {
-  lens = sketched(first, rest)
-  stop = Int(choice[3]) % lens.surfaces.size
-  lit = Design.new(Lens {
-    ..lens,
-    stop,
-    beam: 4.0 + F64(choice[1]) / 8.0,
-    field: F64(choice[2] % 60),
-  })
-
-  start = lit.after(:toggle_solve(lit.sensor_cell()))
-  row = Int(choice[0]) % lens.surfaces.size
+  focused = Design.new(lit(first, rest, light))
+  start = focused.after(:toggle_solve(focused.sensor_cell()))
+  row = Int(choice) % start.lens.surfaces.size
   (before, after) = (analysis.of(start.lens), analysis.of(start.after(:row(row, :add_after)).lens))
   expect after.tally.lost() == before.tally.lost() and is_unchanged(before, after)
 
@@ -397,12 +390,8 @@ test "every kind of edit takes the sensor to the new sharpest plane, at the same
   expect edited.sensor is :at_sharpest and has_length(edited, 50.0185)
 }
 
-// A lens with any row as its stop, whose sensor follows the sharpest plane.
 fn sharpened(first: Sketch, rest: [Sketch], light: [u8; 3]) -> Design {
-  lens = sketched(first, rest)
-  stop = Int(light[0]) % lens.surfaces.size
-  lit = Lens { ..lens, stop, beam: 4.0 + F64(light[1]) / 8.0, field: F64(light[2] % 60) }
-  Design.new(lit, :at_sharpest)
+  Design.new(lit(first, rest, light), :at_sharpest)
 }
 
 test "narrowing a row changes no path and improves no score while the sensor is at the sharpest" (

@@ -40,6 +40,22 @@ pub fn face(curvature: Curvature, width: Width, distance: Distance, glass: Glass
   Surface { curvature, width, distance, glass }
 }
 
+// A flat face with air behind it. Parallel light stays as wide as the beam.
+pub fn window(beam: Width, width: Width = 50.0) -> Lens {
+  Lens { surfaces: [face(0.0, width, 10.0)], stop: 0, beam, field: 10.0 }
+}
+
+// A hemisphere with a radius of 10 mm, lit through its flat face. A ray that's more than
+// 10 / index mm from the axis reflects at the back, as the outer ring of a 16 mm beam does.
+pub fn dome(beam: Width = 16.0, glass: Glass = plain) -> Lens {
+  Lens {
+    surfaces: [face(0.0, 20.0, 10.0, glass), face(-0.1, 20.0, 5.0)],
+    stop: 0,
+    beam,
+    field: 0.0,
+  }
+}
+
 // A generated Surface is usually so extreme that it loses every ray. These are of a camera's size.
 pub data Sketch { curvature: i8, width: u8, distance: u8, index: u8, is_air: Bool }
 
@@ -56,6 +72,13 @@ pub fn Sketch.surface(self) -> Surface {
 pub fn sketched(first: Sketch, rest: [Sketch]) -> Lens {
   surfaces = [first.surface()] + rest.first_items(8).map(sketch => sketch.surface())
   Lens { surfaces, stop: 0, beam: 10.0, field: 10.0 }
+}
+
+// The same, with any row as its stop, a beam of 4 to 36 mm and a field of 0 to 59 whole degrees.
+pub fn lit(first: Sketch, rest: [Sketch], light: [u8; 3]) -> Lens {
+  lens = sketched(first, rest)
+  stop = Int(light[0]) % lens.surfaces.size
+  Lens { ..lens, stop, beam: 4.0 + F64(light[1]) / 8.0, field: F64(light[2] % 60) }
 }
 
 // The braille dots that are drawn in this style, as (x, y) from the top left corner.

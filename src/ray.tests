@@ -1,5 +1,5 @@
 import ./catalog
-import ./helpers { Sketch, face, plain, sketched }
+import ./helpers { Sketch, dome, face, plain, sketched }
 import ./paraxial
 
 fn ray_at(height: F64, degrees: F64 = 0.0, x: F64 = 0.0) -> Ray {
@@ -76,10 +76,9 @@ test "a ray that passes beside a small sphere misses it, whatever its width says
 }
 
 test "a ray reflects inside the glass beyond the critical angle" {
-  // At a height of 10 / 1.5, a ray meets the back of this dome at the critical angle.
-  dome = [face(0.0, 20.0, 10.0, plain), face(-0.1, 20.0, 5.0)]
-  expect fate_of(dome, ray_at(6.66)) is :arrived(_, _)
-  expect fate_of(dome, ray_at(6.67)) == :lost(1, :reflected)
+  // At a height of 10 / 1.5, a ray meets the back of the dome at the critical angle.
+  expect fate_of(dome().surfaces, ray_at(6.66)) is :arrived(_, _)
+  expect fate_of(dome().surfaces, ray_at(6.67)) == :lost(1, :reflected)
 }
 
 test "a ray doesn't go backward where surfaces cross" {

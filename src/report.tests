@@ -1,5 +1,5 @@
 import ./catalog { bk7 }
-import ./helpers { Sketch, exact_score, face, plain, sketched }
+import ./helpers { Sketch, dome, exact_score, face, plain, sketched, window }
 import ./model
 import ./surface { Glass }
 
@@ -27,13 +27,9 @@ fn line_with(
   ""
 }
 
-// Parallel light through a window stays as wide as the beam. The rays of the four rings are
-// √(37.5 / 61) = 0.784 radii from the middle, as a root mean square.
-fn window(beam: surface.Width, width: surface.Width = 50.0) -> Lens {
-  Lens { surfaces: [face(0.0, width, 10.0)], stop: 0, beam, field: 10.0 }
-}
-
 test "the Blur line gives the score in mm or in µm" {
+  // The rays of the four rings are √(37.5 / 61) = 0.784 radii from the middle, as a root mean
+  // square.
   expect line_of(window(8.0), "Blur") == "score 3.136 mm"
   expect line_of(window(0.2), "Blur") == "score 78.4 µm"
   lens = each(catalog.Sample.all).lens()
@@ -151,31 +147,31 @@ test "the Blur line at 80 columns has whole figures, and the rest only with the 
   }
 }
 
-// The outer ring of 24 rays misses the first row. The next ring, of 18, reflects at the second.
-fn dome() -> Lens {
-  surfaces = [face(0.0, 18.0, 10.0, plain), face(-0.1, 20.0, 5.0)]
-  Lens { surfaces, stop: 0, beam: 20.0, field: 0.0 }
+// The outer ring of 24 rays misses a row that's 18 mm wide. The next ring, of 18, reflects.
+fn cut_dome(front_width: surface.Width, back_width: surface.Width) -> Lens {
+  var lens = dome(beam: 20.0)
+  (lens.surfaces[0].width, lens.surfaces[1].width) = (front_width, back_width)
+  lens
 }
 
 test "the Rays line tells the rays that missed from those that reflected" {
   expect line_of(window(8.0), "Rays") == "549 sent = 549 arrived + 0 lost"
-  expect line_of(dome(), "Rays") == "549 sent = 171 arrived + 378 lost (216 missed, 162 reflected)"
+  expect line_of(cut_dome(18.0, 20.0), "Rays")
+    == "549 sent = 171 arrived + 378 lost (216 missed, 162 reflected)"
 }
 
 test "each row shows the rays that it lost, and how" {
-  found = analysis.of(dome())
+  found = analysis.of(cut_dome(18.0, 20.0))
   expect row_faults(found, 0, 40).text == "216 miss"
     and row_faults(found, 1, 40).text == "162 reflect"
 
-  var lens = dome()
-  (lens.surfaces[0].width, lens.surfaces[1].width) = (30.0, 18.0)
+  lens = cut_dome(30.0, 18.0)
   expect row_faults(analysis.of(lens), 0, 40).text == ""
   expect row_faults(analysis.of(lens), 1, 40).text == "216 miss, 162 reflect"
 }
 
 test "a row's faults are worded more briefly as the room shrinks, but never dropped" {
-  var lens = dome()
-  (lens.surfaces[0].width, lens.surfaces[1].width) = (30.0, 18.0)
+  lens = cut_dome(30.0, 18.0)
   (room, text) = each((21, "216 miss, 162 reflect"), (20, "216 miss …"), (9, "loses …"), (6, "!"))
   found = analysis.of(lens)
   expect row_faults(found, 1, room).text == text and row_faults(found, 0, room).text == ""

@@ -1,6 +1,6 @@
 import ./analysis
 import ./catalog
-import ./helpers { Sketch, face, plain, sketched }
+import ./helpers { Sketch, dome, face, lit, plain }
 import ./model
 import ./surface { Glass }
 
@@ -48,13 +48,7 @@ test "any lens's plane agrees with the plain model" (
   rest: List<Sketch>,
   light: [u8; 3],
 ) {
-  lens = sketched(first, rest)
-  expect_same_as_model(Lens {
-    ..lens,
-    stop: light[0] % lens.surfaces.size,
-    beam: 4.0 + F64(light[1]) / 8.0,
-    field: F64(light[2] % 60),
-  })
+  expect_same_as_model(lit(first, rest, light))
 }
 
 test "so does that of a lens whose edge beam isn't aimed along its grazing ray" {
@@ -85,11 +79,7 @@ test "rays that a rim cuts off have no say" {
 }
 
 test "rays that reflect are left out, and so is a beam that has lost its middle ray" {
-  dome = [face(0.0, 20.0, 10.0, plain), face(-0.1, 20.0, 5.0)]
-  lens = each(
-    Lens { surfaces: dome, stop: 0, beam: 16.0, field: 0.0 },
-    Lens { ..catalog.triplet(), field: 50.0 },
-  )
+  lens = each(dome(), Lens { ..catalog.triplet(), field: 50.0 })
   expect analysis.of(lens).tally.reflected > 0 and plane(lens) is some(distance) and distance > 0.0
   expect_same_as_model(lens)
 }

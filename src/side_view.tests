@@ -1,6 +1,6 @@
 import ./beam { Source }
 import ./catalog
-import ./helpers { Sketch, dots_in, face, plain, sketched }
+import ./helpers { Sketch, dome, dots_in, face, sketched }
 import ./model
 
 fn picture_of(lens: Lens, size: (Int, Int) = (40, 10)) -> Frame {
@@ -21,8 +21,7 @@ test "a sound lens shows its glass, its sensor and both beams, and nothing in re
 test "a ray that misses or reflects ends in a mark" {
   narrow = Lens { surfaces: [face(0.0, 5.0, 20.0)], stop: 0, beam: 10.0, field: 0.0 }
   expect picture_of(narrow).text().count("x") == 2
-  dome = [face(0.0, 20.0, 10.0, plain), face(-0.1, 20.0, 5.0)]
-  expect picture_of(Lens { ..narrow, surfaces: dome, beam: 16.0 }).text().count("x") == 2
+  expect picture_of(dome()).text().count("x") == 2
 }
 
 test "crossed surfaces are red, even if no ray is lost" {

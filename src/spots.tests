@@ -1,6 +1,6 @@
 import ./analysis
 import ./catalog { bk7 }
-import ./helpers { Sketch, dots_in, face, plain, sketched }
+import ./helpers { Sketch, dots_in, face, plain, sketched, window }
 import ./model
 import ./surface { Glass }
 
@@ -10,19 +10,14 @@ fn picture_of(lens: Lens, size: (Int, Int) = (36, 8)) -> Frame {
   frame
 }
 
-// Parallel light through a window makes a spot as wide as the beam.
-fn window(width: surface.Width) -> Lens {
-  Lens { surfaces: [face(0.0, width, 10.0)], stop: 0, beam: 8.0, field: 10.0 }
-}
-
 test "each spot has its angle and its size, on a scale that they share" {
-  expect span(analysis.of(window(9.0)).beams) == 10.0
-  text = picture_of(window(9.0)).text()
+  expect span(analysis.of(window(8.0, width: 9.0)).beams) == 10.0
+  text = picture_of(window(8.0, width: 9.0)).text()
   expect text.contains("0.0°        7.0°       10.0°") and text.count("3.136 mm") == 3
 }
 
 test "a spot that's smaller because rays were lost says so" {
-  text = picture_of(window(7.0), each((36, 8), (26, 30))).text()
+  text = picture_of(window(8.0, width: 7.0), each((36, 8), (26, 30))).text()
   expect text.count("2.416 mm") == 3 and text.count("72 lost") == 3
 }
 
@@ -55,7 +50,7 @@ test "each color is drawn in its own ink, where it lands, on the scale that's gi
 
 test "a round spot is as wide as it's high" {
   // The beam's 8 mm are 47 of the 59 dots that stand for 10 mm.
-  spot = dots_in(picture_of(window(9.0), (90, 18)), Style {}).filter(dot => dot.0 < 60)
+  spot = dots_in(picture_of(window(8.0, width: 9.0), (90, 18)), Style {}).filter(dot => dot.0 < 60)
   (across, down) = (spot.map(dot => dot.0), spot.map(dot => dot.1))
   expect across.min() == 29 - 24 and across.max() == 29 + 24
   expect down.min() == 35 - 24 and down.max() == 35 + 24
@@ -83,7 +78,11 @@ test "each spot's size is that of a beam at the angle that it's labeled with" {
 
 test "each spot counts its own lost rays, even if it has no center" {
   // At the second row the beams are 0, 12.3 and 17.6 mm off the axis, and it's 17 mm to the rim.
-  lens = Lens { ..window(9.0), surfaces: [face(0.0, 9.0, 100.0), face(0.0, 34.0, 10.0)] }
+  lens = Lens {
+    ..window(8.0, width: 9.0),
+    surfaces: [face(0.0, 9.0, 100.0), face(0.0, 34.0, 10.0)],
+  }
+
   edge = model.aimed(lens, 1.0)
   lost = Color.all.sum(color => edge.fates(color).count(fate => fate is :lost(_, _)))
   lines = picture_of(lens, (60, 8)).text().lines().map(line => line.words().list().join(" "))
