@@ -1,42 +1,21 @@
 #!/usr/bin/env python3
 """Opens and saves real files in the real program: links, a pipe, and the largest lenses."""
-import fcntl
 import os
-import pty
-import select
-import struct
 import subprocess
 import tempfile
-import termios
 import time
 from pathlib import Path
 
-PROGRAM = os.path.abspath(os.environ["PROGRAM"])
+from terminal import PROGRAM, Terminal
+
 SINGLET = "beam 20\nfield 3\nstop 0.01 25 4 BK7\n-0.01 25 97 air\n"
 
 
 def run(name, keys):
     """Types the keys, which have to end the program, and returns all that it drew and printed."""
-    pid, terminal = pty.fork()
-    if pid == 0:
-        os.execv(PROGRAM, ["lens", name])
-    fcntl.ioctl(terminal, termios.TIOCSWINSZ, struct.pack("HHHH", 24, 80, 0, 0))
-    output = b""
-    while True:
-        assert select.select([terminal], [], [], 60)[0], f"{name} hung after {output[-500:]}"
-        try:
-            chunk = os.read(terminal, 1 << 16)
-        except OSError:  # This is how Linux says that the program has closed the terminal.
-            break
-        if not chunk:
-            break
-        output += chunk
-        if keys and b"Curvature" in output:
-            os.write(terminal, keys.encode())
-            keys = ""
-    os.close(terminal)
-    assert os.waitpid(pid, 0)[1] == 0 and b"panic" not in output, output[-2000:]
-    return output.decode(errors="replace")
+    terminal = Terminal(name)
+    terminal.type(keys)
+    return terminal.finish()
 
 
 def save_as(name):
