@@ -1,47 +1,20 @@
 // Opening and saving, as the user sees them at 80 by 24.
-import system { FakeDisk }
-import extra/term_ui as ui
 import ./app { App }
 import ./catalog
 import ./design { Design }
 import ./disk
 import ./helpers { doublet, sharp_doublet, singlet }
-import ./view
-
-fn folder_with_doublet() -> FakeDisk {
-  var folder = FakeDisk.new()
-  folder.write_file("doublet.lens", doublet)
-  folder
+import ./screen_tests/driver {
+  Program, blur_line, bottom_line, down, escape, joined, right, save_as, start, start_with, text_in,
+  up,
 }
 
-with Fs, Disk, FileInfo, FileControl = folder_with_doublet()
-
-type Program { app: App, session: ui.Session = ui.Session.new((80, 24)) }
-
-const up = "\x1b[A"
-const down = "\x1b[B"
-const right = "\x1b[C"
-const escape = "\x1b"
-
-fn start() -> Program { Program { app: App.new() } }
-
-fn start_with(name: Str) -> Program { Program { app: App.of_file(disk.open(name)) } }
-
-// Returns the screen.
-fn Program.press(edit self, keys: Str) -> Text {
-  @session.send_keys(keys, uses_alt: false)
-  @session.render((edit provider) => with ui.View = edit provider { view.show(edit @app) }).text()
-}
+with Fs, Disk, FileInfo, FileControl = driver.folder_with_doublet()
 
 fn screen_of(text: Str) -> Text {
   Fs.write_file("variant.lens", text)
   var program = start_with("variant.lens")
   program.press("")
-}
-
-fn blur_line(screen: Str) -> Text {
-  line = screen.lines().first_where(line => line.starts_with("Blur")) else panic("it's not shown")
-  line.trim_prefix("Blur").trim()
 }
 
 test "a file's lens is shown solved, with its name, and goes on solving" {
@@ -92,11 +65,6 @@ test "a sample has no file" {
   var program = start_with("doublet.lens")
   expect not program.press("n").contains("doublet.lens")
 }
-
-fn bottom_line(screen: Str) -> Text { screen.lines()[23].trim() }
-
-// With one space between words, so that a message that's wrapped can be found.
-fn joined(screen: Str) -> Text { screen.words().list().join(" ") }
 
 test "o asks for a name, in which letters are no commands, and Esc cancels" {
   var program = start()
@@ -173,13 +141,6 @@ test "a refused file leaves the current one current, and what can be redone" {
   var program = start_with("doublet.lens")
   expect program.press("}uomissing.lens\r").contains("Side view of doublet.lens")
   expect blur_line(program.press("U")).starts_with("score 114.7 µm")
-}
-
-// Keys that erase the name that's offered, and save under this one.
-fn save_as(name: Str) -> Text { "w{"\x7f".repeat(20)}{name}\r" }
-
-fn text_in(name: Str) -> Text {
-  (Fs.files.get(name) else panic("{name} is missing")).utf8_lossy()
 }
 
 test "w saves the exact numbers, and that file becomes the current one" {

@@ -1,34 +1,18 @@
-// A Session runs the view with no terminal.
-import system { FakeDisk }
-import extra/tui { Frame }
 import ./analysis { Analysis }
 import ./design { Cell, Edit }
 import ./helpers { dots_in }
 import ./lens { Lens }
 import ./paraxial
 import ./ray { Loss }
+import ./screen_tests/driver {
+  Program, blur_line, cell_after, down, escape, frame_after, joined, left, right, screen_after,
+  set_beam, set_field, set_width, start, up,
+}
 import ./sharpest
 import ./sheet { fixed }
 import ./surface { Column }
 
-with Fs, Disk, FileInfo, FileControl = FakeDisk.new()
-
-const up = "\x1b[A"
-const down = "\x1b[B"
-const right = "\x1b[C"
-const left = "\x1b[D"
-const escape = "\x1b"
-
-fn frame_after(keys: Str, size: (Int, Int) = (80, 24)) -> Frame {
-  var app = App.new(), session = ui.Session.new(size)
-  session.send_keys(keys, uses_alt: false)
-  session.render((edit provider) => with ui.View = edit provider { show(edit app) })
-}
-
-fn screen_after(keys: Str, size: (Int, Int) = (80, 24)) -> Text { frame_after(keys, size).text() }
-
-// The text of the cell that the cursor is on.
-fn cell_after(keys: Str) -> Text { ui.highlighted_text(frame_after(keys)).trim() }
+with Fs, Disk, FileInfo, FileControl = driver.folder_with_doublet()
 
 test "the table has a row for each surface" {
   screen = screen_after("")
@@ -48,38 +32,26 @@ test "the rays are counted" {
   expect screen_after("").contains("549 sent = 549 arrived + 0 lost")
 }
 
-// Keys that set a cell, starting from the first row's curvature and coming back to it.
-fn set_beam(value: Str) -> Text { "{up}{right}{value}{down}{left}" }
-
-fn set_field(value: Str) -> Text { "{up}{right}{right}{value}{down}{left}{left}" }
-
-fn set_width(row: Int, value: Str) -> Text {
-  "{down.repeat(row - 1)}{right}{value}{left}{up.repeat(row - 1)}"
-}
-
-// The screen with one space between words, so that the spots' sizes can be read in a row.
-fn words_after(keys: Str) -> Text { screen_after(keys).words().list().join(" ") }
-
 test "stopping down the double Gauss loses no ray that the real lens passes" {
   stopped_down = "nnn" + set_beam("6.2") + set_width(6, "4.1")
-  screen = words_after(stopped_down)
+  screen = joined(screen_after(stopped_down))
   expect screen.contains("549 arrived") and screen.contains("score 5.1 µm")
   expect screen.contains("0.5 µm 5.0 µm 7.4 µm")
 
-  pinhole = words_after(stopped_down + set_beam("1") + set_field("20") + set_width(6, "2"))
+  pinhole = joined(screen_after(stopped_down + set_beam("1") + set_field("20") + set_width(6, "2")))
   expect pinhole.contains("549 arrived") and pinhole.contains("score 5.4 µm")
   expect pinhole.contains("at the edge, blue is 15.4 µm inside red")
 }
 
 test "the samples have their known scores, and lose no ray" {
   (keys, score) = each(("", "21.4"), ("n", "153.1"), ("nn", "25.3"), ("nnn", "26.5"))
-  screen = words_after(keys)
+  screen = joined(screen_after(keys))
   expect screen.contains("Blur score {score} µm Color") and screen.contains("549 arrived")
 }
 
 test "the triplet has its known spots and fringe" {
-  expect words_after("").contains("17.4 µm 22.1 µm 24.1 µm")
-  expect words_after("").contains("at the edge, blue is 1.2 µm outside red")
+  expect joined(screen_after("")).contains("17.4 µm 22.1 µm 24.1 µm")
+  expect joined(screen_after("")).contains("at the edge, blue is 1.2 µm outside red")
 }
 
 test "beams that can't reach the stop's center are still sent and counted" {
@@ -97,8 +69,8 @@ test "while rays are lost, the Blur line gives the blur of the rest" {
   keys = set_width(4, "6")
   expect screen_after(keys)
     .contains("Blur   score 6.273 mm with 216 lost, rest 17.2 µm  ▲ 216 more lost, was 21.4 µm")
-  expect words_after(keys).contains("9.2 µm 16.1 µm 23.3 µm")
-  expect words_after(keys).contains("at the edge, blue is 1.2 µm outside red")
+  expect joined(screen_after(keys)).contains("9.2 µm 16.1 µm 23.3 µm")
+  expect joined(screen_after(keys)).contains("at the edge, blue is 1.2 µm outside red")
 }
 
 test "a beam that has lost its middle ray is no part of the rest" {
@@ -184,21 +156,16 @@ test "a verdict between two scores that read alike gives their difference" {
   expect screen_after("{thicker}u{down}]").contains("Blur   score 22.1 µm  ▲ worse, was 21.4 µm")
 }
 
-fn blur_after(keys: Str) -> Text {
-  screen_after(keys).lines().first_where(line => line.starts_with("Blur"))?.trim()
-    else panic("there's no Blur line")
-}
-
 test "a stopped-down lens gets a verdict, with no figure if the score has hardly moved" {
   thinner = set_width(4, "3") + "{down}{down}{right}{right}\{"
-  expect blur_after(thinner).ends_with("486 lost, rest 14.1 µm  ▲ worse")
+  expect blur_line(screen_after(thinner)).ends_with("486 lost, rest 14.1 µm  ▲ worse")
   bent = "{thinner}u{up}{left}{left}]"
-  expect blur_after(bent).ends_with("rest 6.6 µm  ▼ better")
-  expect blur_after("{bent}{up}a").ends_with("rest 6.6 µm  unchanged")
+  expect blur_line(screen_after(bent)).ends_with("rest 6.6 µm  ▼ better")
+  expect blur_line(screen_after("{bent}{up}a")).ends_with("rest 6.6 µm  unchanged")
 
   on_axis = "nn" + set_width(1, "8") + set_field("0")
-  expect blur_after(on_axis).ends_with("rest 1.2 µm  ▼ better")
-  expect blur_after(on_axis + set_field("3")).ends_with("rest 5.8 µm  ▲ worse")
+  expect blur_line(screen_after(on_axis)).ends_with("rest 1.2 µm  ▼ better")
+  expect blur_line(screen_after(on_axis + set_field("3"))).ends_with("rest 5.8 µm  ▲ worse")
 }
 
 test "s fixes the focal length, and marks the cell that keeps it" {
@@ -222,7 +189,7 @@ test "the brackets nudge a fixed focal length and a width by steps of their own"
   }
 
   wider = "{shorter}{down}{right}]"
-  expect cell_after(wider) == "19.10" and blur_after(wider).ends_with("unchanged")
+  expect cell_after(wider) == "19.10" and blur_line(screen_after(wider)).ends_with("unchanged")
 }
 
 test "s on the focal length says how to fix it, or how to release it" {
@@ -296,33 +263,35 @@ test "with no focus behind the lens, the sensor stays put and keeps its *" {
 test "under *, a wider beam that blurs the same rays is worse" {
   wide = "nf{up}{right}40\r"
   expect sensor_after(wide).starts_with("* 96.772,")
-  expect blur_after(wide).contains("378 lost, rest 78.4 µm")
-  expect blur_after("{wide}]").ends_with("378 lost, rest 80.0 µm  ▲ worse by 0.005 µm")
-  expect blur_after("{wide}][").contains("▼ better")
+  expect blur_line(screen_after(wide)).contains("378 lost, rest 78.4 µm")
+  expect blur_line(screen_after("{wide}]")).ends_with("378 lost, rest 80.0 µm  ▲ worse by 0.005 µm")
+  expect blur_line(screen_after("{wide}][")).contains("▼ better")
 
   (first, second) = ("f" + set_beam("18"), "f" + set_beam("18") + set_beam("20"))
-  expect sensor_after(first).starts_with("* 42.214,") and blur_after(first).contains("rest 12.4 µm")
+  expect sensor_after(first).starts_with("* 42.214,")
+    and blur_line(screen_after(first)).contains("rest 12.4 µm")
   expect sensor_after(second).starts_with("* 42.236,")
-  expect blur_after(second).contains("rest 15.5 µm  ▲ worse")
+  expect blur_line(screen_after(second)).contains("rest 15.5 µm  ▲ worse")
 }
 
 test "f sharpens the rays that arrive, and losing more doesn't make the sensor jump" {
   sharp = set_field("32") + "f"
   expect sensor_after(sharp).starts_with("* 42.082,")
-  expect blur_after(sharp).contains("183 lost, rest 24.1 µm  ▼ better")
+  expect blur_line(screen_after(sharp)).contains("183 lost, rest 24.1 µm  ▼ better")
 
   steep = "{sharp}{up}{right}{right}45.5\r"
   expect sensor_after(steep + each("", "]")).starts_with("* 42.220,")
-  expect blur_after(steep).contains("score 8.165 mm with 364 lost, rest 4.7 µm")
-  expect blur_after("{steep}]").contains("▲ 2 more lost")
+  expect blur_line(screen_after(steep)).contains("score 8.165 mm with 364 lost, rest 4.7 µm")
+  expect blur_line(screen_after("{steep}]")).contains("▲ 2 more lost")
 }
 
 test "stopping down shifts the sharpest plane, until only the middle rays are left" {
   stopped = "nf" + set_width(1, "12")
   expect sensor_after(stopped).starts_with("* 97.888,")
-  expect blur_after(stopped).contains("378 lost, rest 30.4 µm  ▲ 378 more lost")
+  expect blur_line(screen_after(stopped)).contains("378 lost, rest 30.4 µm  ▲ 378 more lost")
   pinhole = stopped + set_width(1, "4")
-  expect sensor_after(pinhole).starts_with("* 97.888,") and blur_after(pinhole).contains("540 lost")
+  expect sensor_after(pinhole).starts_with("* 97.888,")
+    and blur_line(screen_after(pinhole)).contains("540 lost")
   expect sensor_after(pinhole + set_width(1, "25")) == "* 96.941, 73.3 µm"
 }
 
@@ -440,16 +409,15 @@ fn expect_sensor_at_sharpest(lens: Lens) {
 }
 
 test "the rules hold on the screen, whatever is typed" (steps: List<Step>) {
-  var app = App.new(), session = ui.Session.new((80, 24))
+  var program = start()
   for step in steps.first_items(40) {
-    before = copy app
-    session.send_keys(step.keys(), uses_alt: false)
-    screen =
-      session.render((edit provider) => with ui.View = edit provider { show(edit app) }).text()
-    if app.notice is some(:complaint(_)) { expect app.now.design == before.now.design }
-    app.cancel_typing()
+    before = copy program.app
+    screen = program.press(step.keys())
+    current = copy program.app.now.design
+    if program.app.notice is some(:complaint(_)) { expect current == before.now.design }
+    program.app.cancel_typing()
 
-    lens = app.now.design.lens
+    lens = current.lens
     found = analysis.of(lens)
     lost = found.beams.sum(beam => beam.shots.count(shot => shot.fate is :lost(_, _)))
     expect screen.contains("549 sent = {549 - lost} arrived + {lost} lost")
@@ -458,7 +426,7 @@ test "the rules hold on the screen, whatever is typed" (steps: List<Step>) {
     if lost > before.now.analysis.tally.lost() { expect not screen.contains("better") }
     expect screen.contains("Fault") == found.crossings.any(partner => partner is not none)
     expect not screen.contains("NaN") and not screen.contains("inf")
-    if app.now.design.hold is some(hold) {
+    if current.hold is some(hold) {
       expect paraxial.focal_length(lens.surfaces) is some(length)
         and length.is_near(hold.focal_length, hold.focal_length.abs() * 1e-7)
         and screen.contains("focal length {fixed(length, 3)} mm")
@@ -564,10 +532,10 @@ fn expect_report_shown(screen: Str, found: Analysis) {
 
 // The screen is large enough for every row and every fault to be shown.
 fn expect_lens_shown(bursts: [Text]) {
-  var app = App.new(), session = ui.Session.new((160, 72))
-  for keys in bursts { session.send_keys(keys, uses_alt: false) }
-  screen = session.render((edit provider) => with ui.View = edit provider { show(edit app) }).text()
-  lens = app.now.design.lens
+  var program = start((160, 72))
+  for keys in bursts { program.send(keys) }
+  screen = program.frame().text()
+  lens = program.app.now.design.lens
   found = analysis.of(lens)
   expect_table_shown(screen, lens, found)
   expect_report_shown(screen, found)
@@ -606,10 +574,9 @@ test "a narrow table shows no figure that a wide one doesn't" (steps: VeryFewSte
 }
 
 // Without the verdict on the last edit, or the "unsaved" that a solved cell's rounding can bring.
-fn lens_on_screen(edit app: App) -> List<Text> {
-  var session = ui.Session.new((100, 45))
-  screen = session.render((edit provider) => with ui.View = edit provider { show(edit app) }).text()
-  unmarked = screen.replace(" (unsaved) ", " {"─".repeat(10)}")
+fn lens_on_screen(app: App) -> List<Text> {
+  var program = Program { app, session: ui.Session.new((100, 45)) }
+  unmarked = program.frame().text().replace(" (unsaved) ", " {"─".repeat(10)}")
   unmarked.lines().filter(line => not line.starts_with("Blur")).map(line => Text(line))
 }
 
@@ -620,7 +587,7 @@ test "a nudge that's made up for and taken back leaves the screen as it was" {
   rows = app.now.design.lens.surfaces.size
   solving_row = each(0..rows)
   for _ in 0..solving_row { app.move(:down) }
-  before = lens_on_screen(edit app)
+  before = lens_on_screen(app)
 
   solving: Cell = :surface(solving_row, each(Column.curvature, :green))
   nudged: Cell = :surface((solving_row + 1) % rows, :curvature)
@@ -635,7 +602,7 @@ test "a nudge that's made up for and taken back leaves the screen as it was" {
     if not app.apply(change) { return }
   }
 
-  expect lens_on_screen(edit app) == before
+  expect lens_on_screen(app) == before
 }
 
 test "both codes for Backspace do the same, whatever came before" (steps: VeryFewSteps) {
