@@ -56,7 +56,7 @@ test "a sample isn't compared with the lens before it" {
   expect app.before is none
 }
 
-test "nor is it after undo or redo, though the edits on either side still are" {
+test "undo and redo give no verdict across a sample, but do for the edits on either side" {
   var app = App.new()
   app.nudge(1)
   app.next_sample()

@@ -33,7 +33,7 @@ test "wherever a beam can be aimed, its middle green ray goes through the stop's
   expect_through_stop(slanted(first, rest, choice), each(Source.all))
 }
 
-test "so does each sample's, with any row as the stop and up to the widest field" {
+test "each sample's beams go through the stop's center, with any stop and up to the widest field" {
   lens = each(catalog.Sample.all).lens()
   stop = each(0..lens.surfaces.size)
   for field in [lens.field, 25.0, 33.0, 50.0, 89.0] {

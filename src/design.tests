@@ -450,7 +450,7 @@ test "no other distance scores less than the one that's marked *" (
   expect_no_distance_is_better(sharpened(first, rest, light), F64(elsewhere) / 100.0)
 }
 
-test "nor in a sample, however wide its beam and its field, or narrow a row" (
+test "no distance scores less than a sample's *, however wide its beam and field, or narrow a row" (
   sample: catalog.Sample,
   light: (u8, u8),
   narrowing: (u8, u8),
@@ -486,7 +486,7 @@ test "a new last row doesn't move the sensor by bringing another plane within it
   expect is_unchanged(analysis.of(start.lens), analysis.of(longer.lens))
 }
 
-test "nor does one behind a weak meniscus, whose rays are tightest beyond 10 m" {
+test "a new last row doesn't move the sensor of a weak meniscus that's sharpest beyond 10 m" {
   first = Sketch { curvature: 22, width: 0, distance: 28, index: 25, is_air: false }
   last = Sketch { curvature: 22, width: 0, distance: 0, index: 0, is_air: true }
   start = sharpened(first, [last], [0, 0, 9])
@@ -519,7 +519,7 @@ test "losing rays at a row that bends nothing doesn't move the sensor to a bette
   expect_no_gain(sharpened(first, rest, [25, 61, 97]), :set(:surface(2, :curvature), 0.008))
 }
 
-test "nor does thinning an element until it loses rays, if that moves none of the others" {
+test "thinning an element until it loses rays doesn't move the sensor to a better score" {
   surfaces = [face(0.0, 30.0, 8.0, plain), face(-0.05, 30.0, 40.0)]
   start = Design.new(Lens { surfaces, stop: 0, beam: 26.6, field: 0.0 }, :at_sharpest)
   expect_no_gain(start, :set(:surface(0, :distance), 4.0))

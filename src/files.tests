@@ -125,7 +125,7 @@ test "a file that breaks a rule is refused with its reason, and the lens stays" 
   expect_refused("bad.lens", reason)
 }
 
-test "so is anything but a plain file with a lens of at most 1 MB" {
+test "anything but a plain file with a lens of at most 1 MB is refused with its reason" {
   Fs.write_file("lenses/empty.lens", "")
   Fs.write_file("large.lens", doublet + "\n".repeat(1_000_001 - doublet.size))
   Fs.denied = ["doublet.lens"]

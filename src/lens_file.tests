@@ -211,7 +211,7 @@ test "whatever edits made a lens, it opens as the same one, with the same figure
   )
 }
 
-test "so does each sample, whichever cell solves" {
+test "each sample opens as it was saved, whichever cell solves" {
   sample = Design.new(each(catalog.Sample.all).lens(), each(Sensor.at_focus, :at_sharpest))
   row = u8(each(0..sample.lens.surfaces.size))
   column = each(Column.curvature, :distance, :green)

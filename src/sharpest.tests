@@ -51,7 +51,7 @@ test "any lens's plane agrees with the plain model" (
   expect_same_as_model(lit(first, rest, light))
 }
 
-test "so does that of a lens whose edge beam isn't aimed along its grazing ray" {
+test "the plane agrees with the model where the edge beam isn't aimed along its grazing ray" {
   surfaces = [
     Sketch { curvature: 0, width: 0, distance: 8, index: 0, is_air: true },
     Sketch { curvature: 33, width: 0, distance: 162, index: 190, is_air: false },

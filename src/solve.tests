@@ -53,7 +53,7 @@ test "an index can be solved back to that of air" {
   expect cell(surfaces, 0, :green, wanted).glass == surface.air
 }
 
-test "so can one that barely matters, between two faces of the same curve" {
+test "an index that barely matters, between two faces of one curve, can be solved back to air" {
   glass = Glass { red: 1.397, green: 1.4, blue: 1.407 }
   pair = [face(2.0 / 1500.0, 40.0, 0.5, glass), face(2.0 / 1500.0, 40.0, 0.5)]
   var surfaces = pair[..] + pair[..]

@@ -547,7 +547,7 @@ test "the figures that are read off the screen are the lens's" (steps: FewSteps)
   expect_lens_shown(steps.map(step => step.keys() + escape))
 }
 
-test "so are those of each sample, and of a lens that both misses and reflects" {
+test "the figures on the screen are right for each sample, and for a lens that misses and reflects" {
   thick_and_steep = "n0\r{right}{right}20\r{down}{left}{left}-1/13\r{right}19\r"
   expect screen_after(thick_and_steep, (100, 24)).contains("air   207 miss, 9 reflect")
   expect_lens_shown([each("", "n", "nn", "nnn", "f", "{down}s{up}}", thick_and_steep)])
