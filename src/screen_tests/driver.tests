@@ -75,6 +75,17 @@ pub fn blur_line(screen: Str) -> Text {
   line.trim_prefix("Blur").trim()
 }
 
+// The words of the screen's first line that begins with this one, without a solving cell's marks.
+pub fn words_of(screen: Str, first: Str) -> List<Text> {
+  for line in screen.lines() {
+    unmarked = line.replace("=", " ").replace("*", " ").replace(" fixed", "")
+    words = unmarked.words().map(word => Text(word))
+    if words.first() == first { return words }
+  }
+
+  panic("no line begins with {first} in {screen}")
+}
+
 pub fn bottom_line(screen: Str) -> Text { screen.lines()[23].trim() }
 
 // With one space between words, so that a wrapped message or a row of figures can be found.
