@@ -3,10 +3,11 @@ import ./analysis { Analysis }
 import ./blur
 import ./catalog
 import ./design { Cell, Design, Edit, RowEdit }
+import ./disk { File }
+import ./history { History, Step }
+import ./sheet
 import ./surface { Column }
 import ./words
-import ./disk { File }
-import ./sheet
 
 // A design, with what its rays showed.
 pub type Version { pub readonly design: Design, pub readonly analysis: Analysis }
@@ -19,20 +20,9 @@ fn traced(take current: Design) -> Frozen<Version> {
   Frozen.of(Version { analysis: analysis.of(current.lens), design: current })
 }
 
-// A design that undo or redo goes back to.
-type Step {
-  design: Frozen<Design>,
-  // Whether getting there changes to another lens altogether, and isn't just an edit.
-  starts_over: Bool,
-  // Whether the design was unsaved when n, o or a redo of either replaced it.
-  was_left_unsaved: Bool = false,
-}
-
 pub type App {
   pub readonly now: Frozen<Version>,
-  // What undo and redo go back to, the nearest last.
-  past: List<Step> = [],
-  future: List<Step> = [],
+  history: History = History.new(),
   // The blur of the lens that was on the screen before this one.
   pub readonly before: blur.Reading? = none,
   // The current file.
@@ -48,11 +38,8 @@ pub type App {
 }
   claim if @cursor is :surface(row, _) { row < @now.design.lens.surfaces.size }
 
-// While `not_saved` is shown, q quits.
-pub type Notice = complaint(Text) | remark(Text) | not_saved(Unsaved)
-
-// Which lens quitting would lose.
-pub type Unsaved = in_table | earlier
+// While `quit_warning` is shown, q quits.
+pub type Notice = complaint(Text) | remark(Text) | quit_warning(Text)
 
 pub type Question = name_to_open | name_to_save | may_replace(name: Text, disk.Obstacle)
 
@@ -91,20 +78,18 @@ pub fn App.apply(edit self, change: Edit) -> Bool {
     return false
   }
 
-  if next != @now.design { @advance_to(next, starts_over: false) }
+  if next != @now.design {
+    @history.note_edit(@now.design)
+    @switch_to(next, starts_over: false)
+  }
+
   true
 }
 
-fn App.advance_to(edit self, take next: Design, starts_over: Bool) {
-  @past.push(@step_back(starts_over))
-  @future.clear()
-  @switch_to(next, starts_over)
-}
-
-// What undo needs to come back to the lens in the table.
-fn App.step_back(self, starts_over: Bool) -> Step {
-  was_left_unsaved = starts_over and @is_unsaved()
-  Step { design: Frozen.of(@now.design), starts_over, was_left_unsaved }
+// Puts another lens in the table, as n and o do.
+fn App.start_over(edit self, take next: Design) {
+  @history.note_new_lens(@now.design, @is_unsaved())
+  @switch_to(next, starts_over: true)
 }
 
 fn App.switch_to(edit self, take next: Design, starts_over: Bool) {
@@ -123,32 +108,23 @@ spec fn App.has_taken(self, step: Step, from: Version) -> Bool {
 }
 
 pub fn App.undo(edit self) {
-  claim if (old @past).last() is some(earlier) {
-    @has_taken(earlier, old @now) and @future.last()?.starts_over == earlier.starts_over
+  claim if (old @history).past.last() is some(earlier) {
+    @has_taken(earlier, old @now) and @history.future.last()?.starts_over == earlier.starts_over
   }
 
-  earlier = @past.pop() else {
-    @notice = :complaint("There's nothing to undo.")
-    return
-  }
-
-  @future.push(Step { design: Frozen.of(@now.design), starts_over: earlier.starts_over })
+  earlier = @history.undo(@now.design) else return @complain("There's nothing to undo.")
   @switch_to(earlier.design, earlier.starts_over)
 }
 
 pub fn App.redo(edit self) {
-  claim if (old @future).last() is some(later) {
+  claim if (old @history).future.last() is some(later) {
     @has_taken(later, old @now)
-      and @past.last()?.starts_over == later.starts_over
-      and @past.last()?.was_left_unsaved == (later.starts_over and (old self).is_unsaved())
+      and @history.past.last()?.starts_over == later.starts_over
+      and @history.past.last()?.is_unsaved == (later.starts_over and (old self).is_unsaved())
   }
 
-  later = @future.pop() else {
-    @notice = :complaint("There's nothing to redo.")
-    return
-  }
-
-  @past.push(@step_back(later.starts_over))
+  later =
+    @history.redo(@now.design, @is_unsaved()) else return @complain("There's nothing to redo.")
   @switch_to(later.design, later.starts_over)
 }
 
@@ -171,10 +147,10 @@ pub fn App.edit_row(edit self, change: RowEdit) {
 // It took one step, which undo will take back, and there's no verdict across it.
 spec fn App.has_started_over(self, earlier: App) -> Bool {
   @before is none
-    and @past.size == earlier.past.size + 1
-    and @past.last() is some(step)
+    and @history.past.size == earlier.history.past.size + 1
+    and @history.past.last() is some(step)
     and step.starts_over
-    and step.was_left_unsaved == earlier.is_unsaved()
+    and step.is_unsaved == earlier.is_unsaved()
     and identical(step.design, earlier.now.design)
 }
 
@@ -182,21 +158,21 @@ pub fn App.next_sample(edit self) {
   claim @has_started_over(old self) and @file is none
 
   @sample = @sample.next()
-  @advance_to(Design.new(@sample.lens()), starts_over: true)
+  @start_over(Design.new(@sample.lens()))
   @notice = :remark(@sample.about)
 }
 
 pub fn App.open(edit self, take file: File) {
   claim @has_started_over(old self) and identical(@now.design, (old file).design)
 
-  @advance_to(file.design, starts_over: true)
+  @start_over(file.design)
   @notice = :remark("Opened {words.file_name(file.name)}.")
   @file = Frozen.of(file)
 }
 
 // The lens, its verdict and the undo history are the same.
 pub spec fn App.has_same_work_as(self, other: App) -> Bool {
-  identical((@now, @before, @past, @future), (other.now, other.before, other.past, other.future))
+  identical((@now, @before, @history), (other.now, other.before, other.history))
 }
 
 pub fn App.note_saved(edit self, take file: File) {
@@ -204,6 +180,7 @@ pub fn App.note_saved(edit self, take file: File) {
   @file = Frozen.of(file)
 }
 
+// Whether the lens in the table differs from the current file's or, with none, from every sample.
 pub fn App.is_unsaved(self) -> Bool {
   if @file is some(file) { return not @now.design.has_same_cells_as(file.design) }
   not catalog.Sample.all.any(sample => @now.design.has_same_cells_as(Design.new(sample.lens())))
@@ -211,19 +188,24 @@ pub fn App.is_unsaved(self) -> Bool {
 
 // Returns false, and warns, the first time that quitting would lose a lens.
 pub fn App.confirm_quit(edit self) -> Bool {
-  spec has_earlier = (old @past).any(step => step.was_left_unsaved)
+  spec in_table = (old self).is_unsaved()
+  spec earlier = (old @history).past.any(step => step.is_unsaved)
+  claim result == (not (in_table or earlier) or old @notice is some(:quit_warning(_)))
   claim result
-    == (not ((old self).is_unsaved() or has_earlier) or old @notice is some(:not_saved(_)))
-  claim result or @notice == :not_saved(if (old self).is_unsaved() { :in_table } else { :earlier })
+    or @notice
+      == :quit_warning(if in_table { words.lens_not_saved } else { words.earlier_lens_not_saved })
 
-  if @notice is some(:not_saved(_)) { return true }
-  @notice = :not_saved(@unsaved() else return true)
+  if @notice is some(:quit_warning(_)) { return true }
+  warning = if @is_unsaved() {
+    words.lens_not_saved
+  } else if @history.has_unsaved_lens() {
+    words.earlier_lens_not_saved
+  } else {
+    return true
+  }
+
+  @notice = :quit_warning(warning)
   false
-}
-
-fn App.unsaved(self) -> Unsaved? {
-  if @is_unsaved() { return :in_table }
-  if @past.any(step => step.was_left_unsaved) { :earlier } else { none }
 }
 
 pub fn App.ask(edit self, take question: Question) {

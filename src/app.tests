@@ -44,7 +44,7 @@ test "undo and redo move along a plain list of designs" (actions: Actions) {
     }
 
     expect app.now.design == designs[at]
-    expect app.past.size == at and app.future.size == designs.size - 1 - at
+    expect app.history.past.size == at and app.history.future.size == designs.size - 1 - at
   }
 }
 
@@ -77,5 +77,7 @@ test "a sample is a step of undo even if it's the lens that was there" {
   for _ in 0..3 { app.next_sample() }
   for _ in 0..3 { app.undo() }
   app.next_sample()
-  expect app.now.design == App.new().now.design and app.past.size == 1 and app.future.is_empty()
+  expect app.now.design == App.new().now.design
+    and app.history.past.size == 1
+    and app.history.future.is_empty()
 }

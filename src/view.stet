@@ -1,7 +1,7 @@
 // Lays out the screen.
 import extra/term_ui as ui
 import extra/tui { Run, Style }
-import ./app { App, Question, Unsaved }
+import ./app { App, Question }
 import ./grid
 import ./help
 import ./keys
@@ -83,17 +83,11 @@ fn status_line(app: App) {
   }
 
   runs.push(match app.notice {
-    some(:complaint(text)) => Run { text, style: alarm }
-    some(:not_saved(which)) => Run { text: quit_warning(which), style: alarm }
+    some(:complaint(text) | :quit_warning(text)) => Run { text, style: alarm }
     some(:remark(text)) => Run { text, style: advice }
     none if not app.typed.is_empty() => Run { text: "Enter sets it, Esc cancels.", style: advice }
     none => Run { text: words.hint(app.now.design, app.cursor), style: advice }
   })
 
   ui.styled_text(runs)
-}
-
-table quit_warning(which: Unsaved) -> Str {
-  :in_table => "Not saved. Press q again to quit, or w to save."
-  :earlier  => "An earlier lens isn't saved. Press q again to quit, or u to go back to it."
 }

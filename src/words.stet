@@ -9,6 +9,11 @@ import ./paraxial
 import ./sheet { fixed }
 import ./surface { Column }
 
+pub const lens_not_saved = "Not saved. Press q again to quit, or w to save."
+
+pub const earlier_lens_not_saved =
+  "An earlier lens isn't saved. Press q again to quit, or u to go back to it."
+
 const how_to_fix = "To fix this, press s on a curvature, a distance or a green index."
 
 pub fn hint(current: Design, cell: Cell) -> Text {
