@@ -2,11 +2,12 @@
 import ./analysis { Analysis }
 import ./blur
 import ./catalog
+import ./cursor { Direction, neighbor }
 import ./design { Cell, Design, Edit, RowEdit }
 import ./disk { File }
 import ./history { History, Step }
+import ./question { Question }
 import ./sheet
-import ./surface { Column }
 import ./words
 
 // A design, with what its rays showed.
@@ -28,9 +29,9 @@ pub type App {
   // The current file.
   pub readonly file: Frozen<File>? = none,
   pub readonly cursor: Cell = :surface(0, :curvature),
-  // A number that's still being typed, or the name that's been asked for.
-  pub readonly typed: Text = "",
-  pub readonly question: Question? = none,
+  // What has been typed for the cursor's cell, and not yet entered.
+  pub readonly typed_number: Text = "",
+  pub question: Question? = none,
   // What to tell the user about the last key.
   pub readonly notice: Notice? = none,
   pub is_help_open: Bool = false,
@@ -40,12 +41,6 @@ pub type App {
 
 // While `quit_warning` is shown, q quits.
 pub type Notice = complaint(Text) | remark(Text) | quit_warning(Text)
-
-pub type Question = name_to_open | name_to_save | may_replace(name: Text, disk.Obstacle)
-
-pub type Direction = up | down | left | right
-
-const settings: [Cell; 3] = [:focal_length, :beam, :field]
 
 pub fn App.new() -> App { App { now: traced(Design.new(catalog.triplet())) } }
 
@@ -208,13 +203,6 @@ pub fn App.confirm_quit(edit self) -> Bool {
   false
 }
 
-pub fn App.ask(edit self, take question: Question) {
-  @typed = if question is :name_to_save { @file?.name else "" } else { "" }
-  @question = question
-}
-
-pub fn App.close_question(edit self) { (@question, @typed) = (none, "") }
-
 pub fn App.remark(edit self, take text: Text) { @notice = :remark(text) }
 
 pub fn App.complain(edit self, take text: Text) { @notice = :complaint(text) }
@@ -223,42 +211,25 @@ pub fn App.clear_notice(edit self) { @notice = none }
 
 // As in a spreadsheet, moving away enters what was typed. If that's refused, the cursor stays.
 pub fn App.move(edit self, direction: Direction) {
-  @enter()
-  if @typed.is_empty() {
+  @enter_number()
+  if @typed_number.is_empty() {
     @cursor = neighbor(@cursor, direction, @now.design.lens.surfaces.size)
   }
 }
 
-fn neighbor(cell: Cell, direction: Direction, rows: Size) -> Cell {
-  step = if direction is :up | :left { -1 } else { 1 }
-  is_sideways = direction is :left | :right
-  if cell is :surface(row, column) {
-    if is_sideways {
-      return :surface(row, Column.all.get(Int(column) + step) else column)
-    }
+pub fn App.type_number(edit self, text: Str) { @typed_number.add(text) }
 
-    if row + step < 0 { return settings[min(Int(column), settings.size - 1)] }
-    return :surface(min(row + step, rows - 1), column)
-  }
+pub fn App.erase_from_number(edit self) { _ = @typed_number.pop() }
 
-  at = settings.find(cell) else panic("a cell that's not in the table is a setting")
-  if direction is :down { return :surface(0, Column.all[at]) }
-  if is_sideways { settings.get(at + step) else cell } else { cell }
-}
-
-pub fn App.type_text(edit self, text: Str) { @typed.add(text) }
-
-pub fn App.backspace(edit self) { _ = @typed.pop() }
-
-pub fn App.cancel_typing(edit self) { @typed.clear() }
+pub fn App.cancel_number(edit self) { @typed_number.clear() }
 
 // A number that's refused stays, to be corrected.
-pub fn App.enter(edit self) {
-  if @typed.is_empty() { return }
-  value = sheet.parse_number(@typed) else {
+pub fn App.enter_number(edit self) {
+  if @typed_number.is_empty() { return }
+  value = sheet.parse_number(@typed_number) else {
     @notice = :complaint("That isn't a number.")
     return
   }
 
-  if @apply(:set(@cursor, value)) { @typed.clear() }
+  if @apply(:set(@cursor, value)) { @typed_number.clear() }
 }

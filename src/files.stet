@@ -5,15 +5,17 @@ import ./words
 
 // Does what the name that's been typed was asked for.
 pub fn accept_name(edit app: App) {
-  if app.typed.is_empty() { return }
-  name = copy app.typed
-  is_opening = app.question is some(:name_to_open)
-  app.close_question()
-  if is_opening { open(edit app, name) } else { save(edit app, name, may_replace: false) }
+  some(:file_name(purpose, name)) = copy app.question else return
+  if name.is_empty() { return }
+  app.question = none
+  match purpose {
+    :to_open => open(edit app, name)
+    :to_save => save(edit app, name, may_replace: false)
+  }
 }
 
 pub fn answer_replacing(edit app: App, name: Str, is_yes: Bool) {
-  app.close_question()
+  app.question = none
   if is_yes {
     save(edit app, name, may_replace: true)
   } else {
@@ -49,6 +51,6 @@ fn save(edit app: App, name: Str, may_replace: Bool) {
       app.note_saved(file)
       app.complain("Wrote {words.file_name(name)}, but the disk may not keep it: {reason}.")
     }
-    :withheld(obstacle) => app.ask(:may_replace(name, obstacle))
+    :withheld(obstacle) => app.question = :may_replace(name, obstacle)
   }
 }

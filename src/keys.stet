@@ -14,12 +14,15 @@ pub fn handle(edit app: App, event: Event) -> Bool {
     :key(:char('h'), :ctrl) => return handle(edit app, :key(:backspace, :plain))
     :key(_, :plain) | :paste(_) if app.is_help_open => app.is_help_open = false
     :key(key, :plain) if app.question is not none => edit_name(edit app, key)
-    :key(:char('q'), :plain) if app.typed.is_empty() => if app.confirm_quit() { ui.quit() }
+    :key(:char('q'), :plain) if app.typed_number.is_empty() => if app.confirm_quit() { ui.quit() }
     :key(key, :plain) => {
       app.clear_notice()
       press(edit app, key)
     }
-    :paste(text) => app.type_text(text.trim())
+    :paste(text) => match edit app.question {
+      some(question) => question.type_text(text.trim())
+      none => app.type_number(text.trim())
+    }
     else => return false
   }
 
@@ -32,12 +35,12 @@ fn press(edit app: App, key: Key) {
     :down => app.move(:down)
     :left => app.move(:left)
     :right | :tab => app.move(:right)
-    :enter => app.enter()
-    :backspace => app.backspace()
-    :escape => app.cancel_typing()
+    :enter => app.enter_number()
+    :backspace => app.erase_from_number()
+    :escape => app.cancel_number()
     // Once a number is begun, it takes every character, or "1,5" would quietly become 15.
-    :char(char) if not app.typed.is_empty() or char is '0'..='9' | '.' | '-' | '+' =>
-      app.type_text("{char}")
+    :char(char) if not app.typed_number.is_empty() or char is '0'..='9' | '.' | '-' | '+' =>
+      app.type_number("{char}")
     :char(char) => command(edit app, char)
     else => {}
   }
@@ -46,9 +49,9 @@ fn press(edit app: App, key: Key) {
 fn edit_name(edit app: App, key: Key) {
   match key {
     :enter => files.accept_name(edit app)
-    :backspace => app.backspace()
-    :escape => app.close_question()
-    :char(char) => app.type_text("{char}")
+    :escape => app.question = none
+    :backspace => if edit app.question is some(question) { question.backspace() }
+    :char(char) => if edit app.question is some(question) { question.type_text("{char}") }
     else => {}
   }
 }
@@ -66,8 +69,8 @@ fn command(edit app: App, char: Char) {
     'g' => app.edit_row(:next_glass)
     't' => app.edit_row(:make_stop)
     'n' => app.next_sample()
-    'o' => app.ask(:name_to_open)
-    'w' => app.ask(:name_to_save)
+    'o' => app.question = :file_name(:to_open, "")
+    'w' => app.question = :file_name(:to_save, app.file?.name else "")
     'u' => app.undo()
     'U' => app.redo()
     '?' => app.is_help_open = true

@@ -1,10 +1,11 @@
 // Lays out the screen.
 import extra/term_ui as ui
 import extra/tui { Run, Style }
-import ./app { App, Question }
+import ./app { App }
 import ./grid
 import ./help
 import ./keys
+import ./question { Question }
 import ./report
 import ./sheet { small_length }
 import ./side_view
@@ -24,7 +25,7 @@ pub fn show(edit app: App) {
     grid.show(app, columns, room: max(rows / 3 - 2, 1))
     ui.with_size((width, height) => pictures(app, width, height))
     report.show(app.now.design.lens, app.now.analysis, app.before, columns)
-    if app.question is some(question) { return ask(question, app.typed, columns) }
+    if app.question is some(question) { return ask(question, columns) }
     status_line(app)
     ui.label(key_line, Style { dim: true })
   })
@@ -61,10 +62,12 @@ fn side_view_title(app: App, columns: Size) -> Text {
 }
 
 // It takes the place of the list of keys too, since letters are no commands meanwhile.
-fn ask(question: Question, typed: Str, columns: Size) {
+fn ask(question: Question, columns: Size) {
   (how, before, name, after) = match question {
-    :name_to_open => ("Type a file's name. Enter opens it, Esc cancels.", "Open: ", typed, "_")
-    :name_to_save => ("Type a file's name. Enter saves it, Esc cancels.", "Save as: ", typed, "_")
+    :file_name(:to_open, typed) =>
+      ("Type a file's name. Enter opens it, Esc cancels.", "Open: ", typed[..], "_")
+    :file_name(:to_save, typed) =>
+      ("Type a file's name. Enter saves it, Esc cancels.", "Save as: ", typed[..], "_")
     :may_replace(taken, obstacle) => {
       state = if obstacle is :changed_outside { "has changed on disk" } else { "exists" }
       ("Any key but y cancels.", "", taken[..], " {state}. Press y to replace it.")
@@ -78,14 +81,17 @@ fn ask(question: Question, typed: Str, columns: Size) {
 
 fn status_line(app: App) {
   var runs = List<Run>()
-  if not app.typed.is_empty() {
-    runs.push(Run { text: "New value: {app.typed}_  ", style: Style { bold: true } })
+  if not app.typed_number.is_empty() {
+    runs.push(Run { text: "New value: {app.typed_number}_  ", style: Style { bold: true } })
   }
 
   runs.push(match app.notice {
     some(:complaint(text) | :quit_warning(text)) => Run { text, style: alarm }
     some(:remark(text)) => Run { text, style: advice }
-    none if not app.typed.is_empty() => Run { text: "Enter sets it, Esc cancels.", style: advice }
+    none if not app.typed_number.is_empty() => Run {
+      text: "Enter sets it, Esc cancels.",
+      style: advice,
+    }
     none => Run { text: words.hint(app.now.design, app.cursor), style: advice }
   })
 

@@ -64,7 +64,7 @@ test "the rules hold on the screen, whatever is typed" (steps: List<Step>) {
     screen = program.press(step.keys())
     current = copy program.app.now.design
     if program.app.notice is some(:complaint(_)) { expect current == before.now.design }
-    program.app.cancel_typing()
+    program.app.cancel_number()
 
     lens = current.lens
     found = analysis.of(lens)
