@@ -80,7 +80,7 @@ pub fn score(beams: [Beam; 3]) -> Score {
 pub fn Score.nanometers(self) -> Int { (@total / (3 * rays_in_beam)).isqrt() }
 
 // The same, before it's rounded down.
-pub fn Score.fine_nanometers(self) -> F64 { (F64(@total) / F64(3 * rays_in_beam)).sqrt() }
+pub fn Score.unrounded_nanometers(self) -> F64 { (F64(@total) / F64(3 * rays_in_beam)).sqrt() }
 
 // By more than rounding could account for.
 fn Score.is_below(self, other: Score) -> Bool { @total + @margin < other.total - other.margin }
@@ -97,7 +97,6 @@ pub fn trend(before: Reading, after: Reading) -> Trend {
   spec fall = before.score.total - after.score.total
   claim (result == :better)
     == (fall > before.score.margin + after.score.margin and after.lost <= before.lost)
-  claim if result is :better { fall > 0 }
   claim if result is :worse { fall < 0 }
 
   if after.lost > before.lost { return :loses_rays }

@@ -87,12 +87,23 @@ fn verdict_on(earlier: blur.Reading, now: blur.Reading) -> (Run, Text) {
   }
 }
 
-// What follows "better" or "worse". Beside two scores that read alike, those look like a mistake.
+// What follows "better" or "worse". Beside two scores that read alike, those look like a mistake,
+// so the difference is given in place of the earlier score.
 fn change_text(earlier: blur.Score, now: blur.Score) -> Text {
-  figures = [earlier, now].map(score => score_text(score).replace("1000.0 µm", "1.000 mm"))
-  if figures[0] != figures[1] { return ", was {score_text(earlier)}" }
-  if (now.fine_nanometers() - earlier.fine_nanometers()).abs() < 1.0 { return "" }
+  if not read_alike(earlier, now) { return ", was {score_text(earlier)}" }
+
+  // Two scores that are a hair apart can round down to different nanometers, so it takes the
+  // unrounded ones to tell whether they're really 0.001 µm apart.
+  if (now.unrounded_nanometers() - earlier.unrounded_nanometers()).abs() < 1.0 { return "" }
+
+  // The figure comes from the same whole nanometers as the scores that are shown.
   " by {fixed(F64((now.nanometers() - earlier.nanometers()).abs()) / 1000.0, 3)} µm"
+}
+
+// A score just under 1 mm rounds up to "1000.0 µm", which a reader can't tell from "1.000 mm".
+fn read_alike(first: blur.Score, second: blur.Score) -> Bool {
+  texts = [first, second].map(score => score_text(score).replace("1000.0 µm", "1.000 mm"))
+  texts[0] == texts[1]
 }
 
 fn fringe_text(fringe: Fringe) -> Text {
