@@ -10,7 +10,7 @@ pub type Sensor = by_hand | at_focus | at_sharpest
 // This doesn't use `reach`, which could then be shortened unnoticed.
 pub spec fn is_at_sharpest(lens: Lens) -> Bool {
   if paraxial.focus(lens.surfaces, :green) is some(focus) and 0.0 <= focus <= 10_000.0 {
-    best = sharpest.stretches(lens)
+    best = sharpest.best_stretches(lens)
     best.is_empty() or sharpest.is_among(lens.surfaces[lens.surfaces.size - 1].distance, best)
   } else {
     true

@@ -26,18 +26,26 @@ pub data Stretch { from: Distance, to: Distance } where from <= to
 // A ray that has left the lens. It's at (x, y) in the plane of the last surface's center, and its
 // slopes are how far it moves across for each mm along the axis. It misses a sensor that's nearer
 // than `depth`.
-data Line { x: F64, y: F64, slope_x: F64, slope_y: F64, depth: F64 }
+data ExitRay { x: F64, y: F64, slope_x: F64, slope_y: F64, depth: F64 }
 
-// A ray as it's measured from the middle green one, and where that makes it less than 10 mm off.
-data Gap { line: Line, counts: Stretch }
+// From a beam's middle green ray to another of its rays. It's (x, y) at a distance of 0, and
+// changes by its drifts for each mm along the axis.
+data Gap { x: F64, y: F64, drift_x: F64, drift_y: F64 }
+
+// A ray that arrives less than 10 mm off, and so counts by its gap, while the sensor is in
+// `stretch`.
+data CloseRay { gap: Gap, stretch: Stretch }
+
+// Where the sum of the squared charges is least within some stretch, and that sum.
+data Minimum { place: Stretch, sum: F64 }
 
 // Of equals, it's the nearest to the sensor. It's none if only the middle rays are left to measure.
 pub fn plane(lens: Lens) -> Distance? {
-  claim (result is none) == stretches(lens).is_empty()
-  claim if result is some(distance) { is_among(distance, stretches(lens)) }
+  claim (result is none) == best_stretches(lens).is_empty()
+  claim if result is some(distance) { is_among(distance, best_stretches(lens)) }
 
   sensor = lens.surfaces[lens.surfaces.size - 1].distance
-  nearest = try stretches(lens).min_by(best => (best.nearest_to(sensor) - sensor).abs())
+  nearest = try best_stretches(lens).min_by(best => (best.nearest_to(sensor) - sensor).abs())
   nearest.nearest_to(sensor)
 }
 
@@ -50,76 +58,84 @@ fn Stretch.nearest_to(self, distance: F64) -> Distance {
 }
 
 // Everywhere that the score is least. That's almost always one distance.
-pub fn stretches(lens: Lens) -> List<Stretch> { lowest(lens.with_sensor_at(reach)) }
-
-pub proof fn moving_the_sensor_changes_none(lens: Lens, distance: Distance) {
-  claim identical(stretches(lens.with_sensor_at(distance)), stretches(lens))
+pub fn best_stretches(lens: Lens) -> List<Stretch> {
+  // With the sensor as far back as it can go, every ray arrives that could arrive anywhere.
+  rays = close_rays(lens.with_sensor_at(reach)) else return []
+  least_scoring_stretches(rays)
 }
 
-// With the sensor as far back as it can go, every ray arrives that could arrive anywhere.
-fn lowest(lens: Lens) -> List<Stretch> {
-  gaps = gaps_of(lens) else return []
-  var ends = [0.0, reach] + gaps.map(gap => gap.counts.from) + gaps.map(gap => gap.counts.to)
+pub proof fn moving_the_sensor_changes_none(lens: Lens, distance: Distance) {
+  claim identical(best_stretches(lens.with_sensor_at(distance)), best_stretches(lens))
+}
+
+// Cuts the sensor's reach wherever a ray's charge changes form, and compares the pieces.
+fn least_scoring_stretches(rays: [CloseRay]) -> List<Stretch> {
+  var ends =
+    [0.0, reach] + rays.map(close => close.stretch.from) + rays.map(close => close.stretch.to)
   ends.sort_by(end => end)
   ends.dedup()
 
-  var found = List<(Stretch, F64)>(), least = F64.infinity()
+  var minimums = List<Minimum>(), least = F64.infinity()
   for at in 1..ends.size {
-    (best, sum) = lowest_within(Stretch { from: ends[at - 1], to: ends[at] }, gaps)
-    found.push((best, sum))
-    least = min(least, sum)
+    minimum = minimum_within(Stretch { from: ends[at - 1], to: ends[at] }, rays)
+    minimums.push(minimum)
+    least = min(least, minimum.sum)
   }
 
-  found.filter_map(((best, sum)) => if sum <= least + tie { best } else { none })
+  minimums.filter_map(minimum => if minimum.sum <= least + tie { minimum.place } else { none })
 }
 
-// Returns where the sum of the squared charges is least, and that sum. No ray begins or stops
-// counting inside the piece. The sums are made afresh, since one steep ray would swamp a running
-// one.
-fn lowest_within(piece: Stretch, gaps: [Gap]) -> (Stretch, F64) {
-  counted = gaps.filter(gap => gap.counts.from <= piece.from and piece.to <= gap.counts.to)
-
-  // At a distance d, the sum is a constant + 2 * linear * d + quadratic * d * d.
-  linear = counted.sum(gap => gap.line.linear())
-  quadratic = counted.sum(gap => gap.line.quadratic())
+// Each ray is close throughout the piece, or nowhere inside it. The sums are made afresh for each
+// piece, since one steep ray would swamp a running one.
+fn minimum_within(piece: Stretch, rays: [CloseRay]) -> Minimum {
+  counted = rays.filter(close => close.stretch.from <= piece.from and piece.to <= close.stretch.to)
+  linear = counted.sum(close => close.gap.linear())
+  quadratic = counted.sum(close => close.gap.quadratic())
   distance = if quadratic > 0.0 { piece.nearest_to(-linear / quadratic) } else { piece.from }
-  best = if quadratic > 0.0 { Stretch { from: distance, to: distance } } else { piece }
   others = F64(3 * rays_in_beam - counted.size) * worst_square
-  (best, others + counted.sum(gap => gap.line.square_at(distance)))
+  Minimum {
+    place: if quadratic > 0.0 { Stretch { from: distance, to: distance } } else { piece },
+    sum: others + counted.sum(close => close.gap.square_at(distance)),
+  }
 }
 
-fn Line.linear(self) -> F64 { @x * @slope_x + @y * @slope_y }
-
-fn Line.quadratic(self) -> F64 { @slope_x * @slope_x + @slope_y * @slope_y }
-
-fn Line.square_at(self, distance: F64) -> F64 {
-  (@x + @slope_x * distance).powi(2) + (@y + @slope_y * distance).powi(2)
+// At a distance d, a gap's square is a constant + 2 * linear * d + quadratic * d * d.
+fn Gap.square_at(self, distance: F64) -> F64 {
+  (@x + @drift_x * distance).powi(2) + (@y + @drift_y * distance).powi(2)
 }
 
-// The rays that count somewhere. It's none if only the beams' middle rays can be measured at all.
-fn gaps_of(lens: Lens) -> List<Gap>? {
-  var gaps = List<Gap>(), has_spot = false
+fn Gap.linear(self) -> F64 { @x * @drift_x + @y * @drift_y }
+
+fn Gap.quadratic(self) -> F64 { @drift_x * @drift_x + @drift_y * @drift_y }
+
+// The rays that are close somewhere. It's none if only the beams' middle rays are left to measure.
+// A ray that arrives is left to measure however far off it is, even if it's close nowhere.
+fn close_rays(lens: Lens) -> List<CloseRay>? {
+  var rays = List<CloseRay>(), has_spot = false
   for source in Source.all {
     aimed = beam.aim(lens, source)
-    center = leaving(lens, aimed, :green, beam.middle) else continue
+    center = exit_ray(lens, aimed, :green, beam.middle) else continue
     for color in Color.all {
       for offset in beam.pattern {
-        line = (leaving(lens, aimed, color, offset) else continue).measured_from(center)
+        other = exit_ray(lens, aimed, color, offset) else continue
         if offset != beam.middle { has_spot = true }
-        if line.counts() is some(counts) { gaps.push(Gap { line, counts }) }
+        gap = gap_between(center, other)
+        stretch = gap.close_stretch(nearest: max(other.depth, center.depth)) else continue
+        rays.push(CloseRay { gap, stretch })
       }
     }
   }
 
-  if has_spot { gaps } else { none }
+  if has_spot { rays } else { none }
 }
 
-fn leaving(lens: Lens, aimed: ray.Ray, color: Color, offset: Offset) -> Line? {
+// It's none if the ray is lost.
+fn exit_ray(lens: Lens, aimed: ray.Ray, color: Color, offset: Offset) -> ExitRay? {
   ray.Trail { points, heading, fate } = beam.trail(lens, aimed, color, offset)
   if fate is :lost(_, _) { return none }
   from = points[points.size - 1]
   (slope_x, slope_y) = (heading.x / heading.z, heading.y / heading.z)
-  Line {
+  ExitRay {
     x: from.x - from.z * slope_x,
     y: from.y - from.z * slope_y,
     slope_x,
@@ -128,30 +144,29 @@ fn leaving(lens: Lens, aimed: ray.Ray, color: Color, offset: Offset) -> Line? {
   }
 }
 
-fn Line.measured_from(self, center: Line) -> Line {
-  line = Line {
-    x: @x - center.x,
-    y: @y - center.y,
-    slope_x: @slope_x - center.slope_x,
-    slope_y: @slope_y - center.slope_y,
-    depth: max(@depth, center.depth),
+fn gap_between(center: ExitRay, other: ExitRay) -> Gap {
+  gap = Gap {
+    x: other.x - center.x,
+    y: other.y - center.y,
+    drift_x: other.slope_x - center.slope_x,
+    drift_y: other.slope_y - center.slope_y,
   }
 
-  if line.quadratic() < parallel * parallel {
-    Line { ..line, slope_x: 0.0, slope_y: 0.0 }
+  if gap.quadratic() < parallel * parallel {
+    Gap { ..gap, drift_x: 0.0, drift_y: 0.0 }
   } else {
-    line
+    gap
   }
 }
 
-// Where a ray that's measured from the middle one arrives less than 10 mm off.
-fn Line.counts(self) -> Stretch? {
+// Where the gap is less than 10 mm. One of its two rays would miss a sensor before `nearest`.
+fn Gap.close_stretch(self, nearest: F64) -> Stretch? {
   closest = if @quadratic() > 0.0 { -@linear() / @quadratic() } else { 0.0 }
   room = worst_square - @square_at(closest)
   if not (room > 0.0) { return none }
 
   // This is infinite for a parallel ray.
   half = (room / @quadratic()).sqrt()
-  (from, to) = (max(closest - half, max(@depth, 0.0)), min(closest + half, reach))
+  (from, to) = (max(closest - half, max(nearest, 0.0)), min(closest + half, reach))
   if from < to { Stretch { from, to } } else { none }
 }
