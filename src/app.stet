@@ -6,8 +6,8 @@ import ./cursor { Direction, neighbor }
 import ./design { Cell, Design, Edit, RowEdit }
 import ./disk { File }
 import ./history { History, Step }
+import ./number_text { parse_number }
 import ./question { Question }
-import ./sheet
 import ./words
 
 // A design, with what its rays showed.
@@ -226,7 +226,7 @@ pub fn App.cancel_number(edit self) { @typed_number.clear() }
 // A number that's refused stays, to be corrected.
 pub fn App.enter_number(edit self) {
   if @typed_number.is_empty() { return }
-  value = sheet.parse_number(@typed_number) else {
+  value = parse_number(@typed_number) else {
     @notice = :complaint("That isn't a number.")
     return
   }

@@ -3,8 +3,9 @@ import extra/term_ui as ui
 import extra/tui { Run, Style }
 import ./app { App }
 import ./design { Cell }
+import ./number_text { first_that_fits, fixed }
 import ./report
-import ./sheet { first_that_fits, fixed }
+import ./sheet
 import ./surface { Column }
 
 const solving = Style { color: :magenta, bold: true }

@@ -3,9 +3,9 @@ import ./catalog
 import ./comments { Comments }
 import ./design { Cell, Design, Hold, Proposal }
 import ./lens { FieldAngle, Lens }
+import ./number_text { parse_number }
 import ./paraxial
 import ./sensor { Sensor }
-import ./sheet
 import ./surface { Column, Surface, Width }
 
 pub const max_bytes = 1_000_000
@@ -110,7 +110,7 @@ fn Draft.has(self, keyword: Keyword) -> Bool {
 
 fn setting(keyword: Keyword, words: [Str]) -> F64 {
   [_, word] = words else fail Problem.not_one_number(keyword)
-  sheet.parse_number(word) else fail Problem.not_a_number(word)
+  parse_number(word) else fail Problem.not_a_number(word)
 }
 
 fn Draft.add_row(edit self, line: Int, words: [Str]) {
@@ -133,7 +133,7 @@ fn Draft.add_row(edit self, line: Int, words: [Str]) {
       @marks.push(Mark { line, row, column, is_star: word.starts_with("*") })
     }
 
-    value = sheet.parse_number(unmarked else word) else fail Problem.not_a_number(word)
+    value = parse_number(unmarked else word) else fail Problem.not_a_number(word)
     surface =
       surface.with_value(column, value) else fail Problem.out_of_range(:surface(row, column))
   }

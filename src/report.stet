@@ -5,13 +5,13 @@ import ./analysis { Analysis }
 import ./blur
 import ./fringe { Fringe }
 import ./lens { Lens }
+import ./number_text { first_that_fits, fixed, small_length }
 import ./paraxial
-import ./sheet { first_that_fits, fixed, small_length }
+import ./styles { alarm }
 import ./tally { Tally }
 
 const title_width = 7
 
-const alarm = Style { color: :red, bold: true }
 const warning = Style { color: :yellow }
 
 pub fn show(lens: Lens, found: Analysis, before: blur.Reading?, columns: Size) {

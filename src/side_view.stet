@@ -6,11 +6,12 @@ import ./crossing { Outline }
 import ./dots { Dots, Point }
 import ./lens { Lens }
 import ./ray { Ray }
+import ./styles { alarm }
 import ./surface { air }
 
 // Where several inks share a cell, the first of them here colors it.
 table Ink    | style: Style {
-  crossed    | Style { color: :red, bold: true }
+  crossed    | alarm
   selected   | Style { color: :magenta, bold: true }
   glass      | Style { color: :cyan }
   sensor     | Style {}

@@ -4,7 +4,8 @@ import ./beam { Beam }
 import ./blur
 import ./dots { Dots, Point }
 import ./lens { Lens }
-import ./sheet { first_that_fits, fixed, small_length }
+import ./number_text { first_that_fits, fixed, small_length }
+import ./styles { alarm }
 import ./surface { Color }
 import ./tally
 
@@ -75,7 +76,6 @@ fn draw_spot(edit plot: Frame, beam: Beam, across: F64) {
 // A spot's size leaves out its lost rays, so it's never shown without their count.
 fn label(edit plot: Frame, beam: Beam, degrees: F64) {
   lost = tally.of(beam.shots).lost()
-  alarm = Style { color: :red, bold: true }
   room = plot.columns - 1  // This keeps it apart from the next spot's.
   size = match blur.spot_size([beam]) {
     some(length) => first_that_fits([small_length(length), "{fixed(length, 0)} mm", "…"], room)

@@ -5,15 +5,15 @@ import ./app { App }
 import ./grid
 import ./help
 import ./keys
+import ./number_text { small_length }
 import ./question { Question }
 import ./report
-import ./sheet { small_length }
 import ./side_view
 import ./spots
+import ./styles { alarm }
 import ./words
 
 const advice = Style { color: :cyan }
-const alarm = Style { color: :red, bold: true }
 
 const key_line = "0-9 type  [ ] nudge  s solve  g glass  n next lens  u undo  ? help  q quit"
 

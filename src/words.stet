@@ -5,8 +5,8 @@ import ./catalog
 import ./design { Cell, Design, Refusal }
 import ./disk
 import ./lens_file { Problem }
+import ./number_text { fixed }
 import ./paraxial
-import ./sheet { fixed }
 import ./surface { Column }
 
 pub const lens_not_saved = "Not saved. Press q again to quit, or w to save."

@@ -1,10 +1,10 @@
 // What has to be true of the screen after any keys.
 import ../analysis { Analysis }
 import ../lens { Lens }
+import ../number_text { fixed }
 import ../paraxial
 import ../ray { Loss }
 import ../sharpest
-import ../sheet { fixed }
 import ./driver { down, escape, left, right, screen_after, start, up, words_of }
 import ./layout { long_settings, wide_cells }
 
