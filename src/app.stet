@@ -107,7 +107,7 @@ pub fn App.undo(edit self) {
     @has_taken(earlier, old @now) and @history.future.last()?.starts_over == earlier.starts_over
   }
 
-  earlier = @history.undo(@now.design) else return @complain("There's nothing to undo.")
+  earlier = @history.undo(@now.design) else return @complain(words.nothing_to_undo)
   @switch_to(earlier.design, earlier.starts_over)
 }
 
@@ -118,8 +118,7 @@ pub fn App.redo(edit self) {
       and @history.past.last()?.is_unsaved == (later.starts_over and (old self).is_unsaved())
   }
 
-  later =
-    @history.redo(@now.design, @is_unsaved()) else return @complain("There's nothing to redo.")
+  later = @history.redo(@now.design, @is_unsaved()) else return @complain(words.nothing_to_redo)
   @switch_to(later.design, later.starts_over)
 }
 
@@ -131,11 +130,7 @@ pub fn App.cursor_row(self) -> Size? {
 }
 
 pub fn App.edit_row(edit self, change: RowEdit) {
-  row = @cursor_row() else {
-    @notice = :complaint("Move down to a row first.")
-    return
-  }
-
+  row = @cursor_row() else return @complain(words.not_on_a_row)
   if @apply(:row(row, change)) and change is :add_after { @move(:down) }
 }
 
@@ -161,7 +156,7 @@ pub fn App.open(edit self, take file: File) {
   claim @has_started_over(old self) and identical(@now.design, (old file).design)
 
   @start_over(file.design)
-  @notice = :remark("Opened {words.file_name(file.name)}.")
+  @notice = :remark(words.opened(file.name))
   @file = Frozen.of(file)
 }
 
@@ -171,7 +166,7 @@ pub spec fn App.has_same_work_as(self, other: App) -> Bool {
 }
 
 pub fn App.note_saved(edit self, take file: File) {
-  @notice = :remark("Saved {words.file_name(file.name)}.")
+  @notice = :remark(words.saved(file.name))
   @file = Frozen.of(file)
 }
 
@@ -226,10 +221,6 @@ pub fn App.cancel_number(edit self) { @typed_number.clear() }
 // A number that's refused stays, to be corrected.
 pub fn App.enter_number(edit self) {
   if @typed_number.is_empty() { return }
-  value = parse_number(@typed_number) else {
-    @notice = :complaint("That isn't a number.")
-    return
-  }
-
+  value = parse_number(@typed_number) else return @complain(words.not_a_number)
   if @apply(:set(@cursor, value)) { @typed_number.clear() }
 }

@@ -19,7 +19,7 @@ pub fn answer_replacing(edit app: App, name: Str, is_yes: Bool) {
   if is_yes {
     save(edit app, name, may_replace: true)
   } else {
-    app.remark("Canceled. {words.file_name(name)} is as it was.")
+    app.remark(words.save_canceled(name))
   }
 }
 
@@ -30,9 +30,7 @@ fn open(edit app: App, name: Str) {
       and identical(app.file, old app.file)
       and app.notice is some(:complaint(_)))
 
-  file = disk.open(name) catch failure {
-    return app.complain("Can't open {words.file_name(name)}: {words.failure(failure)}.")
-  }
+  file = disk.open(name) catch failure { return app.complain(words.cannot_open(name, failure)) }
 
   app.open(file)
 }
@@ -42,14 +40,14 @@ fn save(edit app: App, name: Str, may_replace: Bool) {
   claim app.has_same_work_as(old app)
 
   outcome = disk.save(name, app.now.design, app.file, may_replace) catch failure {
-    return app.complain("Can't save {words.file_name(name)}: {words.failure(failure)}.")
+    return app.complain(words.cannot_save(name, failure))
   }
 
   match take outcome {
     :saved(file) => app.note_saved(file)
     :saved_unsafely(file, reason) => {
       app.note_saved(file)
-      app.complain("Wrote {words.file_name(name)}, but the disk may not keep it: {reason}.")
+      app.complain(words.saved_unsafely(name, reason))
     }
     :withheld(obstacle) => app.question = :may_replace(name, obstacle)
   }

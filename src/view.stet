@@ -15,8 +15,6 @@ import ./words
 
 const advice = Style { color: :cyan }
 
-const key_line = "0-9 type  [ ] nudge  s solve  g glass  n next lens  u undo  ? help  q quit"
-
 // This runs again after every key, so it changes the state only inside a handler.
 pub fn show(edit app: App) {
   ui.intercept_keys(event => keys.handle(edit app, event))
@@ -27,7 +25,7 @@ pub fn show(edit app: App) {
     report.show(app.now.design.lens, app.now.analysis, app.before, columns)
     if app.question is some(question) { return ask(question, columns) }
     status_line(app)
-    ui.label(key_line, Style { dim: true })
+    ui.label(words.key_list, Style { dim: true })
   })
 }
 
@@ -63,35 +61,21 @@ fn side_view_title(app: App, columns: Size) -> Text {
 
 // It takes the place of the list of keys too, since letters are no commands meanwhile.
 fn ask(question: Question, columns: Size) {
-  (how, before, name, after) = match question {
-    :file_name(:to_open, typed) =>
-      ("Type a file's name. Enter opens it, Esc cancels.", "Open: ", typed[..], "_")
-    :file_name(:to_save, typed) =>
-      ("Type a file's name. Enter saves it, Esc cancels.", "Save as: ", typed[..], "_")
-    :may_replace(taken, obstacle) => {
-      state = if obstacle is :changed_outside { "has changed on disk" } else { "exists" }
-      ("Any key but y cancels.", "", taken[..], " {state}. Press y to replace it.")
-    }
-  }
-
+  (how, line) = words.asking(question, columns)
   ui.label(how, advice)
-  room = columns - before.size - after.size
-  ui.label("{before}{words.shortened(name, room)}{after}", Style { bold: true })
+  ui.label(line, Style { bold: true })
 }
 
 fn status_line(app: App) {
   var runs = List<Run>()
   if not app.typed_number.is_empty() {
-    runs.push(Run { text: "New value: {app.typed_number}_  ", style: Style { bold: true } })
+    runs.push(Run { text: words.new_value(app.typed_number), style: Style { bold: true } })
   }
 
   runs.push(match app.notice {
     some(:complaint(text) | :quit_warning(text)) => Run { text, style: alarm }
     some(:remark(text)) => Run { text, style: advice }
-    none if not app.typed_number.is_empty() => Run {
-      text: "Enter sets it, Esc cancels.",
-      style: advice,
-    }
+    none if not app.typed_number.is_empty() => Run { text: words.how_to_enter, style: advice }
     none => Run { text: words.hint(app.now.design, app.cursor), style: advice }
   })
 

@@ -1,5 +1,7 @@
-// What the bottom line tells the user about a cell, a refused edit or a file.
+// All that the two bottom lines of the screen say, apart from a sample's description, which is in
+// the catalog with its lens.
 import printf
+import system { FsError }
 import unicode
 import ./catalog
 import ./design { Cell, Design, Refusal }
@@ -7,7 +9,16 @@ import ./disk
 import ./lens_file { Problem }
 import ./number_text { fixed }
 import ./paraxial
+import ./question { Question }
 import ./surface { Column }
+
+pub const key_list = "0-9 type  [ ] nudge  s solve  g glass  n next lens  u undo  ? help  q quit"
+
+pub const how_to_enter = "Enter sets it, Esc cancels."
+pub const not_a_number = "That isn't a number."
+pub const not_on_a_row = "Move down to a row first."
+pub const nothing_to_undo = "There's nothing to undo."
+pub const nothing_to_redo = "There's nothing to redo."
 
 pub const lens_not_saved = "Not saved. Press q again to quit, or w to save."
 
@@ -15,6 +26,8 @@ pub const earlier_lens_not_saved =
   "An earlier lens isn't saved. Press q again to quit, or u to go back to it."
 
 const how_to_fix = "To fix this, press s on a curvature, a distance or a green index."
+
+pub fn new_value(typed: Str) -> Text { "New value: {typed}_  " }
 
 pub fn hint(current: Design, cell: Cell) -> Text {
   if cell == current.sensor_cell() {
@@ -78,13 +91,47 @@ fn range(cell: Cell) -> Str {
   }
 }
 
+// Returns a line on how to answer, and a line with the question, which fits in `columns`.
+pub fn asking(asked: Question, columns: Size) -> (Text, Text) {
+  (how, before, name, after) = match asked {
+    :file_name(:to_open, typed) =>
+      ("Type a file's name. Enter opens it, Esc cancels.", "Open: ", typed[..], "_")
+    :file_name(:to_save, typed) =>
+      ("Type a file's name. Enter saves it, Esc cancels.", "Save as: ", typed[..], "_")
+    :may_replace(taken, obstacle) => {
+      state = if obstacle is :changed_outside { "has changed on disk" } else { "exists" }
+      ("Any key but y cancels.", "", taken[..], " {state}. Press y to replace it.")
+    }
+  }
+
+  (how, "{before}{shortened(name, columns - before.size - after.size)}{after}")
+}
+
+pub fn opened(name: Str) -> Text { "Opened {file_name(name)}." }
+
+pub fn cannot_open(name: Str, reason: disk.Failure) -> Text {
+  "Can't open {file_name(name)}: {failure(reason)}."
+}
+
+pub fn saved(name: Str) -> Text { "Saved {file_name(name)}." }
+
+pub fn saved_unsafely(name: Str, reason: FsError) -> Text {
+  "Wrote {file_name(name)}, but the disk may not keep it: {reason}."
+}
+
+pub fn cannot_save(name: Str, reason: disk.Failure) -> Text {
+  "Can't save {file_name(name)}: {failure(reason)}."
+}
+
+pub fn save_canceled(name: Str) -> Text { "Canceled. {file_name(name)} is as it was." }
+
 // Keeps the end, which for a path is the file's own name.
 pub fn shortened(name: Str, columns: Int) -> Text {
   unicode.truncate_start(printf.replace_control_chars(name), columns)
 }
 
 // For a message, whose reason has to fit too.
-pub fn file_name(name: Str) -> Text { shortened(name, 30) }
+fn file_name(name: Str) -> Text { shortened(name, 30) }
 
 // Why a file can't be used, to follow its name.
 pub fn failure(reason: disk.Failure) -> Text {
