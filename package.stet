@@ -5,5 +5,5 @@ limits src/main.stet
   may run nothing
   // The user types the name of the file to open or to save, and it may be anywhere.
   may edit anything
-  only src/disk may use files
-  only src/disk may use system.any_path
+  only src/file_io may use files
+  only src/file_io may use system.any_path

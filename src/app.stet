@@ -4,7 +4,7 @@ import ./blur
 import ./catalog
 import ./cursor { Direction, neighbor }
 import ./design { Cell, Design, Edit, RowEdit }
-import ./disk { File }
+import ./file_io { File }
 import ./history { History, Step }
 import ./number_text { parse_number }
 import ./question { Question }

@@ -2,14 +2,14 @@
 import extra/term_ui as ui
 import extra/tui { Event, Key }
 import ./app { App }
-import ./files
+import ./file_dialog
 
 // Returns false for an event that's left to the library, such as Ctrl-C.
 pub fn handle(edit app: App, event: Event) -> Bool {
   match event {
     :key(:char('c'), :ctrl) => return false
     :key(_, _) | :paste(_) if app.question is some(:may_replace(name, _)) =>
-      files.answer_replacing(edit app, name, is_yes: event is :key(:char('y'), :plain))
+      file_dialog.answer_replacing(edit app, name, is_yes: event is :key(:char('y'), :plain))
     // Some terminals send Backspace as Ctrl-H.
     :key(:char('h'), :ctrl) => return handle(edit app, :key(:backspace, :plain))
     :key(_, :plain) | :paste(_) if app.is_help_open => app.is_help_open = false
@@ -48,7 +48,7 @@ fn press(edit app: App, key: Key) {
 
 fn edit_name(edit app: App, key: Key) {
   match key {
-    :enter => files.accept_name(edit app)
+    :enter => file_dialog.accept_name(edit app)
     :escape => app.question = none
     :backspace => if edit app.question is some(question) { question.backspace() }
     :char(char) => if edit app.question is some(question) { question.type_text("{char}") }

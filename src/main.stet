@@ -8,7 +8,7 @@ import system { unquoted_line }
 import terminal
 import extra/term_ui as ui
 import ./app { App }
-import ./disk
+import ./file_io
 import ./sheet
 import ./view
 import ./words
@@ -43,7 +43,7 @@ fn main() -> u8 {
   options = cli.read<Options>("lens") catch e { return cli.report(e) }
   var app = App.new()
   if options.file?.text() is some(name) {
-    app = App.of_file(disk.open(name) catch failure {
+    app = App.of_file(file_io.open(name) catch failure {
       return io.report(1, "lens: {unquoted_line(name)}: {unquoted_line(words.failure(failure))}")
     })
   }

@@ -1,5 +1,5 @@
 // What the user is asked about a file. While there's a question, every key goes to its answer.
-import ./disk { Obstacle }
+import ./file_io { Obstacle }
 
 pub type Question =
   | file_name(Purpose, typed: Text)

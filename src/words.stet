@@ -5,8 +5,8 @@ import system { FsError }
 import unicode
 import ./catalog
 import ./design { Cell, Design, Refusal }
-import ./disk
-import ./lens_file { Problem }
+import ./file_format { Problem }
+import ./file_io
 import ./number_text { fixed }
 import ./paraxial
 import ./question { Question }
@@ -109,7 +109,7 @@ pub fn asking(asked: Question, columns: Size) -> (Text, Text) {
 
 pub fn opened(name: Str) -> Text { "Opened {file_name(name)}." }
 
-pub fn cannot_open(name: Str, reason: disk.Failure) -> Text {
+pub fn cannot_open(name: Str, reason: file_io.Failure) -> Text {
   "Can't open {file_name(name)}: {failure(reason)}."
 }
 
@@ -119,7 +119,7 @@ pub fn saved_unsafely(name: Str, reason: FsError) -> Text {
   "Wrote {file_name(name)}, but the disk may not keep it: {reason}."
 }
 
-pub fn cannot_save(name: Str, reason: disk.Failure) -> Text {
+pub fn cannot_save(name: Str, reason: file_io.Failure) -> Text {
   "Can't save {file_name(name)}: {failure(reason)}."
 }
 
@@ -134,7 +134,7 @@ pub fn shortened(name: Str, columns: Int) -> Text {
 fn file_name(name: Str) -> Text { shortened(name, 30) }
 
 // Why a file can't be used, to follow its name.
-pub fn failure(reason: disk.Failure) -> Text {
+pub fn failure(reason: file_io.Failure) -> Text {
   match reason {
     :system(:not_file) => "it isn't a plain file"
     :system(error) => "{error}"
@@ -146,7 +146,7 @@ pub fn failure(reason: disk.Failure) -> Text {
 fn problem_text(problem: Problem) -> Text {
   match problem {
     :too_large => "a lens's file can have at most 1 MB"
-    :too_many_rows => "a lens's file can have at most {lens_file.max_rows.with_commas()} rows"
+    :too_many_rows => "a lens's file can have at most {file_format.max_rows.with_commas()} rows"
     :no_rows => "it has no rows"
     :not_a_row => "expected beam, field, focal, or a row of curvature, width, distance and glass"
     :not_one_number(keyword) => "{keyword.name} takes one number"

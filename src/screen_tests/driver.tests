@@ -3,7 +3,7 @@ import system { FakeDisk }
 import extra/term_ui as ui
 import extra/tui { Frame }
 import ../app { App }
-import ../disk
+import ../file_io
 import ../helpers { doublet }
 import ../view
 
@@ -28,7 +28,7 @@ pub fn start(size: (Int, Int) = (80, 24)) -> Program {
   Program { app: App.new(), session: ui.Session.new(size) }
 }
 
-pub fn start_with(name: Str) -> Program { Program { app: App.of_file(disk.open(name)) } }
+pub fn start_with(name: Str) -> Program { Program { app: App.of_file(file_io.open(name)) } }
 
 // The keys take effect when the next frame is drawn.
 pub fn Program.send(edit self, keys: Str) { @session.send_keys(keys, uses_alt: false) }

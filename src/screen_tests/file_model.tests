@@ -2,7 +2,7 @@
 import ../app { App }
 import ../catalog
 import ../design { Design }
-import ../disk
+import ../file_io
 import ../helpers { doublet }
 import ./driver { Program, save_as, start, text_in }
 import ./quitting { earlier_warning, warning }
@@ -56,7 +56,7 @@ test "files, names and warnings follow a plain model, whatever is done" (actions
 fn open(edit program: Program, edit model: Model, name: Name, lens: Int) {
   _ = program.press("o{name.name}\r")
   if not model.files.has(name.name) { return }
-  design = disk.open(name.name).design
+  design = file_io.open(name.name).design
   model.advance(Entry { lens, design, comments: comments_in(name.name) })
   model.current = Current { name, text: text_in(name.name), design }
 }
@@ -70,7 +70,7 @@ fn save(edit program: Program, edit model: Model, name: Name, is_yes: Bool) {
 
   if must_ask and not is_yes { return }
 
-  expect disk.open(name.name).design == model.now().design
+  expect file_io.open(name.name).design == model.now().design
   model.current = Current { name, text: text_in(name.name), design: model.now().design }
   model.files[name.name] = Fs.files[name.name]
 }

@@ -1,5 +1,5 @@
 // What a save writes, when it asks first, and what happens if it fails.
-import ../disk
+import ../file_io
 import ../helpers { doublet, sharp_doublet }
 import ./driver {
   blur_line, bottom_line, down, escape, right, save_as, start, start_with, text_in, up,
@@ -87,7 +87,7 @@ test "the current file is replaced without asking, until something else changes 
     _ = program.press(answer)
   }
 
-  expect disk.open("doublet.lens").design == program.app.now.design
+  expect file_io.open("doublet.lens").design == program.app.now.design
 }
 
 test "of two programs that have one file open, the second to save is asked" {
@@ -140,7 +140,7 @@ test "wherever the disk fails, the files are as they were unless it says that it
     expect Fs.files == before
   } else {
     expect screen.contains("Saved") or screen.contains("but the disk may not keep it")
-    expect disk.open(name).design == program.app.now.design
+    expect file_io.open(name).design == program.app.now.design
   }
 }
 

@@ -3,7 +3,7 @@ import file_changes { Snapshot }
 import io
 import system { FsError }
 import ./design { Design }
-import ./lens_file { Fault }
+import ./file_format { Fault }
 
 // A file as it was when this program last opened or saved it.
 pub type File { pub readonly name: Text, pub readonly design: Design, bytes: List<u8> }
@@ -23,7 +23,7 @@ fn plain_file_at(path: Path) -> io.Stat? {
 
 fn read(path: Path) -> List<u8> {
   if plain_file_at(path) is none { fail io.error(path, :missing) }
-  io.read(path, max_bytes: lens_file.max_bytes)
+  io.read(path, max_bytes: file_format.max_bytes)
 }
 
 pub fn open(name: Str) -> File {
@@ -34,7 +34,7 @@ pub fn open(name: Str) -> File {
     fail Failure.system(e.reason)
   }
 
-  File { name, design: lens_file.read(bytes) catch fault { fail Failure.text(fault) }, bytes }
+  File { name, design: file_format.read(bytes) catch fault { fail Failure.text(fault) }, bytes }
 }
 
 pub type Outcome =
@@ -51,10 +51,10 @@ pub fn save(name: Str, lens: Design, current: Frozen<File>?, may_replace: Bool) 
   // All that's ever written is text that has been read back as this lens.
   claim never uses files except [files.read, put]
   claim before put(_, text, _, allowed) {
-    allowed == may_replace and lens_file.read(text) returns again and again == lens
+    allowed == may_replace and file_format.read(text) returns again and again == lens
   }
 
-  bytes = lens_file.write(lens) catch fault { fail Failure.text(fault) }
+  bytes = file_format.write(lens) catch fault { fail Failure.text(fault) }
   path = path_of(name)
   before = plain_file_at(path) catch e { fail Failure.system(e.reason) }
   file = File { name, design: lens, bytes }

@@ -1,6 +1,6 @@
 // Acts on the user's answers about files, and tells them how it went.
 import ./app { App }
-import ./disk
+import ./file_io
 import ./words
 
 // Does what the name that's been typed was asked for.
@@ -25,12 +25,12 @@ pub fn answer_replacing(edit app: App, name: Str, is_yes: Bool) {
 
 fn open(edit app: App, name: Str) {
   // A file that's refused leaves a complaint, and the lens, its history and its file as they were.
-  claim disk.open returned _
+  claim file_io.open returned _
     or (app.has_same_work_as(old app)
       and identical(app.file, old app.file)
       and app.notice is some(:complaint(_)))
 
-  file = disk.open(name) catch failure { return app.complain(words.cannot_open(name, failure)) }
+  file = file_io.open(name) catch failure { return app.complain(words.cannot_open(name, failure)) }
 
   app.open(file)
 }
@@ -39,7 +39,7 @@ fn save(edit app: App, name: Str, may_replace: Bool) {
   // However it goes, neither the lens nor the undo history changes.
   claim app.has_same_work_as(old app)
 
-  outcome = disk.save(name, app.now.design, app.file, may_replace) catch failure {
+  outcome = file_io.save(name, app.now.design, app.file, may_replace) catch failure {
     return app.complain(words.cannot_save(name, failure))
   }
 
