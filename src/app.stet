@@ -54,6 +54,13 @@ spec fn App.compares_with(self, earlier: Version) -> Bool {
     and reading.lost == earlier.analysis.tally.missed + earlier.analysis.tally.reflected
 }
 
+// Undo can go back to the earlier design, as from an edit.
+spec fn App.has_noted_edit_of(self, earlier: Version) -> Bool {
+  @history.past.last() is some(step)
+    and not step.starts_over
+    and identical(step.design, earlier.design)
+}
+
 // Returns false if the edit is refused.
 pub fn App.apply(edit self, change: Edit) -> Bool {
   // A refusal is reported, and changes nothing else, not even what undo goes back to.
@@ -65,8 +72,9 @@ pub fn App.apply(edit self, change: Edit) -> Bool {
     result and (identical(@now.design, next) or @now.design == next)
   }
 
-  // The verdict on an edit compares the new lens with the one that it replaced.
-  claim identical(self, App { ..old self, notice: @notice }) or @compares_with(old @now)
+  // The verdict on an edit compares the new lens with the one that it replaced, which undo keeps.
+  claim identical(self, App { ..old self, notice: @notice })
+    or (@compares_with(old @now) and @has_noted_edit_of(old @now))
 
   next = @now.design.after(change) catch reason {
     @notice = :complaint(words.refusal(reason))
@@ -104,7 +112,10 @@ spec fn App.has_taken(self, step: Step, from: Version) -> Bool {
 
 pub fn App.undo(edit self) {
   claim if (old @history).past.last() is some(earlier) {
-    @has_taken(earlier, old @now) and @history.future.last()?.starts_over == earlier.starts_over
+    @has_taken(earlier, old @now)
+      and @history.future.last() is some(back)
+      and identical(back.design, (old @now).design)
+      and back.starts_over == earlier.starts_over
   }
 
   earlier = @history.undo(@now.design) else return @complain(words.nothing_to_undo)
@@ -114,8 +125,10 @@ pub fn App.undo(edit self) {
 pub fn App.redo(edit self) {
   claim if (old @history).future.last() is some(later) {
     @has_taken(later, old @now)
-      and @history.past.last()?.starts_over == later.starts_over
-      and @history.past.last()?.is_unsaved == (later.starts_over and (old self).is_unsaved())
+      and @history.past.last() is some(back)
+      and identical(back.design, (old @now).design)
+      and back.starts_over == later.starts_over
+      and back.is_unsaved == (later.starts_over and (old self).is_unsaved())
   }
 
   later = @history.redo(@now.design, @is_unsaved()) else return @complain(words.nothing_to_redo)
