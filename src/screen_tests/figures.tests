@@ -1,9 +1,24 @@
 // The figures and the verdicts that the screen gives for lenses whose answers are known.
 import ./driver {
-  blur_line, down, joined, left, right, screen_after, set_beam, set_field, set_width, up,
+  blur_line, down, joined, left, right, screen_after, set_beam, set_field, set_width, start, up,
 }
 
 with Fs, Disk, FileInfo, FileControl = driver.folder_with_doublet()
+
+test "the first lesson in README.md has the figures that it gives" {
+  var program = start()
+  for (keys, blur) in [
+    (Text("n"), "score 153.1 µm"),
+    ("{down}s{up}{"}".repeat(7)}", "score 112.2 µm  ▼ better, was 113.2 µm"),
+    ("}", "score 112.9 µm  ▲ worse, was 112.2 µm"),
+    ("uf", "score 57.3 µm  ▼ better, was 112.2 µm"),
+  ] {
+    screen = program.press(keys)
+    expect blur_line(screen) == blur and screen.contains("focal length 99.955 mm")
+  }
+
+  expect program.press("wbent.lens\rq").contains("*  96.463") and program.session.has_quit()
+}
 
 test "the focal length is reported" {
   expect screen_after("").contains("focal length 50.019 mm, f/5.0, focus on the sensor")
